@@ -1,0 +1,58 @@
+// Cards, and the file that they're written in.
+import unicode
+import ./spelling
+
+// What a card is known by: the spelling keys of its two sides. So it keeps its history when it
+// moves to another line or file.
+pub data CardId { prompt: Text, answer: Text }
+
+// `prompt` and `answer` are as the deck's author wrote them.
+pub data Card { id: CardId, prompt: Text, answer: Text }
+
+pub fn Card.new(prompt: Str, answer: Str) -> Card {
+  Card { id: CardId { prompt: spelling.key(prompt), answer: spelling.key(answer) }, prompt, answer }
+}
+
+// The cards are in the file's order.
+pub data Deck { cards: Map<CardId, Card> }
+
+pub table Problem | message: LogLine {
+  no_separator    | "expected a prompt and an answer, with a tab or ` = ` between them"
+  extra_column    | "there's more than one tab"
+  blank_prompt    | "the prompt is blank"
+  blank_answer    | "the answer is blank"
+}
+
+pub type Invalid = line(number: Int, problem: Problem) | no_cards
+
+pub Invalid is Shown {
+  fn text(self) -> LogLine {
+    match self {
+      :line(number, problem) => "line {number}: {problem.message}"
+      :no_cards => "it has no cards"
+    }
+  }
+}
+
+fn parse_card(line: Str) -> Card {
+  if line.count("\t") > 1 { fail Problem.extra_column }
+  separator: Str = if line.has('\t') { "\t" } else { " = " }
+  (prompt, some(answer)) = line.cut_text(separator) else fail Problem.no_separator
+  card = Card(unicode.trim(prompt), unicode.trim(answer))
+  if card.id.prompt.is_empty() { fail Problem.blank_prompt }
+  if card.id.answer.is_empty() { fail Problem.blank_answer }
+  card
+}
+
+pub fn Deck.parse(text: Str) -> Deck {
+  var cards = Map<CardId, Card>()
+  for index, line in text.trim_prefix("\u{feff}").lines() {
+    content = unicode.trim(line)
+    if content.is_empty() or content.starts_with("#") { continue }
+    card = parse_card(line) catch problem { fail Invalid.line(index + 1, problem) }
+    if not cards.has(card.id) { cards[card.id] = card }
+  }
+
+  if cards.is_empty() { fail Invalid.no_cards }
+  Deck { cards }
+}

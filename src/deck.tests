@@ -1,0 +1,26 @@
+fn sides(text: Str) -> List<(Text, Text)> {
+  Deck.parse(text).cards.map((_, card) => (card.prompt, card.answer))
+}
+
+test "a line has a prompt and an answer, and a tab comes before an equals sign" {
+  expect sides("dog = perro\n1 + 1 = ?\t2\na = b = c")
+    == [("dog", "perro"), ("1 + 1 = ?", "2"), ("a", "b = c")]
+}
+
+test "comments, blank lines, CR LF and a byte-order mark are skipped" {
+  expect sides("\u{feff}# Animals\r\n\r\n  dog  =  perro \r\n") == [("dog", "perro")]
+}
+
+test "a repeated card counts once, but cards may share a side" {
+  expect sides("Dog = Perro\ndog = perro\ndog = can\nhound = can")
+    == [("Dog", "Perro"), ("dog", "can"), ("hound", "can")]
+}
+
+test "a bad line is refused, with its number" {
+  expect Deck.parse("dog = perro\n\ncat") fails Invalid.line(3, :no_separator)
+  expect Deck.parse("dog\tperro\tnoun") fails Invalid.line(1, :extra_column)
+  expect Deck.parse("\tperro") fails Invalid.line(1, :blank_prompt)
+  expect Deck.parse("dog = \u{200b}") fails Invalid.line(1, :blank_answer)
+}
+
+test "a deck needs a card" { expect Deck.parse("# To do\n") fails Invalid.no_cards }
