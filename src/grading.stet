@@ -1,0 +1,49 @@
+// Decides what a reply was: right, a typo, another card's answer or just wrong.
+import ./deck { CardId, Deck }
+import ./spelling
+
+pub type Verdict =
+  | right
+  | typo        // close to a right answer, and on no other card
+  | look_alike  // close to a right answer, but also another card's, so only the learner can tell
+  | mix_up      // another card's answer, and no typo
+  | wrong
+
+// One slip in a shorter answer leaves too little to show that the learner knew it.
+const shortest_with_typo = 3
+
+// `reply` is a spelling key.
+pub fn judge(deck: Deck, asked: CardId, reply: Str) -> Verdict {
+  // A reply is right exactly when it's the answer on a card with this prompt.
+  claim (result is :right)
+    == any id, _ in deck.cards { id.prompt == asked.prompt and id.answer == reply }
+
+  // It's a mix-up exactly when it's on another card, and can't be a right answer or a typo of one.
+  claim (result is :mix_up)
+    == ((any id, _ in deck.cards { id.answer == reply }) and every id, _ in deck.cards {
+      if id.prompt == asked.prompt {
+        id.answer != reply and not spelling.could_be_typo(reply, id.answer)
+      }
+    })
+
+  // The learner is only asked about a reply that's on some card.
+  claim if result is :look_alike {
+    any id, _ in deck.cards { id.answer == reply }
+  }
+
+  if deck.cards.any((id, _) => id.prompt == asked.prompt and id.answer == reply) { return :right }
+  if deck.cards.any((id, _) => id.answer == reply) {
+    is_close = deck.cards.any((id, _) => is_close_to(id, asked, reply))
+    return if is_close { :look_alike } else { :mix_up }
+  }
+
+  is_typo = deck.cards.any(
+    (id, _) => is_close_to(id, asked, reply) and id.answer.char_count() >= shortest_with_typo
+  )
+  if is_typo { :typo } else { :wrong }
+}
+
+// Whether `reply` could be a typo of this card's answer, and that answer would have been accepted.
+fn is_close_to(card: CardId, asked: CardId, reply: Str) -> Bool {
+  card.prompt == asked.prompt and spelling.could_be_typo(reply, card.answer)
+}

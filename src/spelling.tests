@@ -1,0 +1,55 @@
+test "case, spacing and the way that a character was typed don't count" {
+  expect key("  La   Casa\u{a0}") == "la casa"
+  expect key("CAFE\u{301}") == key("café")
+  expect key("l’eau\u{200e}") == "l'eau"
+  expect key("ΟΔΌΣ") == key("οδός")
+}
+
+test "accents and ß count" {
+  expect key("él") != key("el")
+  expect key("Maße") != key("Masse")
+}
+
+test "a typo is one slip, or any number of accents" {
+  expect could_be_typo(each("pwrro", "perrro", "pero", "prero", "erro", "perros"), "perro")
+  expect could_be_typo("eleve", "élève")
+  expect not could_be_typo(each("pwrrp", "per", "orrep", "perrito", ""), "perro")
+}
+
+// Every text that at most one slip makes of `word`, with the letters a to c.
+fn slips(word: [Char]) -> List<List<Char>> {
+  var found: List<List<Char>> = [copy word]
+  for at in 0..=word.size {
+    for letter in "abc".chars {
+      found.push(word[..at] + [letter] + word[at..])
+      if at < word.size { found.push(word[..at] + [letter] + word[at + 1..]) }
+    }
+
+    if at < word.size { found.push(word[..at] + word[at + 1..]) }
+    if at + 1 < word.size {
+      found.push(word[..at] + [word[at + 1], word[at]] + word[at + 2..])
+    }
+  }
+
+  found
+}
+
+fn words_up_to(size: Int) -> List<Text> {
+  if size == 0 { return [""] }
+  var words: List<Text> = [""]
+  for rest in words_up_to(size - 1) {
+    for letter in "abc".chars { words.push("{letter}{rest}") }
+  }
+
+  words
+}
+
+test "every short word is a typo of just those that one slip makes of it" {
+  words = words_up_to(4)
+  for meant in words {
+    expected = slips(meant.char_list())
+    for typed in words {
+      expect could_be_typo(typed, meant) == expected.has(typed.char_list())
+    }
+  }
+}
