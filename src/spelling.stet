@@ -16,9 +16,45 @@ pub fn key(text: Str) -> Text {
   unicode.nfc(unicode.fold_simple(unicode.nfc(unicode.words(visible).join(" "))))
 }
 
+// Whether `longer` is `shorter` with one more character, which is at `at`.
+spec fn has_extra_at(longer: [Char], shorter: [Char], at: Int) -> Bool {
+  longer.size == shorter.size + 1 and every i in 0..shorter.size {
+    shorter[i] == longer[if i < at { i } else { i + 1 }]
+  }
+}
+
+spec fn differs_only_at(typed: [Char], meant: [Char], at: Int) -> Bool {
+  typed.size == meant.size and every i in 0..meant.size { i == at or typed[i] == meant[i] }
+}
+
+spec fn is_swapped_at(typed: [Char], meant: [Char], at: Int) -> Bool {
+  typed.size == meant.size
+    and 0 <= at < meant.size - 1
+    and typed[at] == meant[at + 1]
+    and typed[at + 1] == meant[at]
+    and every i in 0..meant.size { i == at or i == at + 1 or typed[i] == meant[i] }
+}
+
 // Whether `typed` is `meant` with at most one slip of the fingers: a character that's wrong, extra
 // or missing, or two neighbors that are swapped.
 fn is_within_one_slip(typed: [Char], meant: [Char]) -> Bool {
+  // No slip is overlooked, wherever it is.
+  claim every place: Int {
+    if differs_only_at(typed, meant, place) { result }
+  }
+
+  claim every place: Int {
+    if has_extra_at(typed, meant, place) { result }
+  }
+
+  claim every place: Int {
+    if has_extra_at(meant, typed, place) { result }
+  }
+
+  claim every place: Int {
+    if is_swapped_at(typed, meant, place) { result }
+  }
+
   var at = 0
   while at < typed.size and at < meant.size and typed[at] == meant[at] { at += 1 }
   if at == typed.size { return meant.size <= at + 1 }
