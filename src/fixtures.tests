@@ -1,0 +1,7 @@
+// Helpers that several modules' tests share.
+import time { Date }
+
+// Day 0 is Wednesday, January 6, 2027.
+pub fn day(number: Int) -> Date {
+  Date.of(2027, 1, 6)?.plus_days(number) else panic("that day is outside the calendar")
+}
