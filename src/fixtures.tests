@@ -5,3 +5,13 @@ import time { Date }
 pub fn day(number: Int) -> Date {
   Date.of(2027, 1, 6)?.plus_days(number) else panic("that day is outside the calendar")
 }
+
+pub const sample_deck = """
+  dog = perro
+  cat = gato
+  to be (lasting) = ser
+  to be (for now) = estar
+  but = pero
+  car = coche
+  car = carro
+  """

@@ -1,0 +1,71 @@
+import ./fixtures { day, sample_deck }
+
+fn sitting(cards: Str = sample_deck) -> Trainer { Trainer(Deck.parse(cards), Progress(), day(0)) }
+
+// The same learner, starting again on another day.
+fn Trainer.on_day(self, today: Int) -> Trainer { Trainer(@deck, @progress, day(today)) }
+
+// Submits a reply, and goes on past the feedback.
+fn Trainer.reply(edit self, reply: Str, today: Int = 0) -> Outcome {
+  @submit(reply, day(today))
+  :answered(feedback) = copy @stage else panic("there's no feedback")
+  @advance(day(today))
+  feedback.outcome
+}
+
+// Gets all that's left right, and returns the answers in the order that they were asked for.
+fn Trainer.finish(edit self, today: Int = 0) -> Text {
+  var seen = List<Text>()
+  while copy @stage is :asking(question) {
+    expect @reply(question.card.answer, today) == :right
+    seen.push(question.card.answer)
+  }
+
+  expect @stage is :finished
+  seen.join(" ")
+}
+
+test "new cards come in the deck's order, and then not until they're due" {
+  var trainer = sitting()
+  expect trainer.questions_left() == 7
+  expect trainer.finish() == "perro gato ser estar pero coche carro"
+  expect trainer.on_day(0).stage is :finished
+  expect trainer.on_day(1).questions_left() == 7
+}
+
+test "the most overdue review comes first, and new cards last" {
+  var progress = Progress()
+  progress.record_success(Card("cat", "gato").id, day(1))
+  progress.record_success(Card("but", "pero").id, day(0))
+  var trainer = Trainer(Deck.parse("dog = perro\ncat = gato\nbut = pero"), progress, day(5))
+  expect trainer.finish(5) == "pero gato perro"
+}
+
+test "a missed card comes back after three others" {
+  var trainer = sitting()
+  expect trainer.reply(each("lobo", "")) == :wrong
+  expect trainer.finish() == "gato ser estar perro pero coche carro"
+}
+
+test "a typo costs nothing, and the card is asked again" {
+  var trainer = sitting("cat = gato")
+  _ = trainer.finish()
+  trainer = trainer.on_day(1)
+  before = copy trainer.progress
+  expect trainer.reply("gaot", 1) == :typo and trainer.progress == before
+  expect trainer.finish(1) == "gato"
+  expect trainer.on_day(3).stage is :finished
+}
+
+test "either answer settles a card whose prompt is shared" {
+  var trainer = sitting("car = coche\ncar = carro")
+  expect trainer.reply(" CARRO ") == :right and trainer.reply("carro") == :right
+  expect trainer.stage is :finished
+}
+
+test "a sitting that's left open picks up the next day's reviews" {
+  var trainer = sitting("cat = gato")
+  _ = trainer.finish()
+  trainer.advance(day(1))
+  expect trainer.finish(1) == "gato"
+}
