@@ -16,6 +16,15 @@ pub fn Card.new(prompt: Str, answer: Str) -> Card {
 // The cards are in the file's order.
 pub data Deck { cards: Map<CardId, Card> }
 
+// The answers of the other cards that have this card's prompt.
+pub fn Deck.other_answers(self, asked: CardId) -> List<Text> {
+  @cards.filter_map((id, card) => if id.prompt == asked.prompt and id != asked {
+    card.answer
+  } else {
+    none
+  })
+}
+
 pub table Problem | message: LogLine {
   no_separator    | "expected a prompt and an answer, with a tab or ` = ` between them"
   extra_column    | "there's more than one tab"

@@ -4,9 +4,15 @@
 import cli
 import io
 import screen_io { ScreenIo }
+import system
 import terminal
+import time { Date }
+import zone { Zone }
 import extra/term_ui as ui
 import ./deck { Deck }
+import ./progress { Progress }
+import ./trainer { Trainer }
+import ./view { App }
 
 // Trains you on the flashcards in DECK, and on the pairs of them that you mix up.
 data Options { deck: cli.File }
@@ -23,12 +29,17 @@ fn load_deck(path: Path) -> Deck {
   Deck.parse(text) catch e { fail Failure { message: "can't use the deck: {e}" } }
 }
 
+fn today(local: Zone) -> Date { local.to_local(Clock.now()).date }
+
 fn run(options: Options) -> ui.Ending {
-  cards = load_deck(options.deck.path()).cards
+  local = zone.local(system.time_zone()) catch e {
+    fail Failure { message: "can't tell the date: {e}" }
+  }
+
+  var app = App(Trainer(load_deck(options.deck.path()), Progress(), today(local)))
   (ending, received) = terminal.full_screen(time_to_stop, screen => with ScreenIo = screen.io() {
     ui.run_without_undo((edit provider) => with ui.View = edit provider {
-      ui.label(cards.size.with_noun("card", "cards"))
-      if ui.is_pressed(:escape) { ui.quit() }
+      view.show(edit app, today(local))
     })
   }) catch e {
     fail Failure { message: "can't use the terminal: {e}" }

@@ -38,9 +38,9 @@ fn quit(app: HostProcess) -> Int? {
 
 test "Esc quits, and Ctrl-C isn't a success" with scenarios {
   with_deck(() => {
-    expect quit(start("2 cards")) == 0
+    expect quit(start("dog")) == 0
 
-    app = start("2 cards")
+    app = start("dog")
     app.type_text("\x03")
     expect app.wait_for_exit(1s) == 130
   })
@@ -56,5 +56,14 @@ test "it says what's wrong with the deck or the terminal" with scenarios {
 
     expect run_command("missing.txt").stderr.starts_with("mixup: can't read the deck")
     expect run_command("deck.txt").stderr.starts_with("mixup: can't use the terminal")
+  })
+}
+
+test "a sitting runs to its end" with scenarios {
+  with_deck(() => {
+    app = start("dog")
+    press(app, "perro\r", "Correct")
+    press(app, "\rgato\r\r", "Nothing more is due today")
+    expect quit(app) == 0
   })
 }

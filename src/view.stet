@@ -1,0 +1,87 @@
+// What the screen shows, and what each key does.
+import time { Date }
+import extra/term_ui as ui
+import extra/tui { Run, Style }
+import ./deck { Deck }
+import ./trainer { Feedback, Question, Trainer }
+
+const strong = Style { bold: true }
+const muted = Style { dim: true }
+const good = Style { color: :green, bold: true }
+const doubtful = Style { color: :yellow, bold: true }
+const bad = Style { color: :red, bold: true }
+
+pub type App { pub readonly trainer: Trainer, typed: Text = "" }
+
+pub fn App.new(take trainer: Trainer) -> App { App { trainer } }
+
+// This runs several times for each key, so change the state only inside a handler.
+pub fn show(edit app: App, today: Date) {
+  ui.row(padding: (1, 0), () => {
+    ui.label("Cards You Mix Up", style: strong)
+    ui.spacer()
+    ui.label("{app.trainer.questions_left().with_commas()} to go", style: muted)
+  })
+
+  ui.separator()
+  ui.column(height: :fill, gap: 1, padding: (2, 1), () => show_stage(edit app, today))
+  if ui.is_pressed(:escape, help: "quit") { ui.quit() }
+  ui.row(padding: (1, 0), () => ui.key_help())
+}
+
+fn show_stage(edit app: App, today: Date) {
+  match copy app.trainer.stage {
+    :asking(question) => {
+      show_question(question)
+      read_reply(edit app, today)
+    }
+    :answered(feedback) => {
+      show_feedback(app.trainer.deck, feedback)
+      if ui.is_pressed(:enter, help: "continue") { app.trainer.advance(today) }
+    }
+    :finished => {
+      ui.text("Nothing more is due today.", style: good)
+      if ui.is_pressed(:enter) { app.trainer.advance(today) }
+    }
+  }
+}
+
+fn show_question(question: Question) {
+  ui.panel("Prompt", padding: (1, 0), () => ui.text(question.card.prompt, style: strong))
+}
+
+fn read_reply(edit app: App, today: Date) {
+  ui.panel("Your answer", padding: (1, 0), () => {
+    if ui.text_input(
+      "reply",
+      edit app.typed,
+      placeholder: "Type it and press Enter, or just Enter if you don't know",
+    ) {
+      app.trainer.submit(replace(edit app.typed, ""), today)
+    }
+  })
+}
+
+fn show_feedback(deck: Deck, feedback: Feedback) {
+  card = feedback.question.card
+  show_question(feedback.question)
+  match feedback.outcome {
+    :right => ui.text("✓ Correct", style: good)
+    :typo => ui.text("~ Just a typo. It doesn't count, and you'll be asked again.", style: doubtful)
+    :wrong => ui.text("✗ Not this time. You'll be asked again.", style: bad)
+  }
+
+  ui.column(() => {
+    if not feedback.reply.is_blank() { field("You typed", [Run { text: feedback.reply }]) }
+    field("Answer", [Run { text: card.answer, style: strong }])
+    others = deck.other_answers(card.id)
+    if not others.is_empty() { field("Also right", [Run { text: others.join(", ") }]) }
+  })
+}
+
+fn field(name: Str, take value: List<Run>) {
+  ui.row(() => {
+    ui.label(name, style: muted, width: :fixed(12))
+    ui.styled_text(value, width: :fill)
+  })
+}

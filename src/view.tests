@@ -1,0 +1,50 @@
+// A Session runs the view with no terminal.
+import ./fixtures { day, sample_deck }
+import ./progress { Progress }
+
+type Rig { app: App, session: ui.Session, today: Int = 0 }
+
+fn Rig.new(cards: Str = sample_deck) -> Rig {
+  Rig {
+    app: App(Trainer(Deck.parse(cards), Progress(), day(0))),
+    session: ui.Session.new((80, 24)),
+  }
+}
+
+fn Rig.frame_after(edit self, keys: Str) -> tui.Frame {
+  @session.send_keys(keys)
+  @session.render((edit provider) => with ui.View = edit provider { show(edit @app, day(@today)) })
+}
+
+// Returns the screen's words after these keys, with one space between them.
+fn Rig.press(edit self, keys: Str) -> Text { @frame_after(keys).text().words().list().join(" ") }
+
+test "a question hides its answer until there's a reply" {
+  var rig = Rig()
+  first = rig.press("")
+  expect first.contains("dog") and first.contains("7 to go") and not first.contains("perro")
+  expect rig.press("perro\r").contains("✓ Correct You typed perro Answer perro")
+
+  second = rig.press("\r")
+  expect second.contains("cat") and second.contains("6 to go") and not second.contains("perro")
+}
+
+test "a wrong reply, a typo and a blank one each show the answer" {
+  var rig = Rig()
+  expect rig.press("lobo\r")
+    .contains("Not this time. You'll be asked again. You typed lobo Answer perro")
+  expect rig.press("\rgaot\r").contains("Just a typo")
+  expect rig.press("\r\r").contains("asked again. Answer ser")
+}
+
+test "a shared prompt shows its other answers" {
+  var rig = Rig("car = coche\ncar = carro")
+  expect rig.press("carro\r").contains("Correct You typed carro Answer coche Also right carro")
+}
+
+test "letters go into the reply, and only Esc quits" {
+  var rig = Rig()
+  expect rig.press("quiz").contains("quiz") and not rig.session.has_quit()
+  _ = rig.press("\x1b")
+  expect rig.session.has_quit()
+}
