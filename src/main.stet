@@ -1,4 +1,4 @@
-// mixup DECK
+// mixup DECK [--data FOLDER]
 //
 // A typed flashcard trainer that notices which cards you mix up.
 import cli
@@ -10,17 +10,22 @@ import time { Date }
 import zone { Zone }
 import extra/term_ui as ui
 import ./deck { Deck }
-import ./progress { Progress }
+import ./storage { Storage }
 import ./trainer { Trainer }
 import ./view { App }
 
 // Trains you on the flashcards in DECK, and on the pairs of them that you mix up.
-data Options { deck: cli.File }
+data Options {
+  deck: cli.File,
+  data: cli.File?,  // keep your progress in this folder, not in ~/.local/share/mixup
+}
 
-Options is cli.Cli { deck as "DECK" }
+Options is cli.Cli { deck as "DECK", data as "--data FOLDER" }
 
 // How long the program has to finish after a signal such as SIGTERM.
 const time_to_stop = 5s
+
+const save_retry_interval = 2s
 
 type Failure { message: LogLine }
 
@@ -29,17 +34,55 @@ fn load_deck(path: Path) -> Deck {
   Deck.parse(text) catch e { fail Failure { message: "can't use the deck: {e}" } }
 }
 
+fn open_storage(chosen: cli.File?) -> Storage {
+  folder = if chosen is some(given) {
+    given.path()
+  } else {
+    storage.default_folder() catch e {
+      fail Failure { message: "{e}, so choose a folder with --data" }
+    }
+  }
+
+  Storage.open(folder) catch e {
+    if e.reason is :busy {
+      fail Failure { message: "another trainer is using your progress, so quit that one first" }
+    }
+
+    fail Failure { message: "can't open the folder for your progress: {e}" }
+  }
+}
+
 fn today(local: Zone) -> Date { local.to_local(Clock.now()).date }
+
+// Practice goes on after a failed save, with a warning on the screen until a retry succeeds.
+fn autosave(store: Storage, edit app: App, edit saved_replies: Size) {
+  if app.trainer.reply_count == saved_replies { return }
+  if app.warning is not none and not ui.every("retry", save_retry_interval) { return }
+
+  store.save(app.trainer.progress) catch e {
+    app.warning = "Your progress isn't saved: {e}"
+    return
+  }
+
+  (saved_replies, app.warning) = (app.trainer.reply_count, none)
+}
 
 fn run(options: Options) -> ui.Ending {
   local = zone.local(system.time_zone()) catch e {
     fail Failure { message: "can't tell the date: {e}" }
   }
 
-  var app = App(Trainer(load_deck(options.deck.path()), Progress(), today(local)))
+  cards = load_deck(options.deck.path())
+  store = open_storage(options.data)
+  history = store.load() catch e {
+    fail Failure { message: "can't read progress.json, so it's been left as it is: {e}" }
+  }
+
+  var app = App(Trainer(cards, history, today(local))), saved_replies: Size = 0
   (ending, received) = terminal.full_screen(time_to_stop, screen => with ScreenIo = screen.io() {
     ui.run_without_undo((edit provider) => with ui.View = edit provider {
       view.show(edit app, today(local))
+      autosave(store, edit app, edit saved_replies)
     })
   }) catch e {
     fail Failure { message: "can't use the terminal: {e}" }
@@ -47,6 +90,13 @@ fn run(options: Options) -> ui.Ending {
 
   // This takes effect when main returns.
   if received is some(signal) { Signals.exit_with_signal(signal) }
+
+  if app.trainer.reply_count != saved_replies {
+    store.save(app.trainer.progress) catch e {
+      fail Failure { message: "your latest answers weren't saved: {e}" }
+    }
+  }
+
   ending
 }
 

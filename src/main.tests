@@ -1,13 +1,16 @@
 // These tests run the real main on a simulated machine, with a terminal of 80 by 24.
+import unix
 import extra/tui
 import server/scenarios {
-  CommandResult, HostProcess, becomes_true, run_command, start_command, write_file,
+  CommandResult, HostProcess, becomes_true, holds, move_clock, power_loss, program_is_running,
+  read_file, run_command, set_disk_fault, start_command, write_file,
 }
 
 const escape = "\x1b"
+const progress_file = "/home/ann/.local/share/mixup/progress.json"
 
 fn with_deck(scene: fn()) {
-  scenarios.run(main, autostart: false, () => {
+  scenarios.run(main, autostart: false, settings: ["HOME=/home/ann"], () => {
     write_file("deck.txt", "dog = perro\ncat = gato\n")
     scene()
   })
@@ -65,5 +68,81 @@ test "a sitting runs to its end" with scenarios {
     press(app, "perro\r", "Correct")
     press(app, "\rgato\r\r", "Nothing more is due today")
     expect quit(app) == 0
+  })
+}
+
+test "an answer is kept however the program ends" with scenarios {
+  signal: unix.SignalKind? = each(:kill, :term, :hup, none)
+  with_deck(() => {
+    app = start("dog")
+    press(app, "perro\r", "Correct")
+    if signal is some(kind) { app.signal(kind) } else { power_loss() }
+    expect becomes_true(1s, () => not program_is_running())
+    expect screen(start("cat")).contains("1 to go")
+  })
+}
+
+test "a card comes back the next day, even from a deck that was edited" with scenarios {
+  with_deck(() => {
+    app = start("dog")
+    press(app, "perro\r\rgato\r", "0 to go")
+    expect quit(app) == 0
+
+    write_file("deck.txt", "fish = pez\nCat = Gato\n")
+    edited = start("fish")
+    press(edited, "pez\r", "0 to go")
+    expect quit(edited) == 0 and holds(read_file(progress_file), "perro")
+
+    move_clock(24h)
+    expect quit(start("2 to go")) == 0
+  })
+}
+
+test "a second trainer is refused, unless it has a folder of its own" with scenarios {
+  with_deck(() => {
+    first = start("dog")
+    second = start_command("deck.txt", has_terminal: true)
+    expect second.wait_for_exit(1s) == 1 and screen(second).contains("another trainer")
+
+    third = start_command("--data bob deck.txt", has_terminal: true)
+    third.type_text("perro\r\rgato\r")
+    press(first, "perro\r", "Correct")
+    expect becomes_true(1s, () => holds(read_file("bob/progress.json"), "gato"))
+    expect quit(first) == 0 and quit(third) == 0
+    expect holds(read_file(progress_file), "perro") and not holds(read_file(progress_file), "gato")
+  })
+}
+
+test "progress that can't be read is left alone" with scenarios {
+  contents = each("", "shopping list", `{"schedules":[],"from_a_newer_version":1}`)
+  with_deck(() => {
+    write_file(progress_file, contents)
+    app = start_command("deck.txt", has_terminal: true)
+    expect app.wait_for_exit(1s) == 1 and screen(app).contains("can't read progress.json")
+    expect read_file(progress_file) == contents
+  })
+}
+
+test "a failed save is shown until a retry succeeds" with scenarios {
+  with_deck(() => {
+    app = start("dog")
+    set_disk_fault(:full)
+    press(app, "perro\r", "Your progress isn't saved")
+    set_disk_fault(:ok)
+    expect becomes_true(3s, () => not screen(app).contains("isn't saved"))
+    expect holds(read_file(progress_file), "perro") and quit(app) == 0
+  })
+}
+
+test "quitting with answers that can't be saved is a failure, and keeps the earlier ones"
+    with scenarios {
+  with_deck(() => {
+    app = start("dog")
+    press(app, "perro\r", "Correct")
+    earlier = read_file(progress_file)
+    set_disk_fault(:full)
+    press(app, "\rgato\r", "Your progress isn't saved")
+    expect quit(app) == 1 and screen(app).contains("your latest answers weren't saved")
+    expect earlier is not none and read_file(progress_file) == earlier
   })
 }

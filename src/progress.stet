@@ -1,10 +1,13 @@
 // All that's known about a learner.
+import json { Json }
 import time { Date }
 import ./deck { CardId }
 import ./schedule { Schedule }
 
 // A card has no schedule until it's first answered.
 pub type Progress { pub readonly schedules: Map<CardId, Schedule> = Map() }
+
+pub Progress is Json { is_saved = true }
 
 pub fn Progress.new() -> Progress { Progress {} }
 

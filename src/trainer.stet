@@ -17,11 +17,13 @@ pub type Stage = asking(Question) | answered(Feedback) | finished
 // How many other steps come before a missed question is asked again.
 const steps_before_retry = 3
 
-// `queue` holds the stages that come after this one.
+// `queue` holds the stages that come after this one. `progress` only changes when `reply_count`
+// does.
 pub type Trainer {
   pub readonly deck: Deck,
   pub readonly progress: Progress,
   pub readonly stage: Stage = :finished,
+  pub readonly reply_count: Size = 0,
   queue: List<Stage> = [],
 }
 
@@ -77,6 +79,7 @@ fn Trainer.conclude(edit self, take feedback: Feedback, today: Date) {
     }
   }
 
+  @reply_count += 1
   @stage = :answered(feedback)
 }
 

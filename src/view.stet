@@ -11,7 +11,7 @@ const good = Style { color: :green, bold: true }
 const doubtful = Style { color: :yellow, bold: true }
 const bad = Style { color: :red, bold: true }
 
-pub type App { pub readonly trainer: Trainer, typed: Text = "" }
+pub type App { pub readonly trainer: Trainer, pub warning: Text? = none, typed: Text = "" }
 
 pub fn App.new(take trainer: Trainer) -> App { App { trainer } }
 
@@ -25,6 +25,10 @@ pub fn show(edit app: App, today: Date) {
 
   ui.separator()
   ui.column(height: :fill, gap: 1, padding: (2, 1), () => show_stage(edit app, today))
+  if app.warning is some(warning) {
+    ui.row(padding: (1, 0), () => ui.text(warning, style: bad, width: :fill))
+  }
+
   if ui.is_pressed(:escape, help: "quit") { ui.quit() }
   ui.row(padding: (1, 0), () => ui.key_help())
 }
