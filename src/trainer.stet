@@ -71,7 +71,7 @@ pub fn Trainer.submit(edit self, reply: Str, today: Date) {
 fn Trainer.conclude(edit self, take feedback: Feedback, today: Date) {
   question = feedback.question
   match feedback.outcome {
-    :right => @progress.record_success(question.card.id, today)
+    :right => _ = @progress.record_success(question.card.id, today)
     :typo => @ask_again(question)
     :wrong => {
       @progress.record_miss(question.card.id, today)

@@ -35,8 +35,8 @@ test "new cards come in the deck's order, and then not until they're due" {
 
 test "the most overdue review comes first, and new cards last" {
   var progress = Progress()
-  progress.record_success(Card("cat", "gato").id, day(1))
-  progress.record_success(Card("but", "pero").id, day(0))
+  _ = progress.record_success(Card("cat", "gato").id, day(1))
+  _ = progress.record_success(Card("but", "pero").id, day(0))
   var trainer = Trainer(Deck.parse("dog = perro\ncat = gato\nbut = pero"), progress, day(5))
   expect trainer.finish(5) == "pero gato perro"
 }

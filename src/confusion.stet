@@ -1,0 +1,47 @@
+// A link between two cards that a learner has mixed up, and the rule for when it closes.
+import time { Date }
+import ./deck { CardId }
+
+// `right_on` has the days on which the card was answered correctly since the latest mix-up.
+pub data Side { card: CardId, right_on: List<Date> = [] }
+
+// In the latest mix-up, `first` was asked and `second`'s answer was given.
+pub data Confusion { first: Side, second: Side, mixed_up_on: Date, times: Size = 1 }
+
+pub fn Side.is_settled(self) -> Bool {
+  claim result == any one in @right_on {
+    any another in @right_on { one != another }
+  }
+
+  @right_on.any(date => date != @right_on[0])
+}
+
+pub fn Side.after_success(self, card: CardId, today: Date) -> Side {
+  // Only a card's own answers count for it, and no day is lost or made up.
+  claim result.card == @card
+  claim every date: Date {
+    result.right_on.has(date) == (@right_on.has(date) or (card == @card and date == today))
+  }
+
+  if card != @card or @right_on.has(today) { return self }
+  Side { card, right_on: @right_on + [today] }
+}
+
+pub fn Confusion.is_open(self) -> Bool { not (@first.is_settled() and @second.is_settled()) }
+
+pub fn Confusion.joins(self, one: CardId, another: CardId) -> Bool {
+  claim result
+    == ((@first.card, @second.card) == (one, another)
+      or (@first.card, @second.card) == (another, one))
+
+  (@first.card == one and @second.card == another)
+    or (@first.card == another and @second.card == one)
+}
+
+pub fn Confusion.after_success(self, card: CardId, today: Date) -> Confusion {
+  Confusion {
+    ..self,
+    first: @first.after_success(card, today),
+    second: @second.after_success(card, today),
+  }
+}
