@@ -13,8 +13,15 @@ pub fn Card.new(prompt: Str, answer: Str) -> Card {
   Card { id: CardId { prompt: spelling.key(prompt), answer: spelling.key(answer) }, prompt, answer }
 }
 
+pub data Pair { first: Card, second: Card }
+
 // The cards are in the file's order.
 pub data Deck { cards: Map<CardId, Card> }
+
+// Returns none unless the deck has both cards.
+pub fn Deck.pair(self, first: CardId, second: CardId) -> Pair? {
+  Pair { first: try @cards.get(first), second: try @cards.get(second) }
+}
 
 // The answers of the other cards that have this card's prompt.
 pub fn Deck.other_answers(self, asked: CardId) -> List<Text> {

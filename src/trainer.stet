@@ -1,18 +1,22 @@
 // A sitting: what's asked next, and what each reply does to the learner's progress. This module
 // knows nothing about the screen.
 import time { Date }
-import ./deck { Card, Deck }
+import ./deck { Card, CardId, Deck, Pair }
 import ./grading { judge }
 import ./progress { Progress }
 import ./spelling
 
 pub data Question { card: Card }
 
-pub type Outcome = right | typo | wrong
+pub data Attempt { question: Question, reply: Text }
 
-pub data Feedback { question: Question, reply: Text, outcome: Outcome }
+pub type Outcome = right(untangled: List<Pair>) | typo | wrong | mix_up(other: Card)
 
-pub type Stage = asking(Question) | answered(Feedback) | finished
+pub type Stage =
+  | asking(Question)
+  | in_doubt(Attempt, other: Card)  // the reply is `other`'s answer, but may be a typo
+  | answered(Attempt, Outcome)
+  | finished
 
 // How many other steps come before a missed question is asked again.
 const steps_before_retry = 3
@@ -57,30 +61,86 @@ pub fn Trainer.advance(edit self, today: Date) {
   @stage = if @queue.is_empty() { :finished } else { @queue.remove(0) }
 }
 
-pub fn Trainer.submit(edit self, reply: Str, today: Date) {
-  :asking(question) = copy @stage else panic("there's no question to answer")
-  outcome: Outcome = match judge(@deck, question.card.id, spelling.key(reply)) {
-    :right => :right
-    :typo | :look_alike => :typo
-    :mix_up | :wrong => :wrong
-  }
+// Picks one of the cards whose answer is `reply`, so that a common answer doesn't link them all. It
+// prefers one that's already linked to `asked`, and then one that the learner has met.
+fn Trainer.likeliest_source(self, asked: CardId, reply: Str) -> Card {
+  claim result.id.answer == reply
 
-  @conclude(Feedback { question, reply, outcome }, today)
+  candidates = @deck.cards.values().filter(card => card.id.answer == reply)
+  candidates.min_by(
+    card => (not @progress.are_linked(asked, card.id), not @progress.schedules.has(card.id))
+  ) else panic("the verdict says that a card has this answer")
 }
 
-fn Trainer.conclude(edit self, take feedback: Feedback, today: Date) {
-  question = feedback.question
-  match feedback.outcome {
-    :right => _ = @progress.record_success(question.card.id, today)
-    :typo => @ask_again(question)
-    :wrong => {
-      @progress.record_miss(question.card.id, today)
-      @ask_again(question)
+spec fn has_no_new_link(before: Progress, after: Progress) -> Bool {
+  every link in after.confusions { before.are_linked(link.first.card, link.second.card) }
+}
+
+pub fn Trainer.submit(edit self, reply: Str, today: Date) {
+  require @stage is :asking(_)
+  claim if old @stage is :asking(Question { card, .. }) {
+    match judge(old @deck, card.id, spelling.key(reply)) {
+      :right => @stage is :answered(_, :right(_)) and has_no_new_link(old @progress, @progress)
+      :typo | :look_alike => identical(@progress, old @progress)
+      :wrong => @progress.is_due(card.id, today) and has_no_new_link(old @progress, @progress)
+      :mix_up => @stage is :answered(_, :mix_up(other))
+        and other.id.answer == spelling.key(reply)
+        and @progress.are_linked(card.id, other.id)
     }
   }
 
+  :asking(question) = copy @stage else panic("there's no question to answer")
+  (asked, typed) = (question.card.id, spelling.key(reply))
+  attempt = Attempt { question, reply }
+  match judge(@deck, asked, typed) {
+    :right => @accept(attempt, today)
+    :typo => @forgive(attempt)
+    :look_alike => @stage = :in_doubt(attempt, @likeliest_source(asked, typed))
+    :mix_up => @link(attempt, @likeliest_source(asked, typed), today)
+    :wrong => @reject(attempt, today)
+  }
+}
+
+// Takes the learner's word for what a look-alike was.
+pub fn Trainer.resolve_doubt(edit self, was_typo: Bool, today: Date) {
+  require @stage is :in_doubt(_, _)
+  claim if was_typo { identical(@progress, old @progress) }
+  claim if not was_typo and old @stage is :in_doubt(attempt, other) {
+    @progress.are_linked(attempt.question.card.id, other.id)
+  }
+
+  :in_doubt(attempt, other) = copy @stage else panic("there's no doubt to resolve")
+  if was_typo { @forgive(attempt) } else { @link(attempt, other, today) }
+}
+
+fn Trainer.accept(edit self, attempt: Attempt, today: Date) {
+  closed = @progress.record_success(attempt.question.card.id, today)
+  @conclude(
+    attempt,
+    :right(closed.filter_map(link => @deck.pair(link.first.card, link.second.card))),
+  )
+}
+
+fn Trainer.forgive(edit self, attempt: Attempt) {
+  @ask_again(attempt.question)
+  @conclude(attempt, :typo)
+}
+
+fn Trainer.reject(edit self, attempt: Attempt, today: Date) {
+  @progress.record_miss(attempt.question.card.id, today)
+  @ask_again(attempt.question)
+  @conclude(attempt, :wrong)
+}
+
+fn Trainer.link(edit self, attempt: Attempt, other: Card, today: Date) {
+  @progress.record_mix_up(attempt.question.card.id, other.id, today)
+  @ask_again(attempt.question)
+  @conclude(attempt, :mix_up(other))
+}
+
+fn Trainer.conclude(edit self, attempt: Attempt, take outcome: Outcome) {
   @reply_count += 1
-  @stage = :answered(feedback)
+  @stage = :answered(attempt, outcome)
 }
 
 fn Trainer.ask_again(edit self, question: Question) {

@@ -8,16 +8,16 @@ fn Trainer.on_day(self, today: Int) -> Trainer { Trainer(@deck, @progress, day(t
 // Submits a reply, and goes on past the feedback.
 fn Trainer.reply(edit self, reply: Str, today: Int = 0) -> Outcome {
   @submit(reply, day(today))
-  :answered(feedback) = copy @stage else panic("there's no feedback")
+  :answered(_, outcome) = copy @stage else panic("there's no feedback")
   @advance(day(today))
-  feedback.outcome
+  outcome
 }
 
 // Gets all that's left right, and returns the answers in the order that they were asked for.
 fn Trainer.finish(edit self, today: Int = 0) -> Text {
   var seen = List<Text>()
   while copy @stage is :asking(question) {
-    expect @reply(question.card.answer, today) == :right
+    expect @reply(question.card.answer, today) is :right(_)
     seen.push(question.card.answer)
   }
 
@@ -59,7 +59,7 @@ test "a typo costs nothing, and the card is asked again" {
 
 test "either answer settles a card whose prompt is shared" {
   var trainer = sitting("car = coche\ncar = carro")
-  expect trainer.reply(" CARRO ") == :right and trainer.reply("carro") == :right
+  expect trainer.reply(" CARRO ") is :right(_) and trainer.reply("carro") is :right(_)
   expect trainer.stage is :finished
 }
 
@@ -68,4 +68,37 @@ test "a sitting that's left open picks up the next day's reviews" {
   _ = trainer.finish()
   trainer.advance(day(1))
   expect trainer.finish(1) == "gato"
+}
+
+// Lists each open confusion by the prompts of its cards.
+fn Trainer.links(self) -> List<Text> {
+  @progress.confusions.map(link => "{link.first.card.prompt}/{link.second.card.prompt}")
+}
+
+test "another card's answer links the two cards" {
+  var trainer = sitting()
+  expect trainer.reply("Gato") == :mix_up(Card("cat", "gato"))
+  expect trainer.links() == ["dog/cat"]
+}
+
+test "a typo that spells another card's answer makes a link only if the learner says so" {
+  was_typo = each(true, false)
+  var trainer = sitting()
+  trainer.submit("pero", day(0))
+  expect trainer.stage is :in_doubt(_, _) and trainer.progress == Progress()
+
+  trainer.resolve_doubt(was_typo, day(0))
+  expect trainer.links() == if was_typo { [] } else { ["dog/but"] }
+}
+
+test "an answer that several cards have links just one: a linked one, or else a familiar one" {
+  cards = Deck.parse("seat = asiento\nshoal = banco\nbank = banco\nbench = banco")
+  var progress = Progress()
+  _ = progress.record_success(Card("bank", "banco").id, day(0))
+  var trainer = Trainer(cards, progress, day(0))
+  expect trainer.likeliest_source(Card("seat", "asiento").id, "banco").prompt == "bank"
+
+  trainer.progress.record_mix_up(Card("seat", "asiento").id, Card("bench", "banco").id, day(0))
+  _ = trainer.reply("banco")
+  expect trainer.links() == ["seat/bench"]
 }

@@ -2,8 +2,8 @@
 import time { Date }
 import extra/term_ui as ui
 import extra/tui { Run, Style }
-import ./deck { Deck }
-import ./trainer { Feedback, Question, Trainer }
+import ./deck { Card, Deck }
+import ./trainer { Attempt, Outcome, Question, Trainer }
 
 const strong = Style { bold: true }
 const muted = Style { dim: true }
@@ -39,8 +39,18 @@ fn show_stage(edit app: App, today: Date) {
       show_question(question)
       read_reply(edit app, today)
     }
-    :answered(feedback) => {
-      show_feedback(app.trainer.deck, feedback)
+    :in_doubt(attempt, other) => {
+      show_doubt(app.trainer.deck, attempt, other)
+      if ui.is_pressed(:char('t'), help: "typo") {
+        app.trainer.resolve_doubt(was_typo: true, today: today)
+      }
+
+      if ui.is_pressed(:char('m'), help: "mix-up") {
+        app.trainer.resolve_doubt(was_typo: false, today: today)
+      }
+    }
+    :answered(attempt, outcome) => {
+      show_feedback(app.trainer.deck, attempt, outcome)
       if ui.is_pressed(:enter, help: "continue") { app.trainer.advance(today) }
     }
     :finished => {
@@ -66,17 +76,38 @@ fn read_reply(edit app: App, today: Date) {
   })
 }
 
-fn show_feedback(deck: Deck, feedback: Feedback) {
-  card = feedback.question.card
-  show_question(feedback.question)
-  match feedback.outcome {
-    :right => ui.text("✓ Correct", style: good)
+fn show_doubt(deck: Deck, attempt: Attempt, other: Card) {
+  show_question(attempt.question)
+  ui.text(
+    "? That's close, but it's also another card's answer. Was it a typo or a mix-up?",
+    style: doubtful,
+  )
+  show_answers(deck, attempt, other)
+}
+
+fn show_feedback(deck: Deck, attempt: Attempt, outcome: Outcome) {
+  show_question(attempt.question)
+  match outcome {
+    :right(_) => ui.text("✓ Correct", style: good)
     :typo => ui.text("~ Just a typo. It doesn't count, and you'll be asked again.", style: doubtful)
     :wrong => ui.text("✗ Not this time. You'll be asked again.", style: bad)
+    :mix_up(_) => ui.text("⇄ That's another card's answer, so the two are now linked.", style: bad)
   }
 
+  show_answers(deck, attempt, if outcome is :mix_up(other) { other } else { none })
+  if outcome is :right(untangled) {
+    for pair in untangled {
+      ui.text("★ Untangled: {pair.first.answer} and {pair.second.answer}", style: good)
+    }
+  }
+}
+
+// `source` is the other card that has the reply as its answer, if there's one.
+fn show_answers(deck: Deck, attempt: Attempt, source: Card?) {
+  card = attempt.question.card
   ui.column(() => {
-    if not feedback.reply.is_blank() { field("You typed", [Run { text: feedback.reply }]) }
+    if not attempt.reply.is_blank() { field("You typed", [Run { text: attempt.reply }]) }
+    if source is some(other) { field("That's for", [Run { text: other.prompt }]) }
     field("Answer", [Run { text: card.answer, style: strong }])
     others = deck.other_answers(card.id)
     if not others.is_empty() { field("Also right", [Run { text: others.join(", ") }]) }

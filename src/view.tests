@@ -48,3 +48,16 @@ test "letters go into the reply, and only Esc quits" {
   _ = rig.press("\x1b")
   expect rig.session.has_quit()
 }
+
+test "a mix-up names the card that the reply belongs to" {
+  var rig = Rig()
+  expect rig.press("gato\r").contains("linked. You typed gato That's for cat Answer perro")
+}
+
+test "a look-alike waits for t or m" {
+  (key, expected, link_count) = each(("t", "Just a typo", 0), ("m", "now linked", 1))
+  var rig = Rig()
+  expect rig.press("pero\r\r").contains("Was it a typo or a mix-up?")
+  expect rig.press(key).contains(expected)
+    and rig.app.trainer.progress.confusions.size == link_count
+}
