@@ -29,6 +29,22 @@ pub fn Side.after_success(self, card: CardId, today: Date) -> Side {
 
 pub fn Confusion.is_open(self) -> Bool { not (@first.is_settled() and @second.is_settled()) }
 
+fn Side.can_use_success(self, today: Date) -> Bool {
+  not @is_settled() and not @right_on.has(today)
+}
+
+// A contrast round is due on each day when a right answer would bring the confusion nearer to
+// closing.
+pub fn Confusion.needs_round(self, today: Date) -> Bool {
+  // So an open confusion isn't forgotten: it needs a round on any day that it hasn't been
+  // practiced.
+  claim if @is_open() and not @first.right_on.has(today) and not @second.right_on.has(today) {
+    result
+  }
+
+  @first.can_use_success(today) or @second.can_use_success(today)
+}
+
 pub fn Confusion.joins(self, one: CardId, another: CardId) -> Bool {
   claim result
     == ((@first.card, @second.card) == (one, another)

@@ -15,6 +15,8 @@ pub fn Card.new(prompt: Str, answer: Str) -> Card {
 
 pub data Pair { first: Card, second: Card }
 
+pub fn Pair.has(self, card: CardId) -> Bool { @first.id == card or @second.id == card }
+
 // The cards are in the file's order.
 pub data Deck { cards: Map<CardId, Card> }
 

@@ -6,7 +6,8 @@ import ./grading { judge }
 import ./progress { Progress }
 import ./spelling
 
-pub data Question { card: Card }
+// `round` is none for an ordinary review.
+pub data Question { card: Card, round: Pair? = none }
 
 pub data Attempt { question: Question, reply: Text }
 
@@ -16,6 +17,7 @@ pub type Stage =
   | asking(Question)
   | in_doubt(Attempt, other: Card)  // the reply is `other`'s answer, but may be a typo
   | answered(Attempt, Outcome)
+  | comparing(Pair)
   | finished
 
 // How many other steps come before a missed question is asked again.
@@ -42,20 +44,53 @@ pub fn Trainer.questions_left(self) -> Int {
   @queue.count(stage => stage is :asking(_)) + if @stage is :asking(_) { 1 } else { 0 }
 }
 
-// Reviews come before new cards, the most overdue first.
+// The pair whose contrast round this stage is a part of.
+fn Stage.round(self) -> Pair? {
+  match self {
+    :asking(question) => question.round
+    :comparing(pair) => pair
+    :in_doubt(attempt, _) | :answered(attempt, _) => attempt.question.round
+    :finished => none
+  }
+}
+
+fn Stage.is_review_of(self, card: CardId) -> Bool {
+  self is :asking(question) and question.round is none and question.card.id == card
+}
+
+// Just after a mix-up, the pair is taught and then asked. On a later day it's asked first, so that
+// the answers come from memory.
+fn contrast_round(pair: Pair, is_fresh: Bool) -> List<Stage> {
+  first = Stage.asking(Question { card: pair.first, round: pair })
+  second = Stage.asking(Question { card: pair.second, round: pair })
+  if is_fresh { [:comparing(pair), first, second] } else { [first, second, :comparing(pair)] }
+}
+
+// Contrast rounds come first, and stand in for their cards' reviews. Then come the other reviews,
+// the most overdue first, and then new cards.
 fn plan(deck: Deck, progress: Progress, today: Date) -> List<Stage> {
-  var due = deck.cards.values().filter(card => progress.is_due(card.id, today))
+  var stages = List<Stage>(), in_rounds = Set<CardId>()
+  for link in progress.confusions {
+    if link.needs_round(today) and deck.pair(link.first.card, link.second.card) is some(pair) {
+      stages.append(contrast_round(pair, is_fresh: link.mixed_up_on == today))
+      in_rounds.extend([pair.first.id, pair.second.id])
+    }
+  }
+
+  var due = deck.cards.values()
+    .filter(card => progress.is_due(card.id, today) and not in_rounds.has(card.id))
   due.sort_by(card => {
     schedule = progress.schedules.get(card.id) else return (1, 0)
     (0, schedule.reviewed.day_number() + schedule.gap)
   })
 
-  due.map(card => Stage.asking(Question { card }))
+  stages + due.map(card => Stage.asking(Question { card }))
 }
 
 // Goes on to the next stage. When there's none, it looks for more, since the date may have changed.
 pub fn Trainer.advance(edit self, today: Date) {
   claim identical(@progress, old @progress)
+  claim if (old @queue).first() is some(next) { @stage == next and @queue == (old @queue)[1..] }
 
   if @queue.is_empty() { @queue = plan(@deck, @progress, today) }
   @stage = if @queue.is_empty() { :finished } else { @queue.remove(0) }
@@ -76,6 +111,19 @@ spec fn has_no_new_link(before: Progress, after: Progress) -> Bool {
   every link in after.confusions { before.are_linked(link.first.card, link.second.card) }
 }
 
+// The two cards are linked, and a contrast round for them comes next.
+spec fn Trainer.has_just_linked(self, asked: Card, other: Card) -> Bool {
+  @progress.are_linked(asked.id, other.id)
+    and @queue.size >= 3
+    and @queue[0] is :comparing(pair)
+    and pair.first == asked
+    and pair.second == other
+    and @queue[1] is :asking(first)
+    and first.card == asked
+    and @queue[2] is :asking(second)
+    and second.card == other
+}
+
 pub fn Trainer.submit(edit self, reply: Str, today: Date) {
   require @stage is :asking(_)
   claim if old @stage is :asking(Question { card, .. }) {
@@ -85,7 +133,7 @@ pub fn Trainer.submit(edit self, reply: Str, today: Date) {
       :wrong => @progress.is_due(card.id, today) and has_no_new_link(old @progress, @progress)
       :mix_up => @stage is :answered(_, :mix_up(other))
         and other.id.answer == spelling.key(reply)
-        and @progress.are_linked(card.id, other.id)
+        and @has_just_linked(card, other)
     }
   }
 
@@ -106,7 +154,7 @@ pub fn Trainer.resolve_doubt(edit self, was_typo: Bool, today: Date) {
   require @stage is :in_doubt(_, _)
   claim if was_typo { identical(@progress, old @progress) }
   claim if not was_typo and old @stage is :in_doubt(attempt, other) {
-    @progress.are_linked(attempt.question.card.id, other.id)
+    @has_just_linked(attempt.question.card, other)
   }
 
   :in_doubt(attempt, other) = copy @stage else panic("there's no doubt to resolve")
@@ -114,7 +162,9 @@ pub fn Trainer.resolve_doubt(edit self, was_typo: Bool, today: Date) {
 }
 
 fn Trainer.accept(edit self, attempt: Attempt, today: Date) {
-  closed = @progress.record_success(attempt.question.card.id, today)
+  card = attempt.question.card.id
+  closed = @progress.record_success(card, today)
+  @queue.retain(stage => not stage.is_review_of(card))
   @conclude(
     attempt,
     :right(closed.filter_map(link => @deck.pair(link.first.card, link.second.card))),
@@ -133,8 +183,17 @@ fn Trainer.reject(edit self, attempt: Attempt, today: Date) {
 }
 
 fn Trainer.link(edit self, attempt: Attempt, other: Card, today: Date) {
-  @progress.record_mix_up(attempt.question.card.id, other.id, today)
-  @ask_again(attempt.question)
+  (asked, given) = (attempt.question.card.id, other.id)
+  @progress.record_mix_up(asked, given, today)
+
+  // The new round takes the place of any earlier one for this pair, and of its cards' reviews.
+  @queue.retain(stage => {
+    if stage.round() is some(pair) { return not (pair.has(asked) and pair.has(given)) }
+    not stage.is_review_of(asked) and not stage.is_review_of(given)
+  })
+
+  round = contrast_round(Pair { first: attempt.question.card, second: other }, is_fresh: true)
+  @queue = round + replace(edit @queue, [])
   @conclude(attempt, :mix_up(other))
 }
 

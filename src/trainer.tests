@@ -13,16 +13,24 @@ fn Trainer.reply(edit self, reply: Str, today: Int = 0) -> Outcome {
   outcome
 }
 
-// Gets all that's left right, and returns the answers in the order that they were asked for.
+// Gets all that's left right, and returns the answers in the order that they were asked for. A
+// comparison is in brackets.
 fn Trainer.finish(edit self, today: Int = 0) -> Text {
   var seen = List<Text>()
-  while copy @stage is :asking(question) {
-    expect @reply(question.card.answer, today) is :right(_)
-    seen.push(question.card.answer)
+  loop {
+    match copy @stage {
+      :asking(question) => {
+        expect @reply(question.card.answer, today) is :right(_)
+        seen.push(question.card.answer)
+      }
+      :comparing(pair) => {
+        @advance(day(today))
+        seen.push("[{pair.first.answer} {pair.second.answer}]")
+      }
+      :finished => return seen.join(" ")
+      :in_doubt(_, _) | :answered(_, _) => panic("a reply is still on the screen")
+    }
   }
-
-  expect @stage is :finished
-  seen.join(" ")
 }
 
 test "new cards come in the deck's order, and then not until they're due" {
@@ -101,4 +109,42 @@ test "an answer that several cards have links just one: a linked one, or else a 
   trainer.progress.record_mix_up(Card("seat", "asiento").id, Card("bench", "banco").id, day(0))
   _ = trainer.reply("banco")
   expect trainer.links() == ["seat/bench"]
+}
+
+const pets = "dog = perro\nfish = pez\ncat = gato"
+
+test "a contrast round follows a mix-up, and stands in for both cards' reviews" {
+  var trainer = sitting(pets)
+  _ = trainer.reply("gato")
+  var restarted = trainer.on_day(0)
+  expect restarted.finish() == "[perro gato] perro gato pez"
+  expect trainer.finish() == "[perro gato] perro gato pez"
+  expect trainer.links() == ["dog/cat"] and trainer.on_day(0).stage is :finished
+}
+
+test "on a later day the pair is asked before it's shown, and that closes the confusion" {
+  var trainer = sitting(pets)
+  _ = trainer.reply("gato")
+  _ = trainer.finish()
+
+  trainer = trainer.on_day(1)
+  expect trainer.reply("perro", 1) == :right([])
+  expect trainer.reply("gato", 1)
+    == :right([Pair { first: Card("dog", "perro"), second: Card("cat", "gato") }])
+  expect trainer.finish(1) == "[perro gato] pez" and trainer.links().is_empty()
+}
+
+test "a mix-up within a round starts the round again, once" {
+  var trainer = sitting(pets)
+  _ = trainer.reply("gato")
+  trainer.advance(day(0))
+  _ = trainer.reply("gato")
+  expect trainer.finish() == "[perro gato] perro gato pez"
+}
+
+test "a confusion waits while one of its cards is out of the deck" {
+  var trainer = sitting(pets)
+  _ = trainer.reply("gato")
+  var without_cat = Trainer(Deck.parse("dog = perro"), trainer.progress, day(0))
+  expect without_cat.finish() == "perro" and without_cat.links() == ["dog/cat"]
 }

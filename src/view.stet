@@ -2,11 +2,12 @@
 import time { Date }
 import extra/term_ui as ui
 import extra/tui { Run, Style }
-import ./deck { Card, Deck }
+import ./deck { Card, Deck, Pair }
 import ./trainer { Attempt, Outcome, Question, Trainer }
 
 const strong = Style { bold: true }
 const muted = Style { dim: true }
+const heading = Style { color: :magenta, bold: true }
 const good = Style { color: :green, bold: true }
 const doubtful = Style { color: :yellow, bold: true }
 const bad = Style { color: :red, bold: true }
@@ -53,6 +54,10 @@ fn show_stage(edit app: App, today: Date) {
       show_feedback(app.trainer.deck, attempt, outcome)
       if ui.is_pressed(:enter, help: "continue") { app.trainer.advance(today) }
     }
+    :comparing(pair) => {
+      show_comparison(pair)
+      if ui.is_pressed(:enter, help: "continue") { app.trainer.advance(today) }
+    }
     :finished => {
       ui.text("Nothing more is due today.", style: good)
       if ui.is_pressed(:enter) { app.trainer.advance(today) }
@@ -61,7 +66,44 @@ fn show_stage(edit app: App, today: Date) {
 }
 
 fn show_question(question: Question) {
-  ui.panel("Prompt", padding: (1, 0), () => ui.text(question.card.prompt, style: strong))
+  pair = question.round else return ui.panel(
+    "Prompt",
+    padding: (1, 0),
+    () => ui.text(question.card.prompt, style: strong),
+  )
+
+  ui.label("Contrast round", style: heading)
+  ui.row(
+    gap: 1,
+    () => for card in [pair.first, pair.second] {
+      (title, style) = if card.id == question.card.id {
+        ("Prompt", strong)
+      } else {
+        ("Not to be confused with", muted)
+      }
+
+      ui.panel(
+        title,
+        width: :fill,
+        padding: (1, 0),
+        border_style: style,
+        () => ui.text(card.prompt, style: style),
+      )
+    },
+  )
+}
+
+fn show_comparison(pair: Pair) {
+  ui.label("Contrast round: see how they differ", style: heading)
+  ui.row(
+    gap: 1,
+    () => for card in [pair.first, pair.second] {
+      ui.panel("", width: :fill, gap: 1, padding: (1, 1), () => {
+        ui.text(card.prompt, align: :center)
+        ui.text(card.answer, style: strong, align: :center)
+      })
+    },
+  )
 }
 
 fn read_reply(edit app: App, today: Date) {

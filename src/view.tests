@@ -61,3 +61,16 @@ test "a look-alike waits for t or m" {
   expect rig.press(key).contains(expected)
     and rig.app.trainer.progress.confusions.size == link_count
 }
+
+test "a contrast round shows the pair side by side, and then asks each with the answers hidden" {
+  var rig = Rig()
+  rows = rig.frame_after("gato\r\r").text()
+  expect rows.lines().any(row => row.contains("dog") and row.contains("cat"))
+  expect rows.lines().any(row => row.contains("perro") and row.contains("gato"))
+
+  asking = rig.press("\r")
+  expect asking.contains("Not to be confused with")
+    and not asking.contains("perro")
+    and not asking.contains("gato")
+  expect rig.press("perro\r\rgato\r").contains("Correct")
+}
