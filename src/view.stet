@@ -1,8 +1,10 @@
 // What the screen shows, and what each key does.
 import time { Date }
 import extra/term_ui as ui
-import extra/tui { Run, Style }
+import extra/tui { Color, Run, Style }
 import ./deck { Card, Deck, Pair }
+import ./differences { Piece }
+import ./spelling
 import ./trainer { Attempt, Outcome, Question, Trainer }
 
 const strong = Style { bold: true }
@@ -94,16 +96,26 @@ fn show_question(question: Question) {
 }
 
 fn show_comparison(pair: Pair) {
+  prompts = differences.by_word(pair.first.prompt, pair.second.prompt)
+  answers = differences.by_letter(pair.first.answer, pair.second.answer)
   ui.label("Contrast round: see how they differ", style: heading)
-  ui.row(
-    gap: 1,
-    () => for card in [pair.first, pair.second] {
-      ui.panel("", width: :fill, gap: 1, padding: (1, 1), () => {
-        ui.text(card.prompt, align: :center)
-        ui.text(card.answer, style: strong, align: :center)
-      })
-    },
-  )
+  ui.row(gap: 1, () => {
+    compared_card(prompts.0, answers.0, :cyan)
+    compared_card(prompts.1, answers.1, :yellow)
+  })
+}
+
+fn compared_card(prompt: [Piece], answer: [Piece], color: Color) {
+  ui.panel("", width: :fill, gap: 1, padding: (1, 1), border_style: Style { color }, () => {
+    ui.styled_text(highlighted(prompt, color), align: :center)
+    ui.styled_text(highlighted(answer, color), align: :center)
+  })
+}
+
+// The underline shows a difference where there's no color.
+fn highlighted(pieces: [Piece], color: Color) -> List<Run> {
+  mark = Style { color, bold: true, underline: true }
+  pieces.map(piece => Run { text: piece.text, style: if piece.differs { mark } else { Style {} } })
 }
 
 fn read_reply(edit app: App, today: Date) {
@@ -124,7 +136,7 @@ fn show_doubt(deck: Deck, attempt: Attempt, other: Card) {
     "? That's close, but it's also another card's answer. Was it a typo or a mix-up?",
     style: doubtful,
   )
-  show_answers(deck, attempt, other)
+  show_answers(deck, attempt, other, is_close: true)
 }
 
 fn show_feedback(deck: Deck, attempt: Attempt, outcome: Outcome) {
@@ -136,7 +148,12 @@ fn show_feedback(deck: Deck, attempt: Attempt, outcome: Outcome) {
     :mix_up(_) => ui.text("⇄ That's another card's answer, so the two are now linked.", style: bad)
   }
 
-  show_answers(deck, attempt, if outcome is :mix_up(other) { other } else { none })
+  show_answers(
+    deck,
+    attempt,
+    if outcome is :mix_up(other) { other } else { none },
+    is_close: outcome is :typo,
+  )
   if outcome is :right(untangled) {
     for pair in untangled {
       ui.text("★ Untangled: {pair.first.answer} and {pair.second.answer}", style: good)
@@ -144,13 +161,23 @@ fn show_feedback(deck: Deck, attempt: Attempt, outcome: Outcome) {
   }
 }
 
-// `source` is the other card that has the reply as its answer, if there's one.
-fn show_answers(deck: Deck, attempt: Attempt, source: Card?) {
+// `source` is the other card that has the reply as its answer, if there's one. If the reply
+// `is_close`, the slip is highlighted.
+fn show_answers(deck: Deck, attempt: Attempt, source: Card?, is_close: Bool) {
   card = attempt.question.card
+  var typed: List<Run> = [Run { text: attempt.reply }]
+  var answer: List<Run> = [Run { text: card.answer, style: strong }]
+
+  // It may be close to one of the other answers instead.
+  if is_close and spelling.could_be_typo(spelling.key(attempt.reply), card.id.answer) {
+    (left, right) = differences.by_letter(attempt.reply, card.answer)
+    (typed, answer) = (highlighted(left, :yellow), highlighted(right, :green))
+  }
+
   ui.column(() => {
-    if not attempt.reply.is_blank() { field("You typed", [Run { text: attempt.reply }]) }
+    if not attempt.reply.is_blank() { field("You typed", typed) }
     if source is some(other) { field("That's for", [Run { text: other.prompt }]) }
-    field("Answer", [Run { text: card.answer, style: strong }])
+    field("Answer", answer)
     others = deck.other_answers(card.id)
     if not others.is_empty() { field("Also right", [Run { text: others.join(", ") }]) }
   })

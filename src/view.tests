@@ -74,3 +74,17 @@ test "a contrast round shows the pair side by side, and then asks each with the 
     and not asking.contains("gato")
   expect rig.press("perro\r\rgato\r").contains("Correct")
 }
+
+fn underlined(frame: tui.Frame) -> List<Text> {
+  frame.runs().flat_map(row => row.filter(run => run.style.underline).map(run => run.text))
+}
+
+test "a comparison highlights the words and letters that differ" {
+  var rig = Rig("to sit down = sentarse\nto feel down = sentirse")
+  expect underlined(rig.frame_after("sentirse\rm\r")) == ["sit", "feel", "a", "i"]
+}
+
+test "a typo's slip is highlighted" {
+  var rig = Rig()
+  expect underlined(rig.frame_after("perto\r")) == ["t", "r"]
+}
