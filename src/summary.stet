@@ -40,6 +40,8 @@ pub fn Summary.new(deck: Deck, progress: Progress, today: Date) -> Summary {
   Summary { clusters: find_clusters(deck, links), days, new_cards }
 }
 
+pub fn Summary.has_work_today(self) -> Bool { @new_cards > 0 or @days[0] != Day {} }
+
 // The cluster with the most mix-ups comes first.
 fn find_clusters(deck: Deck, links: [Confusion]) -> List<Cluster> {
   var right_days = Map<CardId, Int>()

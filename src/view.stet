@@ -5,16 +5,20 @@ import extra/tui { Color, Run, Style }
 import ./deck { Card, Deck, Pair }
 import ./differences { Piece }
 import ./spelling
+import ./styles { bad, doubtful, good, heading, muted, strong }
+import ./summary { Summary }
+import ./summary_view
 import ./trainer { Attempt, Outcome, Question, Trainer }
 
-const strong = Style { bold: true }
-const muted = Style { dim: true }
-const heading = Style { color: :magenta, bold: true }
-const good = Style { color: :green, bold: true }
-const doubtful = Style { color: :yellow, bold: true }
-const bad = Style { color: :red, bold: true }
+// An idle screen is redrawn this often, so that it notices a new day.
+const date_check_interval = 1m
 
-pub type App { pub readonly trainer: Trainer, pub warning: Text? = none, typed: Text = "" }
+pub type App {
+  pub readonly trainer: Trainer,
+  pub warning: Text? = none,
+  typed: Text = "",
+  is_summary_open: Bool = false,
+}
 
 pub fn App.new(take trainer: Trainer) -> App { App { trainer } }
 
@@ -27,13 +31,38 @@ pub fn show(edit app: App, today: Date) {
   })
 
   ui.separator()
-  ui.column(height: :fill, gap: 1, padding: (2, 1), () => show_stage(edit app, today))
+  if app.is_summary_open or app.trainer.stage is :finished {
+    show_summary(edit app, today)
+  } else {
+    ui.column(height: :fill, gap: 1, padding: (2, 1), () => show_stage(edit app, today))
+  }
+
+  if app.trainer.stage is not :finished
+      and ui.is_pressed(:tab, help: if app.is_summary_open { "back" } else { "summary" }) {
+    app.is_summary_open = not app.is_summary_open
+  }
+
   if app.warning is some(warning) {
     ui.row(padding: (1, 0), () => ui.text(warning, style: bad, width: :fill))
   }
 
   if ui.is_pressed(:escape, help: "quit") { ui.quit() }
   ui.row(padding: (1, 0), () => ui.key_help())
+}
+
+fn show_summary(edit app: App, today: Date) {
+  _ = ui.every("date", date_check_interval)
+  overview = Summary(app.trainer.deck, app.trainer.progress, today)
+  if app.trainer.stage is :finished {
+    if overview.has_work_today() {
+      ui.label(" More is due now.", style: doubtful)
+      if ui.is_pressed(:enter, help: "practice") { app.trainer.advance(today) }
+    } else {
+      ui.label(" Nothing more is due today.", style: good)
+    }
+  }
+
+  summary_view.show(overview, today)
 }
 
 fn show_stage(edit app: App, today: Date) {
@@ -60,10 +89,7 @@ fn show_stage(edit app: App, today: Date) {
       show_comparison(pair)
       if ui.is_pressed(:enter, help: "continue") { app.trainer.advance(today) }
     }
-    :finished => {
-      ui.text("Nothing more is due today.", style: good)
-      if ui.is_pressed(:enter) { app.trainer.advance(today) }
-    }
+    :finished => panic("a finished sitting shows the summary")
   }
 }
 

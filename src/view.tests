@@ -88,3 +88,35 @@ test "a typo's slip is highlighted" {
   var rig = Rig()
   expect underlined(rig.frame_after("perto\r")) == ["t", "r"]
 }
+
+test "Tab shows the summary, and goes back to a reply that's half typed" {
+  var rig = Rig()
+  overview = rig.press("gato\r\r\rperro\r\rga\t")
+  expect overview.contains("2 cards, 1 mix-up")
+    and overview.contains("○○ gato cat")
+    and overview.contains("●○ perro dog")
+  expect overview.contains("apart from 6 new cards")
+    and overview.contains("Today 0 1 contrast round")
+  expect overview.contains("Tomorrow 1 ■■■■■■■■■■■■ dog") and overview.contains("Wed 13 Jan 0")
+  expect rig.press("\tto\r").contains("Correct You typed gato")
+}
+
+test "a sitting ends on the summary, which offers more when the date changes" {
+  var rig = Rig("dog = perro")
+  done = rig.press("perro\r\r\r")
+  expect done.contains("Nothing more is due today") and done.contains("Nothing is tangled")
+
+  rig.today = 1
+  expect rig.press("").contains("More is due now")
+  expect rig.press("\rperro\r").contains("Correct")
+}
+
+test "no keys make it panic, on a screen of any size" (choices: List<u8>, columns: u8, rows: u8) {
+  keys = ["\r", "\t", "t", "m", "perro\r", "pero\r", "gato\r", "gaot\r", "\x1b[B", "犬"]
+  var rig = Rig("dog = perro\ncat = gato\nbut = pero")
+  rig.session.resize((columns % 100, rows % 30))
+  for choice in choices.first_items(40) {
+    if choice % 7 == 6 { rig.today += 1 }
+    _ = rig.frame_after(keys[choice % keys.size])
+  }
+}

@@ -1,0 +1,93 @@
+// The summary's screen.
+import time { Date }
+import zone
+import extra/term_ui as ui
+import extra/tui { Style }
+import ./styles { doubtful, good, muted, strong }
+import ./summary { Cluster, Day, Summary }
+
+const bar_columns = 12
+
+// More than would fit on a row.
+const prompts_per_day = 50
+
+pub fn show(overview: Summary, today: Date) {
+  ui.panel(
+    "Tangled cards (● is a day answered right, and each needs two)",
+    height: :fill,
+    padding: (1, 0),
+    () => {
+      if overview.clusters.is_empty() { return ui.text("Nothing is tangled.", style: muted) }
+      ui.scroll_list("clusters", overview.clusters.size, at => show_cluster(overview.clusters[at]))
+    },
+  )
+
+  title =
+    "Due in the coming week, apart from {overview.new_cards.with_noun("new card", "new cards")}"
+  ui.panel(
+    if overview.new_cards == 0 { "Due in the coming week" } else { title[..] },
+    height: :fit,
+    padding: (1, 0),
+    () => {
+      busiest = overview.days.map(day => day.reviews.size).max() else panic("a week has days")
+      for ahead, day in overview.days { show_day(day_name(today, ahead), day, busiest) }
+    },
+  )
+}
+
+fn show_cluster(cluster: Cluster) {
+  ui.column(() => {
+    ui.label(
+      "{cluster.cards.size} cards, {cluster.mix_ups.with_noun("mix-up", "mix-ups")}",
+      style: doubtful,
+    )
+    for tangled in cluster.cards {
+      ui.row(gap: 2, () => {
+        ui.label(
+          match tangled.right_days {
+            0 => "○○"
+            1 => "●○"
+            else => "●●"
+          },
+          style: good,
+          align: :right,
+          width: :fixed(4),
+        )
+        ui.label(tangled.card.answer, style: strong, width: :percent(35))
+        ui.label(tangled.card.prompt, width: :fill)
+      })
+    }
+  })
+}
+
+fn day_name(today: Date, ahead: Int) -> Text {
+  match ahead {
+    0 => "Today"
+    1 => "Tomorrow"
+    else => zone.format("%a %-d %b", today.start_of_day() + 24h * ahead)
+  }
+}
+
+fn show_day(name: Str, day: Day, busiest: Int) {
+  count = day.reviews.size
+  bar = if count == 0 { "" } else { "■".repeat((count * bar_columns).ceil_div(busiest)) }
+  ui.row(gap: 1, () => {
+    ui.label(name, width: :fixed(10))
+    ui.label(
+      count.with_commas(),
+      style: if count == 0 { muted } else { strong },
+      align: :right,
+      width: :fixed(max(busiest.with_commas().size, 3)),
+    )
+    ui.label(bar, style: Style { color: :cyan }, width: :fixed(bar_columns))
+    if day.rounds > 0 {
+      ui.label("{day.rounds.with_noun("contrast round", "contrast rounds")} ", style: doubtful)
+    }
+
+    ui.label(
+      day.reviews.first_items(prompts_per_day).map(card => card.prompt).join(" · "),
+      style: muted,
+      width: :fill,
+    )
+  })
+}
