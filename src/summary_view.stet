@@ -38,7 +38,7 @@ pub fn show(overview: Summary, today: Date) {
 fn show_cluster(cluster: Cluster) {
   ui.column(() => {
     ui.label(
-      "{cluster.cards.size} cards, {cluster.mix_ups.with_noun("mix-up", "mix-ups")}",
+      "{cluster.cards.size.with_commas()} cards, {cluster.mix_ups.with_noun("mix-up", "mix-ups")}",
       style: doubtful,
     )
     for tangled in cluster.cards {
