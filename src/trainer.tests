@@ -148,3 +148,78 @@ test "a confusion waits while one of its cards is out of the deck" {
   var without_cat = Trainer(Deck.parse("dog = perro"), trainer.progress, day(0))
   expect without_cat.finish() == "perro" and without_cat.links() == ["dog/cat"]
 }
+
+type Word = perro | pero | gato | minino | prero | lobo
+type Move = know_it | say(Word) | admit_mix_up(Word) | restart | next_day
+
+// What the spec makes of a reply to a card of the deck below, worked out by hand.
+table expected_kind(prompt: Str, reply: Word) -> Str {
+  "dog"          | :perro           => "right"
+  "but"          | :pero            => "right"
+  "cat"          | :gato or :minino => "right"
+  "dog" or "but" | :perro or :pero  => "doubt"
+  "dog" or "but" | :prero           => "typo"
+  _              | :prero or :lobo  => "wrong"
+  _              | _                => "mix-up"
+}
+
+// For each tangled pair of answers, the (answer, day) of each success since its latest mix-up.
+type Model = Map<List<Text>, Set<(Text, Int)>>
+
+fn answer_in_both(
+  edit trainer: Trainer,
+  edit model: Model,
+  card: Card,
+  word: Word,
+  admits: Bool,
+  today: Int,
+) {
+  kind = expected_kind(card.prompt, word)
+  trainer.submit(word.name, day(today))
+  expect (trainer.stage is :in_doubt(_, _)) == (kind == "doubt")
+  if kind == "doubt" { trainer.resolve_doubt(not admits, day(today)) }
+
+  if kind == "mix-up" or (kind == "doubt" and admits) {
+    pair: List<Text> = [card.answer, word.name]
+    model[pair.sorted()] = Set()
+  } else if kind == "right" {
+    for pair in model.keys() { model[pair].add((card.answer, today)) }
+    model.retain(
+      (pair, successes) => pair.any(answer => successes.count(each => each.0 == answer) < 2)
+    )
+  }
+}
+
+test "the open confusions are those of a plain model, and every sitting can be finished" (
+  moves: List<Move>,
+) {
+  var trainer = sitting("dog = perro\nbut = pero\ncat = gato\ncat = minino")
+  var model = Model()
+  var today = 0
+  for move in moves.first_items(80) {
+    while trainer.stage is :answered(_, _) | :comparing(_) { trainer.advance(day(today)) }
+    if move is :next_day { today += 1 }
+    if move is :next_day | :restart { trainer = trainer.on_day(today) }
+    :asking(Question { card, .. }) = copy trainer.stage else continue
+
+    word = match move {
+      :know_it => Word.from_name(card.answer) else panic("each answer is a Word")
+      :say(said) | :admit_mix_up(said) => said
+      :restart | :next_day => continue
+    }
+
+    answer_in_both(edit trainer, edit model, card, word, move is :admit_mix_up(_), today)
+    open = trainer.progress.confusions.map(
+      link => [link.first.card.answer, link.second.card.answer].sorted()
+    )
+    expect open.sorted() == model.keys().sorted()
+  }
+
+  // Two days of right answers untangle everything.
+  for later in [today, today + 1] {
+    trainer = trainer.on_day(later)
+    _ = trainer.finish(later)
+  }
+
+  expect trainer.links().is_empty()
+}
