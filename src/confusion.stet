@@ -55,6 +55,9 @@ pub fn Confusion.joins(self, one: CardId, another: CardId) -> Bool {
 }
 
 pub fn Confusion.after_success(self, card: CardId, today: Date) -> Confusion {
+  claim result.first == @first.after_success(card, today)
+  claim result.second == @second.after_success(card, today)
+
   Confusion {
     ..self,
     first: @first.after_success(card, today),

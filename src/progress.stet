@@ -18,11 +18,15 @@ pub fn Progress.new() -> Progress { Progress {} }
 
 // A new card is due too.
 pub fn Progress.is_due(self, card: CardId, today: Date) -> Bool {
+  claim result == (not @schedules.has(card) or @schedules[card].days_left(today) == 0)
+
   schedule = @schedules.get(card) else return true
   schedule.days_left(today) == 0
 }
 
 pub fn Progress.are_linked(self, one: CardId, another: CardId) -> Bool {
+  claim result == any link in @confusions { link.joins(one, another) }
+
   @confusions.any(link => link.joins(one, another))
 }
 
@@ -51,6 +55,10 @@ pub fn Progress.record_success(edit self, card: CardId, today: Date) -> List<Con
   }
 
   claim not @is_due(card, today)
+  claim if (old @schedules).get(card) is some(earlier) {
+    @schedules.get(card) == earlier.after_success(today)
+  }
+
   claim every other: CardId {
     other == card or @schedules.get(other) == (old @schedules).get(other)
   }

@@ -74,6 +74,8 @@ fn is_within_one_slip(typed: [Char], meant: [Char]) -> Bool {
 // Whether someone who meant the key `meant` could have typed the key `typed`, by one slip or by
 // getting only accents wrong.
 pub fn could_be_typo(typed: Str, meant: Str) -> Bool {
+  claim if is_within_one_slip(typed.char_list(), meant.char_list()) { result }
+
   is_within_one_slip(typed.char_list(), meant.char_list())
     or text_search.fold(typed) == text_search.fold(meant)
 }

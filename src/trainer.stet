@@ -23,8 +23,8 @@ pub type Stage =
 // How many other steps come before a missed question is asked again.
 const steps_before_retry = 3
 
-// `queue` holds the stages that come after this one. `progress` only changes when `reply_count`
-// does.
+// `queue` holds the stages that come after this one. A caller saves `progress` when `reply_count`
+// has changed.
 pub type Trainer {
   pub readonly deck: Deck,
   pub readonly progress: Progress,
@@ -32,6 +32,9 @@ pub type Trainer {
   pub readonly reply_count: Size = 0,
   queue: List<Stage> = [],
 }
+  claim every method {
+    identical(@progress, old @progress) or @reply_count > old @reply_count
+  }
 
 pub fn Trainer.new(take deck: Deck, take progress: Progress, today: Date) -> Trainer {
   var trainer = Trainer { deck, progress }
