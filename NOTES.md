@@ -12,3 +12,19 @@
 4. A confusion stays open until I've got each of its cards right on two different days, and then it closes.
 5. Each review that I get right puts the next one further off, and a card that I miss comes back today.
 6. My progress is never lost or overwritten without my being told.
+
+## Other rules
+- A typo is one slip, or a reply that differs only in accents. If the answer has fewer than three characters, such a reply is a miss, unless it's another card's answer, when the trainer still asks.
+- Only an exact match with another card's answer makes a link. A misspelling of that answer is a plain miss.
+- If several other cards have the reply as their answer, one is linked: one that's linked already, or else one that has been answered before, or else the first in the deck.
+- A mix-up is a miss for the card that was asked. The other card's spacing isn't reset, and it's linked even if it has never been asked.
+- Quitting at "typo or mix-up?" records nothing for that reply.
+- Any right answer counts toward closing a confusion, even one just after the answer was shown. A plain miss takes no day away.
+- A contrast round shows the pair and then asks both cards. It comes back each day until the confusion closes, and on those days it asks first and shows the pair last.
+- A sitting has the contrast rounds, then the reviews with the most overdue first, and then all the new cards in the deck's order. A miss or a typo is asked again three steps later.
+- A day is a calendar date in the local time zone. A review that's dated more than a day in the future, as by a wrong clock, is due now.
+- The coming week is today, with all that's overdue, and the next seven days. Each card counts once, on its next review.
+- Cards that differ only in case or spacing are one card. Invisible marks and the shape of an apostrophe don't count either.
+- A card's history follows its prompt and answer, in any deck. Editing either makes a new card. History for cards that aren't in the deck is kept, but isn't shown.
+- A deck with a bad line or no cards is refused, and so is a progress file that can't be read, which is left as it is. After a failed save, practice goes on with a warning while the save is retried.
+- The exit code is 0 after Esc, 130 after Ctrl-C, 2 for a wrong command line and 1 for any other failure, including answers that were never saved.
