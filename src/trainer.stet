@@ -165,6 +165,8 @@ pub fn Trainer.resolve_doubt(edit self, was_typo: Bool, today: Date) {
 }
 
 fn Trainer.accept(edit self, attempt: Attempt, today: Date) {
+  claim has_no_new_link(old @progress, @progress)
+
   card = attempt.question.card.id
   closed = @progress.record_success(card, today)
   @queue.retain(stage => not stage.is_review_of(card))
@@ -186,6 +188,8 @@ fn Trainer.reject(edit self, attempt: Attempt, today: Date) {
 }
 
 fn Trainer.link(edit self, attempt: Attempt, other: Card, today: Date) {
+  claim @has_just_linked(attempt.question.card, other)
+
   (asked, given) = (attempt.question.card.id, other.id)
   @progress.record_mix_up(asked, given, today)
 
