@@ -35,8 +35,16 @@ spec fn is_swapped_at(typed: [Char], meant: [Char], at: Int) -> Bool {
     and every i in 0..meant.size { i == at or i == at + 1 or typed[i] == meant[i] }
 }
 
-// Whether `typed` is `meant` with at most one slip of the fingers: a character that's wrong, extra
-// or missing, or two neighbors that are swapped.
+// A slip of the fingers is a character that's wrong, extra or missing, or two neighbors that are
+// swapped.
+spec fn has_slip_at(typed: [Char], meant: [Char], at: Int) -> Bool {
+  differs_only_at(typed, meant, at)
+    or has_extra_at(typed, meant, at)
+    or has_extra_at(meant, typed, at)
+    or is_swapped_at(typed, meant, at)
+}
+
+// Whether `typed` is `meant` with at most one slip.
 fn is_within_one_slip(typed: [Char], meant: [Char]) -> Bool {
   // No slip is overlooked, wherever it is.
   claim every place: Int {
@@ -53,6 +61,11 @@ fn is_within_one_slip(typed: [Char], meant: [Char]) -> Bool {
 
   claim every place: Int {
     if is_swapped_at(typed, meant, place) { result }
+  }
+
+  // Nothing else passes for one.
+  claim if result {
+    any place: Int { has_slip_at(typed, meant, place) }
   }
 
   var at = 0
@@ -74,7 +87,9 @@ fn is_within_one_slip(typed: [Char], meant: [Char]) -> Bool {
 // Whether someone who meant the key `meant` could have typed the key `typed`, by one slip or by
 // getting only accents wrong.
 pub fn could_be_typo(typed: Str, meant: Str) -> Bool {
-  claim if is_within_one_slip(typed.char_list(), meant.char_list()) { result }
+  claim result
+    == ((any place: Int { has_slip_at(typed.char_list(), meant.char_list(), place) })
+      or text_search.fold(typed) == text_search.fold(meant))
 
   is_within_one_slip(typed.char_list(), meant.char_list())
     or text_search.fold(typed) == text_search.fold(meant)

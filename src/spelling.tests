@@ -53,3 +53,33 @@ test "every short word is a typo of just those that one slip makes of it" {
     }
   }
 }
+
+test "accents are forgiven in any number, but not on top of a slip" {
+  // Here c stands for á.
+  words = words_up_to(4)
+  for meant in words {
+    expected = slips(meant.char_list())
+    for typed in words {
+      is_only_accents = typed.replace("c", "a") == meant.replace("c", "a")
+      expect could_be_typo(typed.replace("c", "á"), meant.replace("c", "á"))
+        == (is_only_accents or expected.has(typed.char_list()))
+    }
+  }
+}
+
+test "other alphabets' accents are forgiven too, and so is a letter that's spelled out" {
+  (typed, meant) = each(
+    ("lodz", "Łódź"),
+    ("tieng viet", "tiếng Việt"),
+    ("ημερα", "ἡμέρᾳ"),
+    ("كتب", "كَتَبَ"),
+    ("strasse", "Straße"),
+    ("oeuf", "œuf"),
+  )
+  expect could_be_typo(key(typed), key(meant))
+}
+
+test "vowel signs and voicing marks aren't accents" {
+  expect not could_be_typo(key("कुतुब"), key("किताब"))
+  expect not could_be_typo(key("ばば"), key("はは"))
+}
