@@ -26,9 +26,26 @@ pub fn judge(deck: Deck, asked: CardId, reply: Str) -> Verdict {
       }
     })
 
-  // The learner is only asked about a reply that's on some card.
-  claim if result is :look_alike {
-    any id, _ in deck.cards { id.answer == reply }
+  // The learner is asked exactly when it's both another card's answer and a possible typo.
+  claim (result is :look_alike)
+    == (result is not :right
+      and (any id, _ in deck.cards { id.answer == reply })
+      and any id, _ in deck.cards {
+        id.prompt == asked.prompt and spelling.could_be_typo(reply, id.answer)
+      })
+
+  // It's forgiven unasked exactly when it's on no card, and is a typo of an accepted answer of
+  // three or more characters. Whatever is left is wrong.
+  claim (result is :typo)
+    == ((every id, _ in deck.cards { id.answer != reply }) and any id, _ in deck.cards {
+      id.prompt == asked.prompt
+        and id.answer.char_count() >= 3
+        and spelling.could_be_typo(reply, id.answer)
+    })
+
+  // Another card's answer never goes unnoticed.
+  claim if result is :typo | :wrong {
+    every id, _ in deck.cards { id.answer != reply }
   }
 
   if deck.cards.any((id, _) => id.prompt == asked.prompt and id.answer == reply) { return :right }

@@ -7,6 +7,7 @@ const cards = """
   expensive = caro
   of = de
   himself = se
+  sun = sol
   """
 
 fn verdict(prompt: Str, reply: Str) -> Verdict {
@@ -35,4 +36,12 @@ test "a typo that spells another card's answer isn't a mix-up, however short it 
 test "anything else is wrong, even a typo of another card's answer" {
   expect verdict("dog", each("", "lobo", "gaot", "cat")) == :wrong
   expect verdict("of", "da") == :wrong
+}
+
+test "three characters are enough for a typo, however many bytes they take" {
+  expect verdict("sun", each("sal", "so")) == :typo
+
+  (answer, reply, expected) = each(("ñu", "nu", Verdict.wrong), ("ñus", "nus", Verdict.typo))
+  gnus = Deck.parse("gnu = {answer}")
+  expect judge(gnus, gnus.cards.keys()[0], reply) == expected
 }
