@@ -37,63 +37,127 @@ spec fn has_two_days(side: Side, card: CardId, today: Date) -> Bool {
   }
 }
 
-// Returns the confusions that this closes.
-pub fn Progress.record_success(edit self, card: CardId, today: Date) -> List<Confusion> {
+proof fn settles_on_second_day(side: Side, after: Side, card: CardId, today: Date) {
+  require every date: Date {
+    after.right_on.has(date) == (side.right_on.has(date) or (card == side.card and date == today))
+  }
+
+  claim after.is_settled() == has_two_days(side, card, today)
+}
+
+spec fn is_untangled_by(link: Confusion, card: CardId, today: Date) -> Bool {
+  has_two_days(link.first, card, today) and has_two_days(link.second, card, today)
+}
+
+spec fn keeps_other_schedules(before: Progress, after: Progress, card: CardId) -> Bool {
+  every other: CardId {
+    other == card or after.schedules.get(other) == before.schedules.get(other)
+  }
+}
+
+// The card's spacing starts again, so it's due today, and no other card's changes.
+spec fn restarts_spacing(before: Progress, after: Progress, card: CardId, today: Date) -> Bool {
+  after.schedules.get(card) == Schedule { reviewed: today, gap: 0 }
+    and after.is_due(card, today)
+    and keeps_other_schedules(before, after, card)
+}
+
+// What a right answer does to a learner's progress.
+pub spec fn is_success(before: Progress, after: Progress, card: CardId, today: Date) -> Bool {
+  opaque
+
   // A confusion stays open until each of its cards has been right on two different days.
-  claim every link in old @confusions {
-    (has_two_days(link.first, card, today) and has_two_days(link.second, card, today))
-      or @confusions.has(link.after_success(card, today))
+  stay_open = every link in before.confusions {
+    is_untangled_by(link, card, today) or after.confusions.has(link.after_success(card, today))
   }
 
   // Then it closes, and no other appears.
-  claim every link in @confusions {
-    any earlier in old @confusions {
-      link == earlier.after_success(card, today)
-        and not (has_two_days(earlier.first, card, today)
-          and has_two_days(earlier.second, card, today))
+  others_close = every link in after.confusions {
+    any earlier in before.confusions {
+      link == earlier.after_success(card, today) and not is_untangled_by(earlier, card, today)
     }
   }
 
-  claim not @is_due(card, today)
-  claim if (old @schedules).get(card) is some(earlier) {
-    @schedules.get(card) == earlier.after_success(today)
+  // A new card comes back the next day.
+  schedule = if before.schedules.get(card) is some(earlier) {
+    earlier.after_success(today)
+  } else {
+    Schedule { reviewed: today, gap: 1 }
   }
 
-  claim every other: CardId {
-    other == card or @schedules.get(other) == (old @schedules).get(other)
+  stay_open
+    and others_close
+    and after.schedules.get(card) == schedule
+    and not after.is_due(card, today)
+    and keeps_other_schedules(before, after, card)
+}
+
+// A plain miss leaves every confusion as it was.
+pub spec fn is_miss(before: Progress, after: Progress, card: CardId, today: Date) -> Bool {
+  restarts_spacing(before, after, card, today) and after.confusions == before.confusions
+}
+
+// A mix-up is a miss of `asked` alone, and links the two cards.
+pub spec fn is_mix_up(
+  before: Progress,
+  after: Progress,
+  asked: CardId,
+  given: CardId,
+  today: Date,
+) -> Bool {
+  opaque
+
+  // Earlier successes with this pair no longer count, and no other pair is linked.
+  starts_afresh = every link in after.confusions {
+    if link.joins(asked, given) {
+      link.first.right_on.is_empty()
+        and link.second.right_on.is_empty()
+        and link.mixed_up_on == today
+    } else {
+      before.confusions.has(link)
+    }
   }
+
+  others_stay = every link in before.confusions {
+    link.joins(asked, given) or after.confusions.has(link)
+  }
+
+  restarts_spacing(before, after, asked, today)
+    and after.confusions.count(link => link.joins(asked, given)) == 1
+    and after.are_linked(asked, given)
+    and starts_afresh
+    and others_stay
+}
+
+// Returns the confusions that this closes.
+pub fn Progress.record_success(edit self, card: CardId, today: Date) -> List<Confusion> {
+  claim is_success(old self, self, card, today)
 
   edit schedule = @schedules.get_or_insert(card, Schedule.starting(today))
   schedule = schedule.after_success(today)
 
   updated = @confusions.map(link => link.after_success(card, today))
+  prove every at, link in @confusions {
+    updated[at].is_open() == not is_untangled_by(link, card, today)
+  } by {
+    settles_on_second_day(link.first, updated[at].first, card, today)
+    settles_on_second_day(link.second, updated[at].second, card, today)
+  }
+
   @confusions = updated.filter(link => link.is_open())
   updated.filter(link => not link.is_open())
 }
 
 pub fn Progress.record_miss(edit self, card: CardId, today: Date) {
-  claim @is_due(card, today) and @confusions == old @confusions
-  claim every other: CardId {
-    other == card or @schedules.get(other) == (old @schedules).get(other)
-  }
+  claim is_miss(old self, self, card, today)
 
   @schedules[card] = Schedule.starting(today)
 }
 
-// The learner gave `given`'s answer when `asked` was asked. That's a miss of `asked` alone.
+// The learner gave `given`'s answer when `asked` was asked.
 pub fn Progress.record_mix_up(edit self, asked: CardId, given: CardId, today: Date) {
-  claim @is_due(asked, today) and @are_linked(asked, given)
-
-  // Earlier successes with this pair no longer count, and other pairs are left alone.
-  claim every link in @confusions {
-    if link.joins(asked, given) {
-      link.first.right_on.is_empty() and link.second.right_on.is_empty()
-    } else {
-      (old @confusions).has(link)
-    }
-  }
-
-  claim every link in old @confusions { link.joins(asked, given) or @confusions.has(link) }
+  claim is_mix_up(old self, self, asked, given, today)
+  claim @are_linked(asked, given)
 
   @record_miss(asked, today)
   times = (@confusions.first_where(link => link.joins(asked, given))?.times else 0) + 1

@@ -18,7 +18,11 @@ fn Schedule.is_misdated(self, today: Date) -> Bool { days_between(today, @review
 // Returns 0 if the card is due or overdue.
 pub fn Schedule.days_left(self, today: Date) -> Int {
   claim 0 <= result <= @gap + 1
-  claim if @reviewed <= today { result == max(@gap - days_between(@reviewed, today), 0) }
+  claim if days_between(today, @reviewed) <= 1 {
+    result == max(@gap - days_between(@reviewed, today), 0)
+  } else {
+    result == 0
+  }
 
   if @is_misdated(today) { return 0 }
   max(@gap - days_between(@reviewed, today), 0)
@@ -28,7 +32,12 @@ pub fn Schedule.after_success(self, today: Date) -> Schedule {
   // A review that was due puts the next one further off.
   claim if days_between(@reviewed, today) >= @gap { result.reviewed == today and result.gap > @gap }
 
-  // Practice before then changes nothing, so cramming can't put a card off.
+  // One that a wrong clock dated in the future keeps the gap that it had earned, and no more.
+  claim if days_between(today, @reviewed) > 1 {
+    result.reviewed == today and result.gap == max(@gap, 1)
+  }
+
+  // Early practice changes nothing, so cramming can't put a card off.
   claim if @days_left(today) > 0 { result == self }
 
   // Whatever the dates, a success never shortens the gap, or leaves the card due.

@@ -3,7 +3,7 @@
 import time { Date }
 import ./deck { Card, CardId, Deck, Pair }
 import ./grading { judge }
-import ./progress { Progress }
+import ./progress { Progress, is_miss, is_mix_up, is_success }
 import ./spelling
 
 // `round` is none for an ordinary review.
@@ -110,10 +110,6 @@ fn Trainer.likeliest_source(self, asked: CardId, reply: Str) -> Card {
   ) else panic("the verdict says that a card has this answer")
 }
 
-spec fn has_no_new_link(before: Progress, after: Progress) -> Bool {
-  every link in after.confusions { before.are_linked(link.first.card, link.second.card) }
-}
-
 // The two cards are linked, and a contrast round for them comes next.
 spec fn Trainer.has_just_linked(self, asked: Card, other: Card) -> Bool {
   @progress.are_linked(asked.id, other.id)
@@ -131,11 +127,17 @@ pub fn Trainer.submit(edit self, reply: Str, today: Date) {
   require @stage is :asking(_)
   claim if old @stage is :asking(Question { card, .. }) {
     match judge(old @deck, card.id, spelling.key(reply)) {
-      :right => @stage is :answered(_, :right(_)) and has_no_new_link(old @progress, @progress)
-      :typo | :look_alike => identical(@progress, old @progress)
-      :wrong => @progress.is_due(card.id, today) and has_no_new_link(old @progress, @progress)
+      :right =>
+        @stage is :answered(_, :right(_)) and is_success(old @progress, @progress, card.id, today)
+      :typo => @stage is :answered(_, :typo) and identical(@progress, old @progress)
+      :look_alike => @stage is :in_doubt(attempt, other)
+        and attempt.question.card == card
+        and other.id.answer == spelling.key(reply)
+        and identical(@progress, old @progress)
+      :wrong => @stage is :answered(_, :wrong) and is_miss(old @progress, @progress, card.id, today)
       :mix_up => @stage is :answered(_, :mix_up(other))
         and other.id.answer == spelling.key(reply)
+        and is_mix_up(old @progress, @progress, card.id, other.id, today)
         and @has_just_linked(card, other)
     }
   }
@@ -155,9 +157,14 @@ pub fn Trainer.submit(edit self, reply: Str, today: Date) {
 // Takes the learner's word for what a look-alike was.
 pub fn Trainer.resolve_doubt(edit self, was_typo: Bool, today: Date) {
   require @stage is :in_doubt(_, _)
-  claim if was_typo { identical(@progress, old @progress) }
+  claim if was_typo {
+    @stage is :answered(_, :typo) and identical(@progress, old @progress)
+  }
+
   claim if not was_typo and old @stage is :in_doubt(attempt, other) {
-    @has_just_linked(attempt.question.card, other)
+    @stage == :answered(attempt, :mix_up(other))
+      and is_mix_up(old @progress, @progress, attempt.question.card.id, other.id, today)
+      and @has_just_linked(attempt.question.card, other)
   }
 
   :in_doubt(attempt, other) = copy @stage else panic("there's no doubt to resolve")
@@ -165,7 +172,7 @@ pub fn Trainer.resolve_doubt(edit self, was_typo: Bool, today: Date) {
 }
 
 fn Trainer.accept(edit self, attempt: Attempt, today: Date) {
-  claim has_no_new_link(old @progress, @progress)
+  claim is_success(old @progress, @progress, attempt.question.card.id, today)
 
   card = attempt.question.card.id
   closed = @progress.record_success(card, today)
@@ -188,6 +195,7 @@ fn Trainer.reject(edit self, attempt: Attempt, today: Date) {
 }
 
 fn Trainer.link(edit self, attempt: Attempt, other: Card, today: Date) {
+  claim is_mix_up(old @progress, @progress, attempt.question.card.id, other.id, today)
   claim @has_just_linked(attempt.question.card, other)
 
   (asked, given) = (attempt.question.card.id, other.id)
