@@ -42,6 +42,11 @@ pub fn Confusion.needs_round(self, today: Date) -> Bool {
     result
   }
 
+  // It doesn't need one once it's closed, or both its cards have been right today.
+  claim if result {
+    @is_open() and not (@first.right_on.has(today) and @second.right_on.has(today))
+  }
+
   @first.can_use_success(today) or @second.can_use_success(today)
 }
 

@@ -18,7 +18,13 @@ pub data Pair { first: Card, second: Card }
 pub fn Pair.has(self, card: CardId) -> Bool { @first.id == card or @second.id == card }
 
 // The cards are in the file's order.
-pub data Deck { cards: Map<CardId, Card> }
+pub type Deck { pub readonly cards: Map<CardId, Card> }
+  // Each card is filed under its own id, which is how its two sides are spelled.
+  claim every id, card in @cards {
+    card.id == id
+      and id.prompt == spelling.key(card.prompt)
+      and id.answer == spelling.key(card.answer)
+  }
 
 // Returns none unless the deck has both cards.
 pub fn Deck.pair(self, first: CardId, second: CardId) -> Pair? {

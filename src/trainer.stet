@@ -1,6 +1,7 @@
 // A sitting: what's asked next, and what each reply does to the learner's progress. This module
 // knows nothing about the screen.
 import time { Date }
+import ./confusion { Confusion }
 import ./deck { Card, CardId, Deck, Pair }
 import ./grading { judge }
 import ./progress { Progress, is_miss, is_mix_up, is_success }
@@ -69,11 +70,61 @@ fn contrast_round(pair: Pair, is_fresh: Bool) -> List<Stage> {
   if is_fresh { [:comparing(pair), first, second] } else { [first, second, :comparing(pair)] }
 }
 
+spec fn asks(stages: [Stage], card: CardId) -> Bool {
+  any stage in stages { stage is :asking(question) and question.card.id == card }
+}
+
+// A confusion waits while one of its cards is out of the deck.
+spec fn is_round_due(link: Confusion, deck: Deck, today: Date) -> Bool {
+  link.needs_round(today) and deck.cards.has(link.first.card) and deck.cards.has(link.second.card)
+}
+
+spec fn is_pair_of(link: Confusion, pair: Pair) -> Bool {
+  pair.first.id == link.first.card and pair.second.id == link.second.card
+}
+
+// Whether this is the review of a card that's due, or part of a contrast round that is.
+spec fn Stage.is_due(self, deck: Deck, progress: Progress, today: Date) -> Bool {
+  if @round() is some(pair) {
+    any link in progress.confusions { is_round_due(link, deck, today) and is_pair_of(link, pair) }
+  } else {
+    self is :asking(question)
+      and deck.cards.has(question.card.id)
+      and progress.is_due(question.card.id, today)
+  }
+}
+
 // Contrast rounds come first, and stand in for their cards' reviews. Then come the other reviews,
 // the most overdue first, and then new cards.
 fn plan(deck: Deck, progress: Progress, today: Date) -> List<Stage> {
+  // All that's due is asked.
+  claim every id, _ in deck.cards {
+    if progress.is_due(id, today) { asks(result, id) }
+  }
+
+  claim every link in progress.confusions {
+    if is_round_due(link, deck, today) {
+      asks(result, link.first.card)
+        and asks(result, link.second.card)
+        and any stage in result { stage is :comparing(pair) and is_pair_of(link, pair) }
+    }
+  }
+
+  // Nothing else is.
+  claim every stage in result { stage.is_due(deck, progress, today) }
+
   var stages = List<Stage>(), in_rounds = Set<CardId>()
-  for link in progress.confusions {
+  for at, link in progress.confusions {
+    invariant every id in in_rounds { asks(stages, id) }
+    invariant every stage in stages { stage.is_due(deck, progress, today) }
+    invariant every done in progress.confusions[..at] {
+      if is_round_due(done, deck, today) {
+        asks(stages, done.first.card)
+          and asks(stages, done.second.card)
+          and any stage in stages { stage is :comparing(pair) and is_pair_of(done, pair) }
+      }
+    }
+
     if link.needs_round(today) and deck.pair(link.first.card, link.second.card) is some(pair) {
       stages.append(contrast_round(pair, is_fresh: link.mixed_up_on == today))
       in_rounds.extend([pair.first.id, pair.second.id])
@@ -90,10 +141,20 @@ fn plan(deck: Deck, progress: Progress, today: Date) -> List<Stage> {
   stages + due.map(card => Stage.asking(Question { card }))
 }
 
+spec fn is_all_done(deck: Deck, progress: Progress, today: Date) -> Bool {
+  (every id, _ in deck.cards { not progress.is_due(id, today) })
+    and every link in progress.confusions { not is_round_due(link, deck, today) }
+}
+
 // Goes on to the next stage. When there's none, it looks for more, since the date may have changed.
 pub fn Trainer.advance(edit self, today: Date) {
   claim identical(@progress, old @progress)
   claim if (old @queue).first() is some(next) { @stage == next and @queue == (old @queue)[1..] }
+
+  // A sitting doesn't end while a card or a contrast round is due.
+  claim if (old @queue).is_empty() {
+    (@stage is :finished) == is_all_done(@deck, @progress, today)
+  }
 
   if @queue.is_empty() { @queue = plan(@deck, @progress, today) }
   @stage = if @queue.is_empty() { :finished } else { @queue.remove(0) }
