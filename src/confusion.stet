@@ -27,7 +27,16 @@ pub fn Side.after_success(self, card: CardId, today: Date) -> Side {
   Side { card, right_on: @right_on + [today] }
 }
 
-pub fn Confusion.is_open(self) -> Bool { not (@first.is_settled() and @second.is_settled()) }
+pub fn Confusion.is_open(self) -> Bool {
+  // One of its cards has been right on one day at most.
+  claim result == any side in [@first, @second] {
+    every one in side.right_on {
+      every another in side.right_on { one == another }
+    }
+  }
+
+  not (@first.is_settled() and @second.is_settled())
+}
 
 fn Side.can_use_success(self, today: Date) -> Bool {
   not @is_settled() and not @right_on.has(today)

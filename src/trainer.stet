@@ -36,6 +36,23 @@ pub type Trainer {
   claim every method {
     identical(@progress, old @progress) or @reply_count > old @reply_count
   }
+  claim @stage.fits(@deck) and every stage in @queue { stage.fits(@deck) }
+
+spec fn is_from(deck: Deck, card: Card) -> Bool { deck.cards.get(card.id) == card }
+
+spec fn Question.fits(self, deck: Deck) -> Bool {
+  is_from(deck, @card) and if @round is some(pair) { pair.has(@card.id) }
+}
+
+// Only the deck's cards are asked, a round only asks its own two, and a doubt is between two cards.
+spec fn Stage.fits(self, deck: Deck) -> Bool {
+  match self {
+    :asking(question) => question.fits(deck)
+    :in_doubt(attempt, other) =>
+      attempt.question.fits(deck) and is_from(deck, other) and other.id != attempt.question.card.id
+    :answered(_, _) | :comparing(_) | :finished => true
+  }
+}
 
 pub fn Trainer.new(take deck: Deck, take progress: Progress, today: Date) -> Trainer {
   var trainer = Trainer { deck, progress }
@@ -111,12 +128,12 @@ fn plan(deck: Deck, progress: Progress, today: Date) -> List<Stage> {
   }
 
   // Nothing else is.
-  claim every stage in result { stage.is_due(deck, progress, today) }
+  claim every stage in result { stage.is_due(deck, progress, today) and stage.fits(deck) }
 
   var stages = List<Stage>(), in_rounds = Set<CardId>()
   for at, link in progress.confusions {
     invariant every id in in_rounds { asks(stages, id) }
-    invariant every stage in stages { stage.is_due(deck, progress, today) }
+    invariant every stage in stages { stage.is_due(deck, progress, today) and stage.fits(deck) }
     invariant every done in progress.confusions[..at] {
       if is_round_due(done, deck, today) {
         asks(stages, done.first.card)
@@ -163,7 +180,7 @@ pub fn Trainer.advance(edit self, today: Date) {
 // Picks one of the cards whose answer is `reply`, so that a common answer doesn't link them all. It
 // prefers one that's already linked to `asked`, and then one that the learner has met.
 fn Trainer.likeliest_source(self, asked: CardId, reply: Str) -> Card {
-  claim result.id.answer == reply
+  claim result.id.answer == reply and is_from(@deck, result)
 
   candidates = @deck.cards.values().filter(card => card.id.answer == reply)
   candidates.min_by(
@@ -184,6 +201,13 @@ spec fn Trainer.has_just_linked(self, asked: Card, other: Card) -> Bool {
     and second.card == other
 }
 
+// A card that was waiting to be asked still is, unless it's the one that was just answered right.
+spec fn keeps_questions(before: [Stage], after: [Stage], settled: CardId?) -> Bool {
+  every stage in before {
+    if stage is :asking(question) and question.card.id != settled { asks(after, question.card.id) }
+  }
+}
+
 pub fn Trainer.submit(edit self, reply: Str, today: Date) {
   require @stage is :asking(_)
   claim if old @stage is :asking(Question { card, .. }) {
@@ -200,6 +224,25 @@ pub fn Trainer.submit(edit self, reply: Str, today: Date) {
         and other.id.answer == spelling.key(reply)
         and is_mix_up(old @progress, @progress, card.id, other.id, today)
         and @has_just_linked(card, other)
+    }
+  }
+
+  // The answer that's printed on the card is always accepted.
+  claim if old @stage is :asking(Question { card, .. }) and reply == card.answer {
+    @stage is :answered(_, :right(_))
+  }
+
+  // No card is linked to itself, or to another with the same answer.
+  claim if @stage is :answered(attempt, :mix_up(other)) {
+    other.id.answer != attempt.question.card.id.answer
+  }
+
+  // A card that wasn't answered right is asked again, and no other card loses its turn.
+  claim if old @stage is :asking(Question { card, .. }) {
+    match @stage {
+      :answered(_, :right(_)) => keeps_questions(old @queue, @queue, settled: card.id)
+      :in_doubt(_, _) => @queue == old @queue
+      else => asks(@queue, card.id) and keeps_questions(old @queue, @queue, settled: none)
     }
   }
 
@@ -228,12 +271,17 @@ pub fn Trainer.resolve_doubt(edit self, was_typo: Bool, today: Date) {
       and @has_just_linked(attempt.question.card, other)
   }
 
+  claim if old @stage is :in_doubt(attempt, _) {
+    asks(@queue, attempt.question.card.id) and keeps_questions(old @queue, @queue, settled: none)
+  }
+
   :in_doubt(attempt, other) = copy @stage else panic("there's no doubt to resolve")
   if was_typo { @forgive(attempt) } else { @link(attempt, other, today) }
 }
 
 fn Trainer.accept(edit self, attempt: Attempt, today: Date) {
   claim is_success(old @progress, @progress, attempt.question.card.id, today)
+  claim keeps_questions(old @queue, @queue, settled: attempt.question.card.id)
 
   card = attempt.question.card.id
   closed = @progress.record_success(card, today)
@@ -245,19 +293,26 @@ fn Trainer.accept(edit self, attempt: Attempt, today: Date) {
 }
 
 fn Trainer.forgive(edit self, attempt: Attempt) {
+  proved require attempt.question.fits(@deck)
+
   @ask_again(attempt.question)
   @conclude(attempt, :typo)
 }
 
 fn Trainer.reject(edit self, attempt: Attempt, today: Date) {
+  proved require attempt.question.fits(@deck)
+
   @progress.record_miss(attempt.question.card.id, today)
   @ask_again(attempt.question)
   @conclude(attempt, :wrong)
 }
 
 fn Trainer.link(edit self, attempt: Attempt, other: Card, today: Date) {
+  proved require attempt.question.fits(@deck) and is_from(@deck, other)
+  proved require other.id != attempt.question.card.id
   claim is_mix_up(old @progress, @progress, attempt.question.card.id, other.id, today)
   claim @has_just_linked(attempt.question.card, other)
+  claim keeps_questions(old @queue, @queue, settled: none)
 
   (asked, given) = (attempt.question.card.id, other.id)
   @progress.record_mix_up(asked, given, today)
@@ -279,5 +334,8 @@ fn Trainer.conclude(edit self, attempt: Attempt, take outcome: Outcome) {
 }
 
 fn Trainer.ask_again(edit self, question: Question) {
+  proved require question.fits(@deck)
+  claim asks(@queue, question.card.id) and keeps_questions(old @queue, @queue, settled: none)
+
   @queue.insert(min(steps_before_retry, @queue.size), :asking(question))
 }
