@@ -21,8 +21,9 @@
 - Quitting at "typo or mix-up?" records nothing for that reply.
 - Any right answer counts toward closing a confusion, even one just after the answer was shown. A plain miss takes no day away.
 - A contrast round shows the pair and then asks both cards. It comes back each day until the confusion closes, and on those days it asks first and shows the pair last.
-- A sitting has the contrast rounds, then the reviews with the most overdue first, and then all the new cards in the deck's order. A miss or a typo is asked again three steps later.
-- A day is a calendar date in the local time zone. A review that's dated more than a day in the future, as by a wrong clock, is due now.
+- A sitting has the contrast rounds, then the reviews with the most overdue first, and then all the new cards in the deck's order. Rounds go in the order of their latest mix-ups, and reviews that tie in the deck's order. A miss or a typo is asked again three steps later.
+- What's due is settled when a sitting begins. So a round is still asked if earlier ones have just closed its confusion, and what falls due at midnight waits until the rest is done.
+- A day is a calendar date in the local time zone. A review that's dated more than a day in the future, as by a wrong clock, is due now, after the other reviews. Getting it right keeps its gap.
 - The coming week is today, with all that's overdue, and the next seven days. Each card counts once, on its next review.
 - Cards that differ only in case or spacing are one card. Invisible marks and the shape of an apostrophe don't count either.
 - A card's history follows its prompt and answer, in any deck. Editing either makes a new card. History for cards that aren't in the deck is kept, but isn't shown.

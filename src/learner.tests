@@ -1,0 +1,149 @@
+// A plain model of a learner's sittings, written from SPEC.md, README.md and NOTES.md. It must
+// call none of the program's code, or one slip would change both.
+
+pub type Prompt = dog | but | cat | of
+
+// With so few words, a generated deck often has shared prompts, shared answers and look-alikes.
+pub table Word | text: Str {
+  perro        | "perro"
+  pero         | "pero"
+  prero        | "prero"
+  eleve        | "eleve"
+  accented     | "élève"
+  de           | "de"
+  se           | "se"
+  gato         | "gato"
+}
+
+// Worked out by hand.
+table is_near(one: Word, another: Word) -> Bool {
+  :perro or :pero or :prero | :perro or :pero or :prero => true
+  :eleve or :accented       | :eleve or :accented       => true
+  :de or :se                | :de or :se                => true
+  _                         | _                         => false
+}
+
+pub data Flashcard { prompt: Prompt, answer: Word }
+
+pub fn Flashcard.line(self) -> Text { "{@prompt.name} = {@answer.text}" }
+
+// Days are numbered as in the fixtures.
+pub data Spacing { reviewed: Int, gap: Int }
+
+// Each card has the days on which it's been right since the latest mix-up.
+pub data Link { cards: List<Flashcard>, right_on: List<Set<Int>>, mixed_up_on: Int, times: Int }
+
+// `round` has a contrast round's two cards, and is empty for a review. A step with no card to ask
+// shows the pair.
+pub data Step { asked: Flashcard?, round: List<Flashcard> = [] }
+
+pub type Kind = right | typo | doubt | mix_up | wrong
+
+// The first of `steps` is on the screen.
+pub data Learner {
+  deck: List<Flashcard> = [],
+  today: Int = 0,
+  spacing: Map<Flashcard, Spacing> = Map(),
+  links: List<Link> = [],
+  steps: List<Step> = [],
+}
+
+fn Learner.is_due(self, card: Flashcard) -> Bool {
+  spacing = @spacing.get(card) else return true
+  spacing.reviewed + spacing.gap <= @today or spacing.reviewed > @today + 1
+}
+
+fn round(cards: List<Flashcard>, is_shown_first: Bool) -> List<Step> {
+  questions = cards.map(card => Step { asked: card, round: cards })
+  shown = Step { asked: none, round: cards }
+  if is_shown_first { [shown] + questions } else { questions + [shown] }
+}
+
+pub fn Learner.begin_sitting(edit self) {
+  var steps = List<Step>()
+  for link in @links {
+    can_gain_a_day = link.right_on.any(days => days.size < 2 and not days.has(@today))
+    if can_gain_a_day and link.cards.all(card => @deck.has(card)) {
+      steps.append(round(link.cards, is_shown_first: link.mixed_up_on == @today))
+    }
+  }
+
+  due = @deck.filter(card => @is_due(card) and not steps.any(step => step.asked == card))
+  reviews = due
+    .filter(card => @spacing.has(card))
+    .sorted_by(card => @spacing[card].reviewed + @spacing[card].gap)
+  new_cards = due.filter(card => not @spacing.has(card))
+  @steps = steps + (reviews + new_cards).map(card => Step { asked: card })
+}
+
+pub fn Learner.kind_of(self, asked: Flashcard, reply: Word) -> Kind {
+  accepted = @deck.filter(card => card.prompt == asked.prompt).map(card => card.answer)
+  if accepted.has(reply) { return :right }
+
+  near = accepted.filter(answer => is_near(reply, answer))
+  if @deck.any(card => card.answer == reply) {
+    return if near.is_empty() { :mix_up } else { :doubt }
+  }
+
+  if near.any(answer => answer is not :de | :se) { :typo } else { :wrong }
+}
+
+// Returns the pairs that this untangles.
+pub fn Learner.succeed(edit self, asked: Flashcard) -> List<List<Flashcard>> {
+  if @is_due(asked) {
+    earlier = copy @spacing.get(asked) else Spacing { reviewed: @today, gap: 0 }
+    gap = if earlier.reviewed > @today {
+      max(earlier.gap, 1)
+    } else {
+      [1, 3, 7, 15, 31, 63, 127, 255, 511, 1023, 2047, 4095].first_where(n => n > earlier.gap)
+        else panic("no test lasts that long")
+    }
+
+    @spacing[asked] = Spacing { reviewed: @today, gap }
+  }
+
+  for edit link in @links {
+    if link.cards.find(asked) is some(at) { link.right_on[at].add(@today) }
+  }
+
+  untangled = @links.filter(link => link.right_on.all(days => days.size >= 2))
+  @links.retain(link => not untangled.has(link))
+  @steps.retain(step => step != Step { asked })
+  untangled.map(link => link.cards)
+}
+
+pub fn Learner.ask_again(edit self, step: Step) { @steps.insert(min(3, @steps.size), step) }
+
+pub fn Learner.miss(edit self, asked: Flashcard) {
+  @spacing[asked] = Spacing { reviewed: @today, gap: 0 }
+}
+
+fn is_same_pair(one: [Flashcard], another: [Flashcard]) -> Bool { Set.of(one) == Set.of(another) }
+
+pub fn Learner.mix_up(edit self, asked: Flashcard, reply: Word) {
+  sources = @deck.filter(card => card.answer == reply)
+  linked = sources.filter(card => @links.any(link => is_same_pair(link.cards, [asked, card])))
+  familiar =
+    card_with_history(self, linked) else linked.first() else card_with_history(self, sources)
+  cards: List<Flashcard> = [asked, familiar else sources[0]]
+
+  earlier_times = @links.filter(link => is_same_pair(link.cards, cards)).sum(link => link.times)
+  @links.retain(link => not is_same_pair(link.cards, cards))
+  @links.push(Link {
+    cards,
+    right_on: [Set(), Set()],
+    mixed_up_on: @today,
+    times: earlier_times + 1,
+  })
+
+  @miss(asked)
+
+  @steps.retain(
+    step => not is_same_pair(step.round, cards) and cards.all(card => step != Step { asked: card })
+  )
+  @steps = round(cards, is_shown_first: true) + @steps
+}
+
+fn card_with_history(learner: Learner, cards: [Flashcard]) -> Flashcard? {
+  cards.first_where(card => learner.spacing.has(card))
+}

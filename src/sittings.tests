@@ -1,0 +1,212 @@
+// Runs generated decks and sittings through the trainer and the plain model in learner.tests.
+import json
+import random
+import ./confusion { Side }
+import ./deck { CardId, Deck, Pair }
+import ./fixtures { day }
+import ./learner { Flashcard, Kind, Learner, Step, Word }
+import ./progress { Progress }
+import ./schedule { Schedule }
+import ./trainer { Trainer }
+
+// Travel can take the date back by a day, and mending a wrong clock by more.
+table Jump     | days: Int {
+  next_day     | 1
+  two_days     | 2
+  a_week       | 7
+  day_before   | -1
+  clock_mended | -2
+}
+
+// `is_admitted` is what the learner says if asked whether it was a mix-up.
+type Move =
+  | know_it
+  | say(Word, is_admitted: Bool)
+  | know_them_all
+  | restart
+  | come_back(Jump)
+  | leave_open(Jump)
+  | add_or_remove(Flashcard)
+
+type Both { trainer: Trainer, model: Learner }
+
+fn id(card: Flashcard) -> CardId {
+  CardId { prompt: card.prompt.name, answer: card.answer.text }
+}
+
+fn ids(cards: [Flashcard]) -> List<CardId> { cards.map(card => id(card)) }
+
+fn pair_ids(pair: Pair?) -> List<CardId> {
+  if pair is some(both) { [both.first.id, both.second.id] } else { [] }
+}
+
+// The progress goes through its saved form, as it does between two runs of the program.
+fn Both.new(take model: Learner, progress: Progress) -> Both {
+  cards = Deck.parse(model.deck.map(card => card.line()).join("\n"))
+  loaded = json.decode_saved<Progress>(json.encode(progress))
+  model.begin_sitting()
+  Both { trainer: Trainer(cards, loaded, day(model.today)), model }
+}
+
+fn Both.expect_same_progress(self) {
+  progress = @trainer.progress
+  expect progress.schedules.size == @model.spacing.size
+  for card, spacing in @model.spacing {
+    expect progress.schedules.get(id(card))
+      == Schedule { reviewed: day(spacing.reviewed), gap: spacing.gap }
+  }
+
+  expect progress.confusions.size == @model.links.size
+  for at, link in @model.links {
+    found = progress.confusions[at]
+    expect [found.first, found.second] == [0, 1].map(side => Side {
+      card: id(link.cards[side]),
+      right_on: link.right_on[side].map(n => day(n)),
+    })
+
+    expect found.mixed_up_on == day(link.mixed_up_on) and found.times == link.times
+  }
+}
+
+fn Both.expect_same_screen(self) {
+  expect @trainer.questions_left() == @model.steps.count(step => step.asked is not none)
+  step = @model.steps.first() else {
+    expect @trainer.stage is :finished
+    return
+  }
+
+  if step.asked is some(card) {
+    expect @trainer.stage is :asking(question)
+      and question.card.id == id(card)
+      and pair_ids(question.round) == ids(step.round)
+  } else {
+    expect @trainer.stage is :comparing(pair) and pair_ids(pair) == ids(step.round)
+  }
+}
+
+fn Both.answer(edit self, step: Step, asked: Flashcard, reply: Word, is_admitted: Bool) {
+  var kind = @model.kind_of(asked, reply)
+  @trainer.submit(reply.text, day(@model.today))
+  expect (@trainer.stage is :in_doubt(_, _)) == (kind is :doubt)
+  if kind is :doubt {
+    @expect_same_progress()
+    @trainer.resolve_doubt(not is_admitted, day(@model.today))
+    kind = if is_admitted { Kind.mix_up } else { Kind.typo }
+  }
+
+  :answered(_, outcome) = copy @trainer.stage else panic("there's no feedback")
+  match kind {
+    :right => {
+      untangled = @model.succeed(asked).filter(cards => cards.all(card => @model.deck.has(card)))
+      expect outcome is :right(pairs)
+        and pairs.map(pair => pair_ids(pair)) == untangled.map(cards => ids(cards))
+    }
+    :typo => {
+      @model.ask_again(step)
+      expect outcome is :typo
+    }
+    :wrong => {
+      @model.miss(asked)
+      @model.ask_again(step)
+      expect outcome is :wrong
+    }
+    :mix_up => {
+      @model.mix_up(asked, reply)
+      expect outcome is :mix_up(other) and other.id == id(@model.steps[0].round[1])
+    }
+    :doubt => panic("the doubt was resolved")
+  }
+}
+
+// Goes past what's on the screen. If that's a question and there's no `reply`, it's answered right.
+fn Both.take_step(edit self, reply: Word? = none, is_admitted: Bool = false) {
+  if not @model.steps.is_empty() {
+    step = @model.steps.remove(0)
+    if step.asked is some(card) { @answer(step, card, reply else card.answer, is_admitted) }
+  }
+
+  if @model.steps.is_empty() { @model.begin_sitting() }
+  @trainer.advance(day(@model.today))
+  @expect_same_progress()
+  @expect_same_screen()
+}
+
+fn Both.restart(edit self) {
+  self = Both(@model, @trainer.progress)
+  @expect_same_progress()
+  @expect_same_screen()
+}
+
+fn Both.make(edit self, move: Move) {
+  match move {
+    :know_it => @take_step()
+    :say(word, is_admitted) => @take_step(word, is_admitted)
+    :know_them_all => while not @model.steps.is_empty() { @take_step() }
+    :restart => @restart()
+    :come_back(jump) => {
+      @model.today += jump.days
+      @restart()
+    }
+    :leave_open(jump) => @model.today += jump.days
+    :add_or_remove(card) => {
+      if @model.deck != [card] and @model.deck.find(card) is some(at) {
+        _ = @model.deck.remove(at)
+      } else {
+        @model.deck.push_unique(card)
+      }
+
+      @restart()
+    }
+  }
+}
+
+fn compare(cards: [Flashcard], moves: [Move]) {
+  var both = Both(Learner { deck: Set.of(cards).keys() }, Progress())
+  both.expect_same_screen()
+  for move in moves { both.make(move) }
+
+  // Whatever has happened, two days of right answers untangle all the deck's cards.
+  for _ in 0..2 {
+    both.make(:come_back(:next_day))
+    both.make(:know_them_all)
+  }
+
+  deck = both.trainer.deck
+  expect both.trainer.progress.confusions.all(
+    link => deck.pair(link.first.card, link.second.card) is none
+  )
+}
+
+type Cards = List<Flashcard> where 1 <= it.size <= 8
+type Moves = List<Move> where it.size <= 60
+
+test "a sitting asks, spaces and links as a plain model does" (cards: Cards, moves: Moves) {
+  compare(cards, moves)
+}
+
+fn pick<T: Copy>(edit rng: random.Rng, choices: [T]) -> T { choices[rng.below(choices.size)] }
+
+// Generated lists are mostly short, and some rules only show after weeks of mostly right answers.
+test "so does a long course of them" (seed: u64) {
+  var rng = random.new(seed), cards = List<Flashcard>(), moves = List<Move>()
+  for _ in 0..6 {
+    cards.push(Flashcard {
+      prompt: pick(edit rng, learner.Prompt.all),
+      answer: pick(edit rng, Word.all),
+    })
+  }
+
+  for _ in 0..120 {
+    moves.push(match rng.below(20) {
+      0..=4 => :know_it
+      5..=9 => :say(pick(edit rng, Word.all), rng.below(2) == 0)
+      10..=12 => :know_them_all
+      13..=16 => :come_back(pick(edit rng, Jump.all))
+      17 => :leave_open(pick(edit rng, Jump.all))
+      18 => :restart
+      else => :add_or_remove(pick(edit rng, cards))
+    })
+  }
+
+  compare(cards, moves)
+}
