@@ -2,7 +2,7 @@
 import json { Json }
 import time { Date }
 import ./confusion { Confusion, Side }
-import ./deck { CardId }
+import ./deck { CardId, Deck }
 import ./schedule { Schedule }
 
 // A card has no schedule until it's first answered. A confusion is dropped when it closes.
@@ -22,6 +22,16 @@ pub fn Progress.is_due(self, card: CardId, today: Date) -> Bool {
 
   schedule = @schedules.get(card) else return true
   schedule.days_left(today) == 0
+}
+
+// A confusion waits while one of its cards is out of the deck.
+pub spec fn is_round_due(link: Confusion, deck: Deck, today: Date) -> Bool {
+  link.needs_round(today) and deck.cards.has(link.first.card) and deck.cards.has(link.second.card)
+}
+
+pub spec fn is_all_done(deck: Deck, progress: Progress, today: Date) -> Bool {
+  (every id, _ in deck.cards { not progress.is_due(id, today) })
+    and every link in progress.confusions { not is_round_due(link, deck, today) }
 }
 
 pub fn Progress.are_linked(self, one: CardId, another: CardId) -> Bool {

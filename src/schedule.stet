@@ -28,6 +28,13 @@ pub fn Schedule.days_left(self, today: Date) -> Int {
   max(@gap - days_between(@reviewed, today), 0)
 }
 
+// A card that's left alone falls due on the day that was promised, and stays due.
+pub proof fn falls_due_as_promised(schedule: Schedule, today: Date, later: Date) {
+  require today <= later, schedule.days_left(today) > 0
+  claim (schedule.days_left(later) == 0)
+    == (days_between(today, later) >= schedule.days_left(today))
+}
+
 pub fn Schedule.after_success(self, today: Date) -> Schedule {
   // A review that was due puts the next one further off.
   claim if days_between(@reviewed, today) >= @gap { result.reviewed == today and result.gap > @gap }

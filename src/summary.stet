@@ -3,7 +3,7 @@ import graph
 import time { Date }
 import ./confusion { Confusion }
 import ./deck { Card, CardId, Deck }
-import ./progress { Progress }
+import ./progress { Progress, is_all_done, is_round_due }
 
 pub const days_ahead = 7
 
@@ -18,10 +18,17 @@ pub data Day { reviews: List<Card> = [], rounds: Int = 0 }
 // `days` has today, with all that's overdue, and then each of the days ahead.
 pub data Summary { clusters: List<Cluster>, days: List<Day>, new_cards: Int }
 
-pub fn Summary.new(deck: Deck, progress: Progress, today: Date) -> Summary {
-  links = progress.confusions.filter(
-    link => deck.cards.has(link.first.card) and deck.cards.has(link.second.card)
-  )
+// The cards whose next review is this many days ahead, in the deck's order. A new card has none.
+spec fn due_in(deck: Deck, progress: Progress, today: Date, ahead: Int?) -> [Card] {
+  deck.cards.values().filter(card => progress.schedules.get(card.id)?.days_left(today) == ahead)
+}
+
+// Returns the coming days' reviews, and the number of new cards.
+fn sort_into_days(deck: Deck, progress: Progress, today: Date) -> (List<Day>, Int) {
+  claim result.0.size == 8
+  claim every ahead, day in result.0 { day.reviews == due_in(deck, progress, today, ahead) }
+  claim result.1 == due_in(deck, progress, today, none).size
+
   var days = List.filled(days_ahead + 1, Day {}), new_cards = 0
   for id, card in deck.cards {
     schedule = progress.schedules.get(id) else {
@@ -33,9 +40,31 @@ pub fn Summary.new(deck: Deck, progress: Progress, today: Date) -> Summary {
     if wait <= days_ahead { days[wait].reviews.push(card) }
   }
 
-  for link in links {
-    days[if link.needs_round(today) { 0 } else { 1 }].rounds += 1
-  }
+  (days, new_cards)
+}
+
+pub fn Summary.new(deck: Deck, progress: Progress, today: Date) -> Summary {
+  claim result.days.size == 8
+  claim every ahead, day in result.days { day.reviews == due_in(deck, progress, today, ahead) }
+  claim result.new_cards == due_in(deck, progress, today, none).size
+  claim result.days[0].rounds == progress.confusions.count(link => is_round_due(link, deck, today))
+
+  // It says that there's work today exactly when a sitting would ask something.
+  claim result.has_work_today() == not is_all_done(deck, progress, today)
+
+  links = progress.confusions.filter(
+    link => deck.cards.has(link.first.card) and deck.cards.has(link.second.card)
+  )
+  var (days, new_cards) = sort_into_days(deck, progress, today)
+  prove (days[0].reviews.is_empty() and new_cards == 0)
+    == every id, _ in deck.cards { not progress.is_due(id, today) }
+
+  // A round that's done for today comes back tomorrow.
+  days[0].rounds = links.count(link => link.needs_round(today))
+  days[1].rounds = links.count(link => not link.needs_round(today))
+
+  prove (days[0].rounds == 0)
+    == every link in progress.confusions { not is_round_due(link, deck, today) }
 
   Summary { clusters: find_clusters(deck, links), days, new_cards }
 }

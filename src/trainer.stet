@@ -4,7 +4,7 @@ import time { Date }
 import ./confusion { Confusion }
 import ./deck { Card, CardId, Deck, Pair }
 import ./grading { judge }
-import ./progress { Progress, is_miss, is_mix_up, is_success }
+import ./progress { Progress, is_all_done, is_miss, is_mix_up, is_round_due, is_success }
 import ./spelling
 
 // `round` is none for an ordinary review.
@@ -91,11 +91,6 @@ spec fn asks(stages: [Stage], card: CardId) -> Bool {
   any stage in stages { stage is :asking(question) and question.card.id == card }
 }
 
-// A confusion waits while one of its cards is out of the deck.
-spec fn is_round_due(link: Confusion, deck: Deck, today: Date) -> Bool {
-  link.needs_round(today) and deck.cards.has(link.first.card) and deck.cards.has(link.second.card)
-}
-
 spec fn is_pair_of(link: Confusion, pair: Pair) -> Bool {
   pair.first.id == link.first.card and pair.second.id == link.second.card
 }
@@ -156,11 +151,6 @@ fn plan(deck: Deck, progress: Progress, today: Date) -> List<Stage> {
   })
 
   stages + due.map(card => Stage.asking(Question { card }))
-}
-
-spec fn is_all_done(deck: Deck, progress: Progress, today: Date) -> Bool {
-  (every id, _ in deck.cards { not progress.is_due(id, today) })
-    and every link in progress.confusions { not is_round_due(link, deck, today) }
 }
 
 // Goes on to the next stage. When there's none, it looks for more, since the date may have changed.
