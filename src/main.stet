@@ -27,6 +27,17 @@ const time_to_stop = 5s
 
 const save_retry_interval = 2s
 
+// Progress that couldn't be read is never overwritten, and nothing else changes a file.
+claim before Storage.save(_, _) { Storage.load returned _ }
+
+claim never uses files except [
+  io.read_text,
+  system.time_zone,
+  Storage.open,
+  Storage.load,
+  Storage.save,
+]
+
 type Failure { message: LogLine }
 
 fn load_deck(path: Path) -> Deck {
@@ -56,6 +67,13 @@ fn today(local: Zone) -> Date { local.to_local(Clock.now()).date }
 
 // Practice goes on after a failed save, with a warning on the screen until a retry succeeds.
 fn autosave(store: Storage, edit app: App, edit saved_replies: Size) {
+  // Replies only count as saved once they are, and until then there's a warning.
+  claim saved_replies == app.trainer.reply_count or app.warning is not none
+  claim if saved_replies != old saved_replies
+      or (old app.warning is not none and app.warning is none) {
+    any Storage.save(_, saved) returned _ { identical(saved, app.trainer.progress) }
+  }
+
   if app.trainer.reply_count == saved_replies { return }
   if app.warning is not none and not ui.every("retry", save_retry_interval) { return }
 

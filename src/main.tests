@@ -146,3 +146,58 @@ test "quitting with answers that can't be saved is a failure, and keeps the earl
     expect earlier is not none and read_file(progress_file) == earlier
   })
 }
+
+test "answers whose save failed are saved on the way out, if the disk has recovered"
+    with scenarios {
+  signal: unix.SignalKind? = each(:term, :hup, none)
+  with_deck(() => {
+    app = start("dog")
+    set_disk_fault(each(:full, :error))
+    press(app, "perro\r", "Your progress isn't saved")
+    set_disk_fault(:ok)
+    if signal is some(kind) { app.signal(kind) } else { expect quit(app) == 0 }
+    expect becomes_true(1s, () => not program_is_running())
+    expect screen(start("cat")).contains("1 to go")
+  })
+}
+
+test "a progress file that can't be opened isn't taken for a new learner" with scenarios {
+  with_deck(() => {
+    write_file("{progress_file}/inside", "")
+    app = start_command("deck.txt", has_terminal: true)
+    expect app.wait_for_exit(1s) == 1 and screen(app).contains("can't read progress.json")
+  })
+}
+
+test "a miss and a mix-up are saved at once, and an unsettled doubt never is" with scenarios {
+  (keys, feedback, after_restart, is_saved) = each(
+    ("lobo\r", "Not this time", "2 to go", true),
+    ("pero\rm", "now linked", "see how they differ", true),
+    ("pero\r", "Was it a typo", "2 to go", false),
+  )
+  with_deck(() => {
+    write_file("deck.txt", "dog = perro\nbut = pero\n")
+    press(start("dog"), keys, feedback)
+    power_loss()
+    expect holds(read_file(progress_file), "perro") == is_saved
+    expect quit(start(after_restart)) == 0
+  })
+}
+
+test "XDG_DATA_HOME comes before HOME" with scenarios {
+  scenarios.run(main, autostart: false, settings: ["HOME=/home/ann", "XDG_DATA_HOME=/data"], () => {
+    write_file("deck.txt", "dog = perro\n")
+    press(start("dog"), "perro\r", "Correct")
+    expect holds(read_file("/data/mixup/progress.json"), "perro")
+    expect read_file(progress_file) is none
+  })
+}
+
+test "it won't start without a deck, or a folder to save in" with scenarios {
+  with_deck(() => {
+    expect run_command("").exit_code == 2
+
+    refused = run_command("--data deck.txt deck.txt")
+    expect refused.exit_code == 1 and refused.stderr.starts_with("mixup: can't open the folder")
+  })
+}

@@ -21,8 +21,16 @@ pub fn Storage.open(folder: Path) -> Storage {
 
 // Only a missing file means a new learner. Anything else fails, or the next save would erase it.
 pub fn Storage.load(self) -> Progress {
+  claim if succeeds {
+    io.read returned _ or io.read failed io.Error { reason: :missing, .. }
+  }
+
   saved = io.read(@file) catch io.Error { reason: :missing, .. } { return Progress() }
   json.decode_saved<Progress>(saved)
 }
 
-pub fn Storage.save(self, progress: Progress) { io.save(@file, json.encode(progress)) }
+pub fn Storage.save(self, progress: Progress) {
+  claim if succeeds { io.save returned _ }
+
+  io.save(@file, json.encode(progress))
+}
