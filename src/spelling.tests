@@ -83,3 +83,24 @@ test "vowel signs and voicing marks aren't accents" {
   expect not could_be_typo(key("कुतुब"), key("किताब"))
   expect not could_be_typo(key("ばば"), key("はは"))
 }
+
+test "a key is the same however the text was spaced or composed" (first: Text, second: Text) {
+  plain = key("{first} {second}")
+  expect key("\u{a0} {first} \t {second}\u{200b} ") == plain
+  expect key(unicode.nfd("{first} {second}")) == plain
+  expect key(plain) == plain
+}
+
+test "each letter has the key of its capital, apart from Turkish ı, and no other letter's" {
+  var letters = Map<Text, Char>()
+  for (first, last) in [('a', 'z'), ('ß', 'ž'), ('ά', 'ώ'), ('а', 'џ')] {
+    for number in Int(first)..=Int(last) {
+      letter = Char.of(u32(number)) else panic("these are all characters")
+      capital = unicode.upper_char(letter)
+      expect (key("{letter}") == key("{capital}")) == (letter != 'ı')
+      if letter != 'ı' {
+        expect letters.get_or_insert(key("{letter}"), capital) == capital
+      }
+    }
+  }
+}

@@ -120,3 +120,29 @@ test "no keys make it panic, on a screen of any size" (choices: List<u8>, column
     _ = rig.frame_after(keys[choice % keys.size])
   }
 }
+
+test "the answer on a card is accepted when it's typed in, whatever it's written with" {
+  answer = each("¿Qué tal?", "l’Été", "Straße", "犬 (いぬ)", "किताब", "كَتَبَ", "a = b", "t", "🐕‍🦺")
+  var rig = Rig("prompt = {answer}")
+  expect rig.press("{answer}\r").contains("✓ Correct")
+}
+
+test "the summary counts each card's days, and the reply that closes a confusion says so" {
+  var rig = Rig("dog = perro\ncat = gato")
+  _ = rig.press("gato\r\r\rperro\r\rgato\r\r")
+  rig.today = 1
+  _ = rig.press("")
+  expect not rig.press("\rperro\r").contains("Untangled")
+  expect rig.press("\t").contains("●○ gato cat │ │ ●● perro dog")
+  expect rig.press("\t\rgato\r").contains("★ Untangled: perro and gato")
+  expect rig.press("\t").contains("Nothing is tangled")
+}
+
+test "keys that are pressed on the summary don't answer the question behind it" {
+  keys = each("per", "pero\r", "perro\r")
+  var rig = Rig()
+  _ = rig.press(keys)
+  before = copy rig.app.trainer
+  _ = rig.press("\tgato\rtm\r\t")
+  expect rig.app.trainer == before and rig.app.typed == if keys == "per" { "per" } else { "" }
+}
