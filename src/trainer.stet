@@ -37,11 +37,13 @@ pub type Trainer {
     identical(@progress, old @progress) or @reply_count > old @reply_count
   }
   claim @stage.fits(@deck) and every stage in @queue { stage.fits(@deck) }
+  claim every stage in @queue { stage is :asking(_) | :comparing(_) }
 
 spec fn is_from(deck: Deck, card: Card) -> Bool { deck.cards.get(card.id) == card }
 
 spec fn Question.fits(self, deck: Deck) -> Bool {
-  is_from(deck, @card) and if @round is some(pair) { pair.has(@card.id) }
+  is_from(deck, @card)
+    and if @round is some(pair) { @card.id == pair.first.id or @card.id == pair.second.id }
 }
 
 // Only the deck's cards are asked, a round only asks its own two, and a doubt is between two cards.
@@ -55,6 +57,9 @@ spec fn Stage.fits(self, deck: Deck) -> Bool {
 }
 
 pub fn Trainer.new(take deck: Deck, take progress: Progress, today: Date) -> Trainer {
+  claim identical(result.deck, old deck) and identical(result.progress, old progress)
+  claim (result.stage is :finished) == is_all_done(result.deck, result.progress, today)
+
   var trainer = Trainer { deck, progress }
   trainer.advance(today)
   trainer
@@ -97,12 +102,13 @@ spec fn is_pair_of(link: Confusion, pair: Pair) -> Bool {
 
 // Whether this is the review of a card that's due, or part of a contrast round that is.
 spec fn Stage.is_due(self, deck: Deck, progress: Progress, today: Date) -> Bool {
-  if @round() is some(pair) {
-    any link in progress.confusions { is_round_due(link, deck, today) and is_pair_of(link, pair) }
-  } else {
-    self is :asking(question)
-      and deck.cards.has(question.card.id)
-      and progress.is_due(question.card.id, today)
+  match self {
+    :asking(Question { round: some(pair), .. })
+      | :comparing(pair) => any link in progress.confusions {
+        is_round_due(link, deck, today) and is_pair_of(link, pair)
+      }
+    :asking(Question { card, .. }) => deck.cards.has(card.id) and progress.is_due(card.id, today)
+    :in_doubt(_, _) | :answered(_, _) | :finished => false
   }
 }
 
@@ -158,10 +164,8 @@ pub fn Trainer.advance(edit self, today: Date) {
   claim identical(@progress, old @progress)
   claim if (old @queue).first() is some(next) { @stage == next and @queue == (old @queue)[1..] }
 
-  // A sitting doesn't end while a card or a contrast round is due.
-  claim if (old @queue).is_empty() {
-    (@stage is :finished) == is_all_done(@deck, @progress, today)
-  }
+  // A sitting ends exactly when nothing is waiting, and no card or contrast round is due.
+  claim (@stage is :finished) == ((old @queue).is_empty() and is_all_done(@deck, @progress, today))
 
   if @queue.is_empty() { @queue = plan(@deck, @progress, today) }
   @stage = if @queue.is_empty() { :finished } else { @queue.remove(0) }
