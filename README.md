@@ -32,16 +32,42 @@ It's saved after every reply, in `~/.local/share/mixup/progress.json`, or under 
     tmp/main decks/spanish.txt --data ~/mixup-for-bob
 
 ## What's proved
-These are about texts once their case and spacing have been evened out. That step is only tested.
-- A reply is accepted exactly when it's the answer on some card with that prompt.
-- A reply that's one slip from an accepted answer (a wrong, extra or missing character, or two neighbors swapped) makes no link, unless you say that it was a mix-up. That mistakes in accents are treated the same way is only tested.
-- A reply that's another card's answer, and is neither accepted nor such a typo, links the two cards and puts their contrast round next. No other reply makes a link by itself.
-- Recording a right answer closes a confusion exactly when each of its cards has then been right on two different days. A miss closes none, and mixing the pair up again clears its days.
-- A review that was due and succeeds gets a longer gap, early practice leaves the gap alone, and a missed card is due that day.
+These hold for every deck, history and date. They're about texts once their case and spacing have been evened out, and they stop at the screen: which reply and date it passes on, and what it then draws, are only tested. They don't rule out a crash.
+
+**Replies**
+- A reply is accepted exactly when it's the answer on some card with that prompt. So the answer that's printed on a card always is.
+- A reply is close to an answer exactly when it's one slip from it (a wrong, extra or missing character, or two neighbors swapped), or is the same without accents. What counts as an accent comes from a library, and is only tested.
+- Any reply that isn't accepted is treated as this table says.
+
+| The reply | It's another card's answer | It's on no card |
+|-|-|-|
+| is close to an accepted answer | You're asked whether it was a typo or a mix-up | A typo, if that answer has three or more characters, and otherwise a miss |
+| isn't close | A mix-up | A miss |
+
+**What a reply does to your progress**
+- A right answer is recorded for the card that was asked, on that day. It closes a confusion exactly when each of its cards has then been right on two different days, and the others stay open.
+- A typo changes nothing, and nor does a reply that you haven't yet called a typo or a mix-up.
+- A miss starts the card's spacing again, so that it's due that day, and leaves every confusion as it was.
+- A mix-up is a miss that also links the card to one with the answer that you gave, clears that pair's days, and puts its contrast round next. Nothing else makes a link.
+- No reply changes another card's spacing.
+- A review that was due and succeeds gets a longer gap, unless a wrong clock had dated it in the future, when its gap is no shorter. Early practice leaves the gap alone.
+
+**Sittings and the summary**
+- A sitting starts with every card and contrast round that's due and nothing else, and doesn't end while one is due. An open confusion between two of the deck's cards is due on any day that neither has been right.
+- A card that you didn't get right is asked again in that sitting, and a reply never costs another card its turn.
+- The summary's week lists each card on the day that it falls due, and counts the new cards and today's rounds. It says that there's work today exactly when a new sitting would have some.
+
+**Saving**
+- Nothing is saved unless the earlier progress was read or there was no such file, and the program writes nothing else.
+- Each reply that changes your progress flags it for saving. The step that saves it either succeeds or sets a warning. That this step runs after each reply is only tested.
+
+## What's checked as it runs
+- A progress file is refused unless it has the saved form, and each confusion in it is still open.
 
 ## What's only tested
-- Reading a deck, the order of a sitting, and the contrast rounds on later days.
-- That a sitting records each right answer for the right card and day. Generated sittings are compared with a plain model.
-- The summary, the highlighting, the screens and the keys.
-- Saving and loading, which are tried with kills, power cuts, a full disk, a damaged file and two trainers at once.
+- Reading a deck, and evening out case and spacing.
+- The order of a sitting, the exact gaps, the count of a pair's mix-ups, and which card is linked when several have the same answer. Generated decks and sittings, with restarts, edits to the deck and dates that jump either way, are compared with a plain model at every step.
+- The summary's clusters and tomorrow's rounds, which are checked on generated histories.
+- The highlighting, the screens and the keys.
+- That progress reads back as it was saved. That's tried with kills, power cuts, a full or failing disk, a damaged file and two trainers at once.
 - The built program is run on a terminal over two days, and with a deck of 100,000 cards.
