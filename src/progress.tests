@@ -62,3 +62,13 @@ test "one success can close several confusions" {
 test "progress reads back as it was saved" (progress: Progress) {
   expect json.decode_saved<Progress>(json.encode(progress)) == progress
 }
+
+test "saved progress is refused if it has a confusion that should have closed" {
+  var progress = Progress()
+  progress.record_mix_up(dog, cat, day(0))
+  for card in [dog, cat] { _ = progress.record_success(card, day(1)) }
+  saved = json.encode(progress)
+  settled = saved.replace(`["2027-01-07"]`, `["2027-01-07","2027-01-08"]`)
+  expect json.decode_saved<Progress>(saved) == progress
+  expect json.decode_saved<Progress>(settled) fails _
+}

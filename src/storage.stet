@@ -15,12 +15,15 @@ pub type Storage { file: Path, _lock: io.Lock }
 
 // Fails with `busy` if another trainer has the folder open.
 pub fn Storage.open(folder: Path) -> Storage {
+  claim never uses files except [io.make_folders, io.lock]
+
   io.make_folders(folder)
   Storage { file: "{folder}/progress.json", _lock: io.lock("{folder}/", wait: 0s) }
 }
 
 // Only a missing file means a new learner. Anything else fails, or the next save would erase it.
 pub fn Storage.load(self) -> Progress {
+  claim never uses files except [io.read]
   claim if succeeds {
     io.read returned _ or io.read failed io.Error { reason: :missing, .. }
   }
@@ -30,6 +33,7 @@ pub fn Storage.load(self) -> Progress {
 }
 
 pub fn Storage.save(self, progress: Progress) {
+  claim never uses files except [io.save]
   claim if succeeds { io.save returned _ }
 
   io.save(@file, json.encode(progress))

@@ -174,6 +174,7 @@ pub fn Trainer.advance(edit self, today: Date) {
 // Picks one of the cards whose answer is `reply`, so that a common answer doesn't link them all. It
 // prefers one that's already linked to `asked`, and then one that the learner has met.
 fn Trainer.likeliest_source(self, asked: CardId, reply: Str) -> Card {
+  proved require any id, _ in @deck.cards { id.answer == reply }
   claim result.id.answer == reply and is_from(@deck, result)
 
   candidates = @deck.cards.values().filter(card => card.id.answer == reply)
