@@ -201,3 +201,16 @@ test "it won't start without a deck, or a folder to save in" with scenarios {
     expect refused.exit_code == 1 and refused.stderr.starts_with("mixup: can't open the folder")
   })
 }
+
+test "progress that's restored during a sitting isn't overwritten" with scenarios {
+  backup = `{"schedules":[[{"prompt":"cat","answer":"gato"},{"reviewed":"2020-01-01","gap":63}]]}`
+  with_deck(() => {
+    app = start("dog")
+    press(app, "perro\r", "Correct")
+    write_file(progress_file, backup)
+    press(app, "\rgato\r", "0 to go")
+    expect read_file(progress_file) == backup
+    expect screen(app).contains("Your progress isn't saved: something else has changed")
+    expect quit(app) == 1 and read_file(progress_file) == backup
+  })
+}
