@@ -19,3 +19,60 @@ test "a power cut during a save leaves the old progress or the new"
   found = Storage.open("data").load()
   expect found == earlier or found == later
 }
+
+const file = "data/progress.json"
+
+type Change = Int where 0 <= it <= 12
+
+// `save_with_fault` fails one of the save's changes to the disk, which may be too late to stop it.
+type Event = save | save_with_fault(Change) | replace | damage | restore_previous | remove
+
+type Events = List<Event> where it.size <= 20
+
+test "a save replaces only what this run read or wrote, and nothing else stops it" (
+  events: Events,
+  is_new_learner: Bool,
+) with Fs, Disk, FileInfo, FileControl = FakeDisk.new() {
+  var progress = Progress()
+  if not is_new_learner { Storage.open("data").save(progress) }
+  var store = Storage.open("data")
+  _ = store.load()
+
+  // `ours` is the file as this run last left it, and `previous` as it was before that.
+  var ours = copy Fs.files.get(file), previous: List<u8>? = none
+  for at, event in events {
+    found = copy Fs.files.get(file)
+    match event {
+      :replace => io.save(file, json.encode(missed("elsewhere {at}", progress)))
+      :damage => io.save(file, "\{")
+      :restore_previous => if previous is some(contents) { io.save(file, contents) }
+      :remove => io.remove(file)
+      :save | :save_with_fault(_) => {
+        progress = missed("here {at}", progress)
+        if event is :save_with_fault(change) { Fs.failing_changes = [change] }
+        is_saved = try_save(edit store, progress)
+        Fs.failing_changes = []
+        now = copy Fs.files.get(file)
+        if found is not none and found != ours {
+          expect not is_saved and now == found
+        } else {
+          expect is_saved or event is :save_with_fault(_)
+          expect now == json.encode(progress).into_bytes() or (not is_saved and now == found)
+
+          // After a failed save, either version may be this run's.
+          (ours, previous) = (now, if is_saved { found } else { none })
+        }
+      }
+    }
+  }
+}
+
+fn missed(prompt: Str, take progress: Progress) -> Progress {
+  progress.record_miss(Card(prompt, "answer").id, day(0))
+  progress
+}
+
+fn try_save(edit store: Storage, progress: Progress) -> Bool {
+  store.save(progress) catch _ { return false }
+  true
+}
