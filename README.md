@@ -31,6 +31,8 @@ It's saved after every reply, in `~/.local/share/mixup/progress.json`, or under 
 
     tmp/main decks/spanish.txt --data ~/mixup-for-bob
 
+If something else changes that file while the trainer is open, such as a restored backup or a sync from another machine, the trainer leaves it alone and warns you that it isn't saving. Quit and start again to go on from that file.
+
 ## What's proved
 These hold for every deck, history and date. They're about texts once their case and spacing have been evened out, and they stop at the screen: which reply and date it passes on, and what it then draws, are only tested. They don't rule out a crash.
 
@@ -59,6 +61,7 @@ These hold for every deck, history and date. They're about texts once their case
 
 **Saving**
 - Nothing is saved unless the earlier progress was read or there was no such file, and the program writes nothing else.
+- A save goes ahead only if the file is missing, or holds what the trainer remembers reading or writing. That it remembers the right thing is only tested, and a change in the instant before the save can be missed.
 - Each reply that changes your progress flags it for saving. The step that saves it either succeeds or sets a warning. That this step runs after each reply is only tested.
 
 ## What's checked as it runs
@@ -69,5 +72,5 @@ These hold for every deck, history and date. They're about texts once their case
 - The order of a sitting, the exact gaps, the count of a pair's mix-ups, and which card is linked when several have the same answer. Generated decks and sittings, with restarts, edits to the deck and dates that jump either way, are compared with a plain model at every step.
 - The summary's clusters and tomorrow's rounds, which are checked on generated histories.
 - The highlighting, the screens and the keys.
-- That progress reads back as it was saved. That's tried with kills, power cuts, a full or failing disk, a damaged file and two trainers at once.
+- That progress reads back as it was saved. That's tried with kills, power cuts, a full or failing disk, a damaged or replaced file and two trainers at once.
 - The built program is run on a terminal over two days, and with a deck of 100,000 cards.

@@ -66,7 +66,7 @@ fn open_storage(chosen: cli.File?) -> Storage {
 fn today(local: Zone) -> Date { local.to_local(Clock.now()).date }
 
 // Practice goes on after a failed save, with a warning on the screen until a retry succeeds.
-fn autosave(store: Storage, edit app: App, edit saved_replies: Size) {
+fn autosave(edit store: Storage, edit app: App, edit saved_replies: Size) {
   // Replies only count as saved once they are, and until then there's a warning.
   claim saved_replies == app.trainer.reply_count or app.warning is not none
   claim if saved_replies != old saved_replies
@@ -91,7 +91,7 @@ fn run(options: Options) -> ui.Ending {
   }
 
   cards = load_deck(options.deck.path())
-  store = open_storage(options.data)
+  var store = open_storage(options.data)
   history = store.load() catch e {
     fail Failure { message: "can't read progress.json, so it's been left as it is: {e}" }
   }
@@ -100,7 +100,7 @@ fn run(options: Options) -> ui.Ending {
   (ending, received) = terminal.full_screen(time_to_stop, screen => with ScreenIo = screen.io() {
     ui.run_without_undo((edit provider) => with ui.View = edit provider {
       view.show(edit app, today(local))
-      autosave(store, edit app, edit saved_replies)
+      autosave(edit store, edit app, edit saved_replies)
     })
   }) catch e {
     fail Failure { message: "can't use the terminal: {e}" }

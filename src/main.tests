@@ -2,8 +2,8 @@
 import unix
 import extra/tui
 import server/scenarios {
-  CommandResult, HostProcess, becomes_true, holds, move_clock, power_loss, program_is_running,
-  read_file, run_command, set_disk_fault, start_command, write_file,
+  CommandResult, HostProcess, becomes_true, holds, move_clock, power_loss, read_file, run_command,
+  set_disk_fault, start_command, write_file,
 }
 
 const escape = "\x1b"
@@ -77,7 +77,7 @@ test "an answer is kept however the program ends" with scenarios {
     app = start("dog")
     press(app, "perro\r", "Correct")
     if signal is some(kind) { app.signal(kind) } else { power_loss() }
-    expect becomes_true(1s, () => not program_is_running())
+    expect app.wait_for_exit(1s) is not none
     expect screen(start("cat")).contains("1 to go")
   })
 }
@@ -150,13 +150,14 @@ test "quitting with answers that can't be saved is a failure, and keeps the earl
 test "answers whose save failed are saved on the way out, if the disk has recovered"
     with scenarios {
   signal: unix.SignalKind? = each(:term, :hup, none)
+  exit_code = if signal is none { 0 } else if signal == :term { 143 } else { 129 }
   with_deck(() => {
     app = start("dog")
     set_disk_fault(each(:full, :error))
     press(app, "perro\r", "Your progress isn't saved")
     set_disk_fault(:ok)
-    if signal is some(kind) { app.signal(kind) } else { expect quit(app) == 0 }
-    expect becomes_true(1s, () => not program_is_running())
+    if signal is some(kind) { app.signal(kind) } else { app.type_text(escape) }
+    expect app.wait_for_exit(1s) == exit_code
     expect screen(start("cat")).contains("1 to go")
   })
 }

@@ -1,4 +1,5 @@
 // The folder where a learner's progress is kept.
+import file_changes
 import io
 import json
 import settings
@@ -10,8 +11,17 @@ pub fn default_folder() -> Path {
     else fail settings.invalid("HOME", "it isn't set")
 }
 
-// Each save replaces the whole file, so the lock keeps a second trainer from undoing this one's.
-pub type Storage { file: Path, _lock: io.Lock }
+// Each save replaces the whole file. The lock keeps a second trainer out, but not a restored backup
+// or a sync from another machine. So `known` has what the file may hold if nothing else changed it.
+pub type Storage { file: Path, known: List<List<u8>> = [], _lock: io.Lock }
+
+pub data ChangedElsewhere {}
+
+pub ChangedElsewhere is Shown {
+  fn text(self) -> LogLine {
+    "something else has changed progress.json, so start again to use it"
+  }
+}
 
 // Fails with `busy` if another trainer has the folder open.
 pub fn Storage.open(folder: Path) -> Storage {
@@ -22,19 +32,33 @@ pub fn Storage.open(folder: Path) -> Storage {
 }
 
 // Only a missing file means a new learner. Anything else fails, or the next save would erase it.
-pub fn Storage.load(self) -> Progress {
+pub fn Storage.load(edit self) -> Progress {
   claim never uses files except [io.read]
   claim if succeeds {
     io.read returned _ or io.read failed io.Error { reason: :missing, .. }
   }
 
   saved = io.read(@file) catch io.Error { reason: :missing, .. } { return Progress() }
-  json.decode_saved<Progress>(saved)
+  progress = json.decode_saved<Progress>(saved)
+  @known = [saved]
+  progress
 }
 
-pub fn Storage.save(self, progress: Progress) {
-  claim never uses files except [io.save]
-  claim if succeeds { io.save returned _ }
+pub fn Storage.save(edit self, progress: Progress) {
+  claim never uses files except [file_changes.snapshot, file_changes.Snapshot.replace_if_unchanged]
+  claim if succeeds { file_changes.Snapshot.replace_if_unchanged returned _ }
 
-  io.save(@file, json.encode(progress))
+  // It only replaces what this run read or wrote.
+  claim before file_changes.Snapshot.replace_if_unchanged(replaced, _, _, _) {
+    if replaced.bytes is some(found) { (old @known).has(found) }
+  }
+
+  current = file_changes.snapshot(@file)
+  if current.bytes is some(found) and not @known.has(found) { fail ChangedElsewhere {} }
+
+  // A save that fails may still have replaced the file.
+  contents = json.encode(progress).into_bytes()
+  @known = if current.bytes is some(found) { [found, contents] } else { [contents] }
+  current.replace_if_unchanged(@file, contents)
+  @known = [contents]
 }

@@ -9,7 +9,7 @@ test "a power cut during a save leaves the old progress or the new"
   var later = copy earlier
   later.record_mix_up(Card("dog", "perro").id, Card("cat", "gato").id, day(0))
 
-  store = Storage.open("data")
+  var store = Storage.open("data")
   store.save(earlier)
   Disk.power_loss_after = each(0..10)
   store.save(later) catch _ {}
