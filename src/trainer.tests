@@ -111,6 +111,32 @@ test "an answer that several cards have links just one: a linked one, or else a 
   expect trainer.links() == ["seat/bench"]
 }
 
+test "mixing a pair up in its own round keeps it open, though a third card has that answer too" {
+  // Each of the first two is mixed up with the third, and then all are answered right.
+  var trainer = sitting("shoal = banco\nbench = banco\nseat = asiento")
+  _ = trainer.reply("asiento")
+  trainer.advance(day(0))
+  _ = trainer.reply("banco")
+  _ = trainer.reply("asiento")
+  _ = trainer.reply("asiento")
+  _ = trainer.finish()
+  expect trainer.links() == ["shoal/seat", "bench/seat"]
+
+  // The next day, the first round is passed but for seat, which is asked again beside bench.
+  trainer = trainer.on_day(1)
+  _ = trainer.reply("banco", 1)
+  _ = trainer.reply("", 1)
+  trainer.advance(day(1))
+  _ = trainer.reply("banco", 1)
+  expect trainer.stage is :asking(Question { card, round: some(pair) })
+    and card.prompt == "seat"
+    and pair.first.prompt == "bench"
+
+  _ = trainer.reply("banco", 1)
+  _ = trainer.finish(1)
+  expect trainer.links() == ["seat/bench"]
+}
+
 const pets = "dog = perro\nfish = pez\ncat = gato"
 
 test "a contrast round follows a mix-up, and stands in for both cards' reviews" {
