@@ -232,6 +232,14 @@ pub fn Trainer.submit(edit self, reply: Str, today: Date) {
     other.id.answer != attempt.question.card.id.answer
   }
 
+  // In a contrast round, the other card's answer is never put down to a third card, which would
+  // leave the pair that was just mixed up free to close.
+  claim if old @stage is :asking(Question { round: some(pair), .. })
+      and (@stage is :answered(_, :mix_up(other)) | :in_doubt(_, other))
+      and any card in [pair.first, pair.second] { card.id.answer == spelling.key(reply) } {
+    pair.has(other.id)
+  }
+
   // A card that wasn't answered right is asked again, and no other card loses its turn.
   claim if old @stage is :asking(Question { card, .. }) {
     match @stage {
