@@ -16,7 +16,7 @@
 ## Other rules
 - A typo is one slip, or a reply that differs only in accents or by spelling out a letter such as ß or œ. If the answer has fewer than three characters, such a reply is a miss, unless it's another card's answer, when the trainer still asks.
 - Only an exact match with another card's answer makes a link. A misspelling of that answer is a plain miss.
-- If several other cards have the reply as their answer, one is linked: one that's linked already, or else one that has been answered before, or else the first in the deck.
+- If several other cards have the reply as their answer, one is linked: the other card of the contrast round, or else one that's linked already, or else one that has been answered before, or else the first in the deck.
 - A mix-up is a miss for the card that was asked. The other card's spacing isn't reset, and it's linked even if it has never been asked.
 - Quitting at "typo or mix-up?" records nothing for that reply.
 - Any right answer counts toward closing a confusion, even one just after the answer was shown. A plain miss takes no day away.

@@ -51,6 +51,7 @@ These hold for every deck, history and date. They're about texts once their case
 - A typo changes nothing, and nor does a reply that you haven't yet called a typo or a mix-up.
 - A miss starts the card's spacing again, so that it's due that day, and leaves every confusion as it was.
 - A mix-up is a miss that also links the card to one with the answer that you gave, clears that pair's days, and puts its contrast round next. Nothing else makes a link.
+- In a contrast round, giving the other card's answer is never put down to a third card.
 - No reply changes another card's spacing.
 - A review that was due and succeeds gets a longer gap, unless a wrong clock had dated it in the future, when its gap is no shorter. Early practice leaves the gap alone.
 
@@ -69,7 +70,7 @@ These hold for every deck, history and date. They're about texts once their case
 
 ## What's only tested
 - Reading a deck, and evening out case and spacing.
-- The order of a sitting, the exact gaps, the count of a pair's mix-ups, and which card is linked when several have the same answer. Generated decks and sittings, with restarts, edits to the deck and dates that jump either way, are compared with a plain model at every step.
+- The order of a sitting, the exact gaps, the count of a pair's mix-ups, and, outside a round's own pair, which card is linked when several have the same answer. Generated decks and sittings, with restarts, edits to the deck and dates that jump either way, are compared with a plain model at every step.
 - The summary's clusters and tomorrow's rounds, which are checked on generated histories.
 - The highlighting, the screens and the keys.
 - That progress reads back as it was saved. That's tried with kills, power cuts, a full or failing disk, a damaged or replaced file and two trainers at once.

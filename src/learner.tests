@@ -120,12 +120,14 @@ pub fn Learner.miss(edit self, asked: Flashcard) {
 
 fn is_same_pair(one: [Flashcard], another: [Flashcard]) -> Bool { Set.of(one) == Set.of(another) }
 
-pub fn Learner.mix_up(edit self, asked: Flashcard, reply: Word) {
+// `beside` has the cards of the round in which it was asked, if any.
+pub fn Learner.mix_up(edit self, asked: Flashcard, beside: [Flashcard], reply: Word) {
   sources = @deck.filter(card => card.answer == reply)
   linked = sources.filter(card => @links.any(link => is_same_pair(link.cards, [asked, card])))
   familiar =
     card_with_history(self, linked) else linked.first() else card_with_history(self, sources)
-  cards: List<Flashcard> = [asked, familiar else sources[0]]
+  on_screen = beside.first_where(card => card.answer == reply)
+  cards: List<Flashcard> = [asked, on_screen else familiar else sources[0]]
 
   earlier_times = @links.filter(link => is_same_pair(link.cards, cards)).sum(link => link.times)
   @links.retain(link => not is_same_pair(link.cards, cards))

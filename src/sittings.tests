@@ -111,7 +111,7 @@ fn Both.answer(edit self, step: Step, asked: Flashcard, reply: Word, is_admitted
       expect outcome is :wrong
     }
     :mix_up => {
-      @model.mix_up(asked, reply)
+      @model.mix_up(asked, step.round, reply)
       expect outcome is :mix_up(other) and other.id == id(@model.steps[0].round[1])
     }
     :doubt => panic("the doubt was resolved")

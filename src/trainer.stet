@@ -43,7 +43,11 @@ spec fn is_from(deck: Deck, card: Card) -> Bool { deck.cards.get(card.id) == car
 
 spec fn Question.fits(self, deck: Deck) -> Bool {
   is_from(deck, @card)
-    and if @round is some(pair) { @card.id == pair.first.id or @card.id == pair.second.id }
+    and if @round is some(pair) {
+      is_from(deck, pair.first)
+        and is_from(deck, pair.second)
+        and (@card.id == pair.first.id or @card.id == pair.second.id)
+    }
 }
 
 // Only the deck's cards are asked, a round only asks its own two, and a doubt is between two cards.
@@ -171,12 +175,24 @@ pub fn Trainer.advance(edit self, today: Date) {
   @stage = if @queue.is_empty() { :finished } else { @queue.remove(0) }
 }
 
-// Picks one of the cards whose answer is `reply`, so that a common answer doesn't link them all. It
-// prefers one that's already linked to `asked`, and then one that the learner has met.
-fn Trainer.likeliest_source(self, asked: CardId, reply: Str) -> Card {
-  proved require any id, _ in @deck.cards { id.answer == reply }
-  claim result.id.answer == reply and is_from(@deck, result)
+spec fn has_answer(pair: Pair, answer: Str) -> Bool {
+  pair.first.id.answer == answer or pair.second.id.answer == answer
+}
 
+// Picks one of the cards whose answer is `reply`, so that a common answer doesn't link them all. It
+// prefers the round's other card, then one that's already linked to the card that was asked, and
+// then one that the learner has met.
+fn Trainer.likeliest_source(self, question: Question, reply: Str) -> Card {
+  proved require question.fits(@deck) and any id, _ in @deck.cards { id.answer == reply }
+  claim result.id.answer == reply and is_from(@deck, result)
+  claim if question.round is some(pair) and has_answer(pair, reply) { pair.has(result.id) }
+
+  if question.round is some(pair) {
+    if pair.first.id.answer == reply { return pair.first }
+    if pair.second.id.answer == reply { return pair.second }
+  }
+
+  asked = question.card.id
   candidates = @deck.cards.values().filter(card => card.id.answer == reply)
   candidates.min_by(
     card => (not @progress.are_linked(asked, card.id), not @progress.schedules.has(card.id))
@@ -236,7 +252,7 @@ pub fn Trainer.submit(edit self, reply: Str, today: Date) {
   // leave the pair that was just mixed up free to close.
   claim if old @stage is :asking(Question { round: some(pair), .. })
       and (@stage is :answered(_, :mix_up(other)) | :in_doubt(_, other))
-      and any card in [pair.first, pair.second] { card.id.answer == spelling.key(reply) } {
+      and has_answer(pair, spelling.key(reply)) {
     pair.has(other.id)
   }
 
@@ -250,13 +266,13 @@ pub fn Trainer.submit(edit self, reply: Str, today: Date) {
   }
 
   :asking(question) = copy @stage else panic("there's no question to answer")
-  (asked, typed) = (question.card.id, spelling.key(reply))
+  typed = spelling.key(reply)
   attempt = Attempt { question, reply }
-  match judge(@deck, asked, typed) {
+  match judge(@deck, question.card.id, typed) {
     :right => @accept(attempt, today)
     :typo => @forgive(attempt)
-    :look_alike => @stage = :in_doubt(attempt, @likeliest_source(asked, typed))
-    :mix_up => @link(attempt, @likeliest_source(asked, typed), today)
+    :look_alike => @stage = :in_doubt(attempt, @likeliest_source(question, typed))
+    :mix_up => @link(attempt, @likeliest_source(question, typed), today)
     :wrong => @reject(attempt, today)
   }
 }

@@ -104,7 +104,8 @@ test "an answer that several cards have links just one: a linked one, or else a 
   var progress = Progress()
   _ = progress.record_success(Card("bank", "banco").id, day(0))
   var trainer = Trainer(cards, progress, day(0))
-  expect trainer.likeliest_source(Card("seat", "asiento").id, "banco").prompt == "bank"
+  question = Question { card: Card("seat", "asiento") }
+  expect trainer.likeliest_source(question, "banco").prompt == "bank"
 
   trainer.progress.record_mix_up(Card("seat", "asiento").id, Card("bench", "banco").id, day(0))
   _ = trainer.reply("banco")
