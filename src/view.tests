@@ -146,3 +146,9 @@ test "keys that are pressed on the summary don't answer the question behind it" 
   _ = rig.press("\tgato\rtm\r\t")
   expect rig.app.trainer == before and rig.app.typed == if keys == "per" { "per" } else { "" }
 }
+
+test "the keyboard's apostrophe is accepted for the one on the card" {
+  (answer, typed) = each(("пʼять", "п'ять"), ("‘s ochtends", "'s ochtends"))
+  var rig = Rig("prompt = {answer}")
+  expect rig.press("{typed}\r").contains("✓ Correct")
+}
