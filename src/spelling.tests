@@ -104,3 +104,11 @@ test "each letter has the key of its capital, apart from Turkish ı, and no othe
     }
   }
 }
+
+// The search library has its own list of apostrophes, so this doesn't depend on ours.
+test "a character counts as the keyboard's apostrophe exactly when it's a shape of one" {
+  for number in 0..=0xffff {
+    char = Char.of(u32(number)) else continue
+    expect (key("l{char}eau") == "l'eau") == (text_search.fold("{char}") == "'")
+  }
+}
