@@ -25,7 +25,7 @@
 - What's due is settled when a sitting begins. So a round is still asked if earlier ones have just closed its confusion, and what falls due at midnight waits until the rest is done.
 - A day is a calendar date in the local time zone. A review that's dated more than a day in the future, as by a wrong clock, is due now, after the other reviews. Getting it right keeps its gap.
 - The coming week is today, with all that's overdue, and the next seven days. Each card counts once, on its next review.
-- Cards that differ only in case or spacing are one card. Invisible marks and the shape of an apostrophe don't count either. Turkish ı and İ aren't taken for I and i, but differ from them as accented letters do.
+- Cards that differ only in case or spacing are one card. Invisible marks and the shape of an apostrophe (`'` `’` `‘` `ʼ` `ʻ` `′` `＇`) don't count either, but an acute or grave accent typed in its place does. Turkish ı and İ aren't taken for I and i, but differ from them as accented letters do.
 - A card's history follows its prompt and answer, in any deck. Editing either makes a new card. History for cards that aren't in the deck is kept, but isn't shown.
 - A deck with a bad line or no cards is refused, and so is a progress file that can't be read, which is left as it is. After a failed save, practice goes on with a warning while the save is retried.
 - Once something else has changed the progress file, saves fail until it's put back, so the sitting's later answers are lost, with a warning. The two aren't merged. A file that was only removed is written again.

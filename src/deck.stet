@@ -6,6 +6,14 @@ import ./spelling
 // moves to another line or file.
 pub data CardId { prompt: Text, answer: Text }
 
+// An id that was saved may have a shape of apostrophe that keys no longer keep.
+pub fn CardId.updated(self) -> CardId {
+  CardId {
+    prompt: spelling.with_plain_apostrophes(@prompt),
+    answer: spelling.with_plain_apostrophes(@answer),
+  }
+}
+
 // `prompt` and `answer` are as the deck's author wrote them.
 pub data Card { id: CardId, prompt: Text, answer: Text }
 

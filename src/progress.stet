@@ -16,6 +16,24 @@ pub Progress is Json { is_saved = true }
 
 pub fn Progress.new() -> Progress { Progress {} }
 
+// Files each card's history under the id that it has now. If two cards have become one, it keeps
+// the later review.
+pub fn Progress.with_updated_ids(self) -> Progress {
+  var schedules = Map<CardId, Schedule>()
+  for card, schedule in @schedules {
+    edit kept = schedules.get_or_insert(card.updated(), schedule)
+    if schedule.reviewed > kept.reviewed { kept = schedule }
+  }
+
+  confusions = @confusions.map(link => Confusion {
+    ..link,
+    first: Side { ..link.first, card: link.first.card.updated() },
+    second: Side { ..link.second, card: link.second.card.updated() },
+  })
+
+  Progress { schedules, confusions }
+}
+
 // A new card is due too.
 pub fn Progress.is_due(self, card: CardId, today: Date) -> Bool {
   claim result == (not @schedules.has(card) or @schedules[card].days_left(today) == 0)

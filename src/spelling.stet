@@ -7,13 +7,21 @@ import unicode
 pub fn key(text: Str) -> Text {
   var visible = ""
   for char in text.chars {
-    if not unicode.is_default_ignorable(char) {
-      visible.push_char(if char == '’' { '\'' } else { char })
-    }
+    if not unicode.is_default_ignorable(char) { visible.push_char(char) }
   }
 
   // Full folding would turn ß into ss, and so make one word of Maße and Masse.
-  unicode.nfc(unicode.fold_simple(unicode.nfc(unicode.words(visible).join(" "))))
+  folded = unicode.fold_simple(unicode.nfc(unicode.words(visible).join(" ")))
+  with_plain_apostrophes(unicode.nfc(folded))
+}
+
+pub fn with_plain_apostrophes(text: Str) -> Text {
+  var plain = ""
+  for char in text.chars {
+    plain.push_char(if char is '’' | '‘' | 'ʼ' | 'ʻ' | '′' | '＇' { '\'' } else { char })
+  }
+
+  plain
 }
 
 // Whether `longer` is `shorter` with one more character, which is at `at`.

@@ -41,7 +41,7 @@ pub fn Storage.load(edit self) -> Progress {
   saved = io.read(@file) catch io.Error { reason: :missing, .. } { return Progress() }
   progress = json.decode_saved<Progress>(saved)
   @known = [saved]
-  progress
+  progress.with_updated_ids()
 }
 
 pub fn Storage.save(edit self, progress: Progress) {

@@ -1,5 +1,5 @@
 import system { FakeDisk }
-import ./deck { Card }
+import ./deck { Card, CardId }
 import ./fixtures { day }
 
 test "a power cut during a save leaves the old progress or the new"
@@ -18,6 +18,48 @@ test "a power cut during a save leaves the old progress or the new"
 
   found = Storage.open("data").load()
   expect found == earlier or found == later
+}
+
+// Gets two cards right, mixes them up and gets one right again.
+fn history_of(one: CardId, another: CardId) -> Progress {
+  var progress = Progress()
+  for card in [one, another] { _ = progress.record_success(card, day(0)) }
+  progress.record_mix_up(one, another, day(1))
+  _ = progress.record_success(another, day(2))
+  progress
+}
+
+fn saved_and_loaded(progress: Progress) -> Progress {
+  var store = Storage.open("data")
+  store.save(progress)
+  store.load()
+}
+
+test "history that was saved with another shape of apostrophe still belongs to its cards"
+    with Fs, Disk, FileInfo, FileControl = FakeDisk.new() {
+  saved = history_of(
+    CardId { prompt: "five", answer: "пʼять" },
+    CardId { prompt: "‘s ochtends", answer: "mornings" },
+  )
+
+  expect saved_and_loaded(saved)
+    == history_of(Card("five", "пʼять").id, Card("‘s ochtends", "mornings").id)
+}
+
+test "two saved cards that differ only in an apostrophe keep the later review"
+    with Fs, Disk, FileInfo, FileControl = FakeDisk.new() {
+  (first_day, second_day) = each((0, 5), (5, 0))
+  var saved = Progress(), expected = Progress()
+  saved.record_miss(CardId { prompt: "five", answer: "пʼять" }, day(first_day))
+  saved.record_miss(CardId { prompt: "five", answer: "п'ять" }, day(second_day))
+  expected.record_miss(Card("five", "пʼять").id, day(5))
+  expect saved_and_loaded(saved) == expected
+}
+
+test "any card's history loads as it was saved" (sides: [Text; 4])
+    with Fs, Disk, FileInfo, FileControl = FakeDisk.new() {
+  saved = history_of(Card(sides[0], sides[1]).id, Card(sides[2], sides[3]).id)
+  expect saved_and_loaded(saved) == saved
 }
 
 const file = "data/progress.json"
