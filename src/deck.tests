@@ -24,3 +24,12 @@ test "a bad line is refused, with its number" {
 }
 
 test "a deck needs a card" { expect Deck.parse("# To do\n") fails Invalid.no_cards }
+
+test "a line may end with CR alone" {
+  expect sides("dog\tperro\rcat = gato\r") == [("dog", "perro"), ("cat", "gato")]
+}
+
+test "a comment is skipped where two files with byte-order marks were joined" {
+  expect sides("\u{feff}dog = perro\n\u{feff}# English = Spanish\ncat = gato")
+    == [("dog", "perro"), ("cat", "gato")]
+}
