@@ -33,3 +33,43 @@ test "a comment is skipped where two files with byte-order marks were joined" {
   expect sides("\u{feff}dog = perro\n\u{feff}# English = Spanish\ncat = gato")
     == [("dog", "perro"), ("cat", "gato")]
 }
+
+table Ending | text: Str {
+  lf         | "\n"
+  cr_lf      | "\r\n"
+  cr         | "\r"
+}
+
+// What can come before a line's text without showing.
+table Lead      | text: Str {
+  nothing       | ""
+  spaces        | " \u{a0}"
+  byte_order    | "\u{feff}"
+  right_to_left | "\u{200f}"
+  zero_width    | " \u{200b} "
+}
+
+type Content = card | tabbed_card | comment | blank
+
+data Line { lead: Lead, content: Content, ending: Ending }
+
+test "a deck has the cards and the line numbers that an editor shows" (lines: List<Line>) {
+  var text = "first = card\n"
+  var expected: List<CardId> = [CardId { prompt: "first", answer: "card" }]
+  for at, line in lines {
+    content = match line.content {
+      :card => "prompt {at} = answer {at}"
+      :tabbed_card => "prompt {at}\tanswer {at}"
+      :comment => "# prompt = answer"
+      :blank => " "  // With nothing between them, a CR and an LF would be one ending.
+    }
+
+    text.add("{line.lead.text}{content}{line.ending.text}")
+    if line.content is :card | :tabbed_card {
+      expected.push(CardId { prompt: "prompt {at}", answer: "answer {at}" })
+    }
+  }
+
+  expect Deck.parse(text).cards.keys() == expected
+  expect Deck.parse("{text}no answer") fails Invalid.line(lines.size + 2, :no_separator)
+}
