@@ -27,6 +27,7 @@
 - The coming week is today, with all that's overdue, and the next seven days. Each card counts once, on its next review.
 - Cards that differ only in case or spacing are one card. Invisible marks and the shape of an apostrophe (`'` `’` `‘` `ʼ` `ʻ` `′` `＇`) don't count either, but an acute or grave accent typed in its place does. Turkish ı and İ aren't taken for I and i, but differ from them as accented letters do.
 - A card's history follows its prompt and answer, in any deck. Editing either makes a new card. History for cards that aren't in the deck is kept, but isn't shown.
+- A deck's lines may end with LF, CR LF or CR. Invisible marks don't stop a line from being blank or a comment.
 - A deck with a bad line or no cards is refused, and so is a progress file that can't be read, which is left as it is. After a failed save, practice goes on with a warning while the save is retried.
 - Once something else has changed the progress file, saves fail until it's put back, so the sitting's later answers are lost, with a warning. The two aren't merged. A file that was only removed is written again.
 - The exit code is 0 after Esc, 130 after Ctrl-C, 2 for a wrong command line and 1 for any other failure, including answers that were never saved.

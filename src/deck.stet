@@ -78,9 +78,9 @@ fn parse_card(line: Str) -> Card {
 
 pub fn Deck.parse(text: Str) -> Deck {
   var cards = Map<CardId, Card>()
-  for index, line in text.trim_prefix("\u{feff}").lines() {
-    content = unicode.trim(line)
-    if content.is_empty() or content.starts_with("#") { continue }
+  for index, line in text.replace("\r\n", "\n").replace("\r", "\n").lines() {
+    visible = spelling.key(line)
+    if visible.is_empty() or visible.starts_with("#") { continue }
     card = parse_card(line) catch problem { fail Invalid.line(index + 1, problem) }
     if not cards.has(card.id) { cards[card.id] = card }
   }
