@@ -35,7 +35,8 @@ pub fn Storage.open(folder: Path) -> Storage {
 pub fn Storage.load(edit self) -> Progress {
   claim never uses files except [io.read]
   claim if succeeds {
-    io.read returned _ or io.read failed io.Error { reason: :missing, .. }
+    (any io.read returned contents { json.decode_saved(contents) returned _ })
+      or io.read failed io.Error { reason: :missing, .. }
   }
 
   saved = io.read(@file) catch io.Error { reason: :missing, .. } { return Progress() }
