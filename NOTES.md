@@ -3,7 +3,11 @@
 ## Open questions about the spec
 - **What if a typo happens to spell another card's answer,** as `pero` does for `perro`? The spec says both that a matching reply makes a link and that a typo never does, and the text can't tell which it was. So the trainer asks, and links the cards only if the learner says that it was a mix-up.
 - **What are "separate days"?** Here each of the two cards has to be answered correctly on two different days, counted from their latest mix-up. The day of the mix-up can be one of them. This is stricter than "one card on one day, and the other on another".
-- **Which card gets the credit when two share a prompt?** The one that was asked, whichever answer was typed. The other answers are then shown.
+- **Which card gets the credit when two share a prompt?** The one that was asked, whichever answer was typed. The other answers are then shown. So a confusion between `perro` and `carro` can close though only `coche` was ever typed for "car". A contrast round could insist on its own answer, but the spec says that either is accepted.
+- **Should an answer count if it has just been shown?** It does, so a confusion can close with no answer from memory: give up, read the answer and type it, on each of two days. A card that's due also has its gap doubled straight after a typo (`habla` for `hablo`) or a comparison has shown its answer. Counting only unaided answers would be stricter, and would take a day longer to close a confusion.
+- **Should case or invisible marks ever tell cards apart?** They don't, so `Sie = you` and `sie = she` share a prompt and accept each other's answers. So do the flags of England and Scotland, which differ only in such marks. And Turkish `iyi` isn't accepted for `İyi`. A deck could have a setting for its language, or for exact matching.
+- **Should there be a way to undo or skip?** There isn't. One Enter too many is a blank reply, which starts a card's spacing again. A card whose accents can't be typed on this keyboard is asked until the learner quits.
+- **Should a deck's doubtful lines be refused?** A tab always splits a line, so `dog`, a tab and `= perro` has the answer `= perro`. And `# of legs = eight` is a comment, so that card is left out with no warning.
 
 ## Rules that must always hold
 1. A right answer is never marked wrong, even if it's on another card with the same prompt.
@@ -25,9 +29,11 @@
 - What's due is settled when a sitting begins. So a round is still asked if earlier ones have just closed its confusion, and what falls due at midnight waits until the rest is done.
 - A day is a calendar date in the local time zone. A review that's dated more than a day in the future, as by a wrong clock, is due now, after the other reviews. Getting it right keeps its gap.
 - The coming week is today, with all that's overdue, and the next seven days. Each card counts once, on its next review.
-- Cards that differ only in case or spacing are one card. Invisible marks and the shape of an apostrophe (`'` `’` `‘` `ʼ` `ʻ` `′` `＇`) don't count either, but an acute or grave accent typed in its place does. Turkish ı and İ aren't taken for I and i, but differ from them as accented letters do.
+- Cards that differ only in case or spacing are one card. Invisible marks and the shape of an apostrophe (`'` `’` `‘` `ʼ` `ʻ` `′` `＇`) don't count either. An acute or grave accent isn't taken for an apostrophe. Turkish ı and İ aren't taken for I and i, but differ from them as accented letters do.
 - A card's history follows its prompt and answer, in any deck. Editing either makes a new card. History for cards that aren't in the deck is kept, but isn't shown.
 - A deck's lines may end with LF, CR LF or CR. Invisible marks don't stop a line from being blank or a comment.
 - A deck with a bad line or no cards is refused, and so is a progress file that can't be read, which is left as it is. After a failed save, practice goes on with a warning while the save is retried.
 - Once something else has changed the progress file, saves fail until it's put back, so the sitting's later answers are lost, with a warning. The two aren't merged. A file that was only removed is written again.
+- Text that doesn't fit the window is cut off with an ellipsis. Only the summary's clusters scroll.
+- A progress file that's a link out of its folder is refused. The folder itself may be a link.
 - The exit code is 0 after Esc, 130 after Ctrl-C, 2 for a wrong command line and 1 for any other failure, including answers that were never saved.

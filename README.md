@@ -24,7 +24,7 @@ A deck is a UTF-8 text file with a card on each line: a prompt, then ` = ` or a 
     car = carro
     dog = perro
 
-Case and extra spaces don't count in a reply, but accents do.
+Case, extra spaces and the shape of an apostrophe don't count in a reply, but accents do.
 
 ## Your progress
 It's saved after every reply, in `~/.local/share/mixup/progress.json`, or under `$XDG_DATA_HOME` if that's set. The deck is never changed. For another learner, or a second trainer at the same time, choose another folder:
@@ -69,7 +69,7 @@ These hold for every deck, history and date. They're about texts once their case
 - A progress file is refused unless it has the saved form, and each confusion in it is still open.
 
 ## What's only tested
-- Reading a deck, and evening out case and spacing.
+- Reading a deck, and evening out case, spacing and apostrophes, in replies and in saved history.
 - The order of a sitting, the exact gaps, the count of a pair's mix-ups, and, outside a round's own pair, which card is linked when several have the same answer. Generated decks and sittings, with restarts, edits to the deck and dates that jump either way, are compared with a plain model at every step.
 - The summary's clusters and tomorrow's rounds, which are checked on generated histories.
 - The highlighting, the screens and the keys.
