@@ -6,13 +6,12 @@ import unicode
 // shape of an apostrophe, which a learner can't always see or type. Accents count.
 pub fn key(text: Str) -> Text {
   var visible = ""
-  for char in text.chars {
+  for char in with_plain_apostrophes(text).chars {
     if not unicode.is_default_ignorable(char) { visible.push_char(char) }
   }
 
   // Full folding would turn ß into ss, and so make one word of Maße and Masse.
-  folded = unicode.fold_simple(unicode.nfc(unicode.words(visible).join(" ")))
-  with_plain_apostrophes(unicode.nfc(folded))
+  unicode.nfc(unicode.fold_simple(unicode.nfc(unicode.words(visible).join(" "))))
 }
 
 pub fn with_plain_apostrophes(text: Str) -> Text {
