@@ -1,13 +1,9 @@
 # Notes
 
 ## Open questions about the spec
-- **What if a typo happens to spell another card's answer,** as `pero` does for `perro`? The spec says both that a matching reply makes a link and that a typo never does, and the text can't tell which it was. So the trainer asks, and links the cards only if the learner says that it was a mix-up.
-- **What are "separate days"?** Here each of the two cards has to be answered correctly on two different days, counted from their latest mix-up. The day of the mix-up can be one of them. This is stricter than "one card on one day, and the other on another".
 - **Which card gets the credit when two share a prompt?** The one that was asked, whichever answer was typed. The other answers are then shown. So a confusion between `perro` and `carro` can close though only `coche` was ever typed for "car". A contrast round could insist on its own answer, but the spec says that either is accepted.
 - **Should an answer count if it has just been shown?** It does, so a confusion can close with no answer from memory: give up, read the answer and type it, on each of two days. A card that's due also has its gap doubled straight after a typo (`habla` for `hablo`) or a comparison has shown its answer. Counting only unaided answers would be stricter, and would take a day longer to close a confusion.
-- **Should case or invisible marks ever tell cards apart?** They don't, so `Sie = you` and `sie = she` share a prompt and accept each other's answers. So do the flags of England and Scotland, which differ only in such marks. And Turkish `iyi` isn't accepted for `İyi`. A deck could have a setting for its language, or for exact matching.
-- **Should there be a way to undo or skip?** There isn't. One Enter too many is a blank reply, which starts a card's spacing again. A card whose accents can't be typed on this keyboard is asked until the learner quits.
-- **Should a deck's doubtful lines be refused?** A tab always splits a line, so `dog`, a tab and `= perro` has the answer `= perro`. And `# of legs = eight` is a comment, so that card is left out with no warning.
+- **Should a deck's doubtful lines be refused?** A tab always splits a line, so `dog`, a tab and `= perro` has the answer `= perro`.
 
 ## Rules that must always hold
 1. A right answer is never marked wrong, even if it's on another card with the same prompt.
@@ -27,6 +23,7 @@
 - A contrast round shows the pair and then asks both cards. It comes back each day until the confusion closes, and on those days it asks first and shows the pair last.
 - A sitting has the contrast rounds, then the reviews with the most overdue first, and then all the new cards in the deck's order. Rounds go in the order of their latest mix-ups, and reviews that tie in the deck's order. A miss or a typo is asked again three steps later.
 - What's due is settled when a sitting begins. So a round is still asked if earlier ones have just closed its confusion, and what falls due at midnight waits until the rest is done.
+- There's no undo or skip. A card whose accents can't be typed on this keyboard is asked until the learner quits.
 - A day is a calendar date in the local time zone. A review that's dated more than a day in the future, as by a wrong clock, is due now, after the other reviews. Getting it right keeps its gap.
 - The coming week is today, with all that's overdue, and the next seven days. Each card counts once, on its next review.
 - Cards that differ only in case or spacing are one card. Invisible marks and the shape of an apostrophe (`'` `’` `‘` `ʼ` `ʻ` `′` `＇`) don't count either. An acute or grave accent isn't taken for an apostrophe. Turkish ı and İ aren't taken for I and i, but differ from them as accented letters do.

@@ -26,6 +26,11 @@ A deck is a UTF-8 text file with a card on each line: a prompt, then ` = ` or a 
 
 Case, extra spaces and the shape of an apostrophe don't count in a reply, but accents do.
 
+A deck has these limits:
+- Case and invisible marks never tell cards apart, so `Sie` and `sie` are one prompt.
+- Turkish İ and ı aren't taken for i and I, so `iyi` isn't accepted for `İyi`.
+- A prompt can't begin with `#`, since that line is a comment.
+
 ## Your progress
 It's saved after every reply, in `~/.local/share/mixup/progress.json`, or under `$XDG_DATA_HOME` if that's set. The deck is never changed. For another learner, or a second trainer at the same time, choose another folder:
 
