@@ -73,3 +73,9 @@ test "a deck has the cards and the line numbers that an editor shows" (lines: Li
   expect Deck.parse(text).cards.keys() == expected
   expect Deck.parse("{text}no answer") fails Invalid.line(lines.size + 2, :no_separator)
 }
+
+test "tabs before an equals sign and a space only line the cards up" {
+  expect sides("dog\t= perro") == [("dog", "perro")]
+  expect sides("dog\t= perro\ncat\t\t= gato\n2 + 2 =\t4\nequals sign\t=")
+    == [("dog", "perro"), ("cat", "gato"), ("2 + 2 =", "4"), ("equals sign", "=")]
+}
