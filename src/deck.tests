@@ -79,3 +79,22 @@ test "tabs before an equals sign and a space only line the cards up" {
   expect sides("dog\t= perro\ncat\t\t= gato\n2 + 2 =\t4\nequals sign\t=")
     == [("dog", "perro"), ("cat", "gato"), ("2 + 2 =", "4"), ("equals sign", "=")]
 }
+
+type Tabs = Int where 1 <= it <= 6
+
+test "a card that's lined up has the sides that were written, whatever they hold" (tabs: Tabs) {
+  prompt = each("dog", "2 + 2 =", "1 + 1 = ?", "=")
+  answer = each("perro", "=", "=>", "a = b")
+  spaces = each("", "  ")
+  expect sides("{prompt}{spaces}{"\t".repeat(tabs)}= {spaces}{answer}") == [(prompt, answer)]
+  expect sides("{prompt}{spaces}\t{spaces}{answer}") == [(prompt, answer)]
+}
+
+test "lining up doesn't let a bad line through" (tabs: Tabs) {
+  gap = "\t".repeat(tabs)
+  expect Deck.parse("dog{gap}= perro\tnoun") fails Invalid.line(1, :extra_column)
+  expect Deck.parse("noun\tdog{gap}= perro") fails Invalid.line(1, :extra_column)
+  expect Deck.parse("dog{gap}\t=perro") fails Invalid.line(1, :extra_column)
+  expect Deck.parse("{gap}= perro") fails Invalid.line(1, :blank_prompt)
+  expect Deck.parse("dog{gap}= ") fails Invalid.line(1, :blank_answer)
+}
