@@ -3,7 +3,6 @@
 ## Open questions about the spec
 - **Which card gets the credit when two share a prompt?** The one that was asked, whichever answer was typed. The other answers are then shown. So a confusion between `perro` and `carro` can close though only `coche` was ever typed for "car". A contrast round could insist on its own answer, but the spec says that either is accepted.
 - **Should an answer count if it has just been shown?** It does, so a confusion can close with no answer from memory: give up, read the answer and type it, on each of two days. A card that's due also has its gap doubled straight after a typo (`habla` for `hablo`) or a comparison has shown its answer. Counting only unaided answers would be stricter, and would take a day longer to close a confusion.
-- **Should a deck's doubtful lines be refused?** A tab always splits a line, so `dog`, a tab and `= perro` has the answer `= perro`.
 
 ## Rules that must always hold
 1. A right answer is never marked wrong, even if it's on another card with the same prompt.
@@ -29,6 +28,7 @@
 - Cards that differ only in case or spacing are one card. Invisible marks and the shape of an apostrophe (`'` `’` `‘` `ʼ` `ʻ` `′` `＇`) don't count either. An acute or grave accent isn't taken for an apostrophe. Turkish ı and İ aren't taken for I and i, but differ from them as accented letters do.
 - A card's history follows its prompt and answer, in any deck. Editing either makes a new card. History for cards that aren't in the deck is kept, but isn't shown.
 - A deck's lines may end with LF, CR LF or CR. Invisible marks don't stop a line from being blank or a comment.
+- A line that's lined up is split at its tabs, even if its prompt has ` = ` in it. It's refused if it has a third column, or nothing after the `= `. A space between the tab and the `=` isn't lining up, so that `=` is part of the answer.
 - A deck with a bad line or no cards is refused, and so is a progress file that can't be read, which is left as it is. After a failed save, practice goes on with a warning while the save is retried.
 - Once something else has changed the progress file, saves fail until it's put back, so the sitting's later answers are lost, with a warning. The two aren't merged. A file that was only removed is written again.
 - Text that doesn't fit the window is cut off with an ellipsis. Only the summary's clusters scroll.

@@ -17,7 +17,7 @@ To see a mix-up, answer the first card with `estar`.
 A card that you get right comes back after 1 day, then 3, 7, 15 and so on. A miss starts that again. A typo costs nothing, and the card is asked again.
 
 ## Decks
-A deck is a UTF-8 text file with a card on each line: a prompt, then ` = ` or a tab, then the answer. Blank lines and lines that begin with `#` are skipped.
+A deck is a UTF-8 text file with a card on each line: a prompt, then ` = ` or a tab, then the answer. One or more tabs just before `= ` only line the cards up. Blank lines and lines that begin with `#` are skipped.
 
     # These two share a prompt, so either answer is accepted.
     car = coche
@@ -30,6 +30,7 @@ A deck has these limits:
 - Case and invisible marks never tell cards apart, so `Sie` and `sie` are one prompt.
 - Turkish İ and ı aren't taken for i and I, so `iyi` isn't accepted for `İyi`.
 - A prompt can't begin with `#`, since that line is a comment.
+- An answer after a tab can't begin with `= `.
 
 ## Your progress
 It's saved after every reply, in `~/.local/share/mixup/progress.json`, or under `$XDG_DATA_HOME` if that's set. The deck is never changed. For another learner, or a second trainer at the same time, choose another folder:

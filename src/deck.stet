@@ -66,7 +66,14 @@ pub Invalid is Shown {
   }
 }
 
-fn parse_card(line: Str) -> Card {
+// Tabs before `= ` only line the cards up, so together they split a line as one tab does.
+fn without_alignment(line: Str) -> Text {
+  (prompt, some(answer)) = line.cut_text("\t= ") else return line
+  "{prompt.trim_end()}\t{answer}"
+}
+
+fn parse_card(written: Str) -> Card {
+  line = without_alignment(written)
   if line.count("\t") > 1 { fail Problem.extra_column }
   separator: Str = if line.has('\t') { "\t" } else { " = " }
   (prompt, some(answer)) = line.cut_text(separator) else fail Problem.no_separator
