@@ -152,3 +152,9 @@ test "the keyboard's apostrophe is accepted for the one on the card" {
   var rig = Rig("prompt = {answer}")
   expect rig.press("{typed}\r").contains("✓ Correct")
 }
+
+test "T and M settle a look-alike too" {
+  (key, expected) = each(("T", "Just a typo"), ("M", "now linked"))
+  var rig = Rig()
+  expect rig.press("PERO\r{key}").contains(expected)
+}
