@@ -158,3 +158,13 @@ test "T and M settle a look-alike too" {
   var rig = Rig()
   expect rig.press("PERO\r{key}").contains(expected)
 }
+
+test "each letter does the same with Caps Lock on, on every screen" {
+  // A question, its verdict, a look-alike, a comparison and the summary.
+  to_screen = each("", "perro\r", "pero\r", "pero\rm\r", "\t")
+  for letter in "abcdefghijklmnopqrstuvwxyz".chars {
+    var plain = Rig("dog = perro\nbut = pero"), locked = Rig("dog = perro\nbut = pero")
+    expect locked.press("{to_screen}{letter.upper_ascii()}").lower_ascii()
+      == plain.press("{to_screen}{letter}").lower_ascii()
+  }
+}
