@@ -10,7 +10,7 @@ To see a mix-up, answer the first card with `estar`.
 | Key | What it does |
 |-|-|
 | Enter | Submits your reply, or goes on. A blank reply shows the answer, and counts as a miss |
-| `t` or `m` | Says whether a reply such as `pero` for `perro` was a typo or a mix-up |
+| `t` or `m` | Says whether a reply such as `pero` for `perro` was a typo or a mix-up. `T` and `M` work too |
 | Tab | Shows or hides the summary: clusters of tangled cards, which the arrows scroll, and the coming week's reviews |
 | Esc | Quits |
 

@@ -73,11 +73,11 @@ fn show_stage(edit app: App, today: Date) {
     }
     :in_doubt(attempt, other) => {
       show_doubt(app.trainer.deck, attempt, other)
-      if ui.is_pressed(:char('t'), help: "typo") {
+      if is_letter_pressed('t', help: "typo") {
         app.trainer.resolve_doubt(was_typo: true, today: today)
       }
 
-      if ui.is_pressed(:char('m'), help: "mix-up") {
+      if is_letter_pressed('m', help: "mix-up") {
         app.trainer.resolve_doubt(was_typo: false, today: today)
       }
     }
@@ -91,6 +91,11 @@ fn show_stage(edit app: App, today: Date) {
     }
     :finished => panic("a finished sitting shows the summary")
   }
+}
+
+// Caps Lock may be on.
+fn is_letter_pressed(letter: Char, help: Str) -> Bool {
+  ui.is_pressed(:char(letter), help: help) or ui.is_pressed(:char(letter.upper_ascii()))
 }
 
 fn show_question(question: Question) {
