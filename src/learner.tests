@@ -31,7 +31,7 @@ pub fn Flashcard.line(self) -> Text { "{@prompt.name} = {@answer.text}" }
 pub data Spacing { reviewed: Int, gap: Int }
 
 // Each card has the days on which it's been right since the latest mix-up.
-pub data Link { cards: List<Flashcard>, right_on: List<Set<Int>>, mixed_up_on: Int, times: Int }
+pub data Link { cards: List<Flashcard>, earned_on: List<Set<Int>>, mixed_up_on: Int, times: Int }
 
 // `round` has a contrast round's two cards, and is empty for a review. A step with no card to ask
 // shows the pair.
@@ -62,7 +62,7 @@ fn round(cards: List<Flashcard>, is_shown_first: Bool) -> List<Step> {
 pub fn Learner.begin_sitting(edit self) {
   var steps = List<Step>()
   for link in @links {
-    can_gain_a_day = link.right_on.any(days => days.size < 2 and not days.has(@today))
+    can_gain_a_day = link.earned_on.any(days => days.size < 2 and not days.has(@today))
     if can_gain_a_day and link.cards.all(card => @deck.has(card)) {
       steps.append(round(link.cards, is_shown_first: link.mixed_up_on == @today))
     }
@@ -103,10 +103,10 @@ pub fn Learner.succeed(edit self, asked: Flashcard) -> List<List<Flashcard>> {
   }
 
   for edit link in @links {
-    if link.cards.find(asked) is some(at) { link.right_on[at].add(@today) }
+    if link.cards.find(asked) is some(at) { link.earned_on[at].add(@today) }
   }
 
-  untangled = @links.filter(link => link.right_on.all(days => days.size >= 2))
+  untangled = @links.filter(link => link.earned_on.all(days => days.size >= 2))
   @links.retain(link => not untangled.has(link))
   @steps.retain(step => step != Step { asked })
   untangled.map(link => link.cards)
@@ -133,7 +133,7 @@ pub fn Learner.mix_up(edit self, asked: Flashcard, beside: [Flashcard], reply: W
   @links.retain(link => not is_same_pair(link.cards, cards))
   @links.push(Link {
     cards,
-    right_on: [Set(), Set()],
+    earned_on: [Set(), Set()],
     mixed_up_on: @today,
     times: earlier_times + 1,
   })

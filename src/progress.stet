@@ -60,14 +60,14 @@ pub fn Progress.are_linked(self, one: CardId, another: CardId) -> Bool {
 
 // Whether, counting a success with `card` today, this side has been right on two different days.
 spec fn has_two_days(side: Side, card: CardId, today: Date) -> Bool {
-  any one in side.right_on {
-    (side.card == card and one != today) or any another in side.right_on { one != another }
+  any one in side.earned_on {
+    (side.card == card and one != today) or any another in side.earned_on { one != another }
   }
 }
 
 proof fn settles_on_second_day(side: Side, after: Side, card: CardId, today: Date) {
   require every date: Date {
-    after.right_on.has(date) == (side.right_on.has(date) or (card == side.card and date == today))
+    after.earned_on.has(date) == (side.earned_on.has(date) or (card == side.card and date == today))
   }
 
   claim after.is_settled() == has_two_days(side, card, today)
@@ -138,8 +138,8 @@ pub spec fn is_mix_up(
   // Earlier successes with this pair no longer count, and no other pair is linked.
   starts_afresh = every link in after.confusions {
     if link.joins(asked, given) {
-      link.first.right_on.is_empty()
-        and link.second.right_on.is_empty()
+      link.first.earned_on.is_empty()
+        and link.second.earned_on.is_empty()
         and link.mixed_up_on == today
     } else {
       before.confusions.has(link)

@@ -61,7 +61,7 @@ fn Both.expect_same_progress(self) {
     found = progress.confusions[at]
     expect [found.first, found.second] == [0, 1].map(side => Side {
       card: id(link.cards[side]),
-      right_on: link.right_on[side].map(n => day(n)),
+      earned_on: link.earned_on[side].map(n => day(n)),
     })
 
     expect found.mixed_up_on == day(link.mixed_up_on) and found.times == link.times

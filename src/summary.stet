@@ -78,8 +78,8 @@ fn find_clusters(deck: Deck, links: [Confusion]) -> List<Cluster> {
   var edges = List<(CardId, CardId)>()
   for link in links {
     for side in [link.first, link.second] {
-      edit fewest = right_days.get_or_insert(side.card, side.right_on.size)
-      fewest = min(fewest, side.right_on.size)
+      edit fewest = right_days.get_or_insert(side.card, side.earned_on.size)
+      fewest = min(fewest, side.earned_on.size)
     }
 
     // Only one side takes the count, so that a cluster's total has each mix-up once.

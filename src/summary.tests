@@ -121,7 +121,7 @@ test "the clusters are the cards that chains of open confusions connect" (events
   expect Set.of(shown.map(each => each.card.id)) == tangled and shown.size == tangled.size
   for each in shown {
     expect each.right_days
-      == sides.filter(side => side.card == each.card.id).map(side => side.right_on.size).min()
+      == sides.filter(side => side.card == each.card.id).map(side => side.earned_on.size).min()
   }
 
   for cluster in clusters {
