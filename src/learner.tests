@@ -30,8 +30,15 @@ pub fn Flashcard.line(self) -> Text { "{@prompt.name} = {@answer.text}" }
 // Days are numbered as in the fixtures.
 pub data Spacing { reviewed: Int, gap: Int }
 
-// Each card has the days on which it's been right since the latest mix-up.
-pub data Link { cards: List<Flashcard>, earned_on: List<Set<Int>>, mixed_up_on: Int, times: Int }
+// Each card has the days that it has earned since the latest mix-up. `accepted` has the card and day
+// of each accepted reply since then.
+pub data Link {
+  cards: List<Flashcard>,
+  earned_on: List<Set<Int>>,
+  accepted: Set<(Flashcard, Int)> = Set(),
+  mixed_up_on: Int,
+  times: Int,
+}
 
 // `round` has a contrast round's two cards, and is empty for a review. A step with no card to ask
 // shows the pair.
@@ -39,12 +46,13 @@ pub data Step { asked: Flashcard?, round: List<Flashcard> = [] }
 
 pub type Kind = right | typo | doubt | mix_up | wrong
 
-// The first of `steps` is on the screen.
+// The first of `steps` is on the screen. `chances_gone` has the card and day of each reply that wasn't a typo, and of both sides of each mix-up.
 pub data Learner {
   deck: List<Flashcard> = [],
   today: Int = 0,
   spacing: Map<Flashcard, Spacing> = Map(),
   links: List<Link> = [],
+  chances_gone: Set<(Flashcard, Int)> = Set(),
   steps: List<Step> = [],
 }
 
@@ -62,8 +70,10 @@ fn round(cards: List<Flashcard>, is_shown_first: Bool) -> List<Step> {
 pub fn Learner.begin_sitting(edit self) {
   var steps = List<Step>()
   for link in @links {
-    can_gain_a_day = link.earned_on.any(days => days.size < 2 and not days.has(@today))
-    if can_gain_a_day and link.cards.all(card => @deck.has(card)) {
+    awaits_reply = [0, 1].any(
+      at => link.earned_on[at].size < 2 and not link.accepted.has((link.cards[at], @today))
+    )
+    if awaits_reply and link.cards.all(card => @deck.has(card)) {
       steps.append(round(link.cards, is_shown_first: link.mixed_up_on == @today))
     }
   }
@@ -88,8 +98,21 @@ pub fn Learner.kind_of(self, asked: Flashcard, reply: Word) -> Kind {
   if near.any(answer => answer is not :de | :se) { :typo } else { :wrong }
 }
 
+// Of the replies from before a card was tangled, only its last review is remembered.
+fn Learner.lose_chance(edit self, card: Flashcard) {
+  if @links.any(link => link.cards.has(card)) { @chances_gone.add((card, @today)) }
+}
+
+pub fn Learner.earns_day(self, asked: Flashcard, reply: Word) -> Bool {
+  reply == asked.answer
+    and not @chances_gone.has((asked, @today))
+    and @spacing.get(asked)?.reviewed != @today
+}
+
 // Returns the pairs that this untangles.
-pub fn Learner.succeed(edit self, asked: Flashcard) -> List<List<Flashcard>> {
+pub fn Learner.succeed(edit self, asked: Flashcard, reply: Word) -> List<List<Flashcard>> {
+  earns_day = @earns_day(asked, reply)
+  @lose_chance(asked)
   if @is_due(asked) {
     earlier = copy @spacing.get(asked) else Spacing { reviewed: @today, gap: 0 }
     gap = if earlier.reviewed > @today {
@@ -103,7 +126,9 @@ pub fn Learner.succeed(edit self, asked: Flashcard) -> List<List<Flashcard>> {
   }
 
   for edit link in @links {
-    if link.cards.find(asked) is some(at) { link.earned_on[at].add(@today) }
+    at = link.cards.find(asked) else continue
+    link.accepted.add((asked, @today))
+    if earns_day { link.earned_on[at].add(@today) }
   }
 
   untangled = @links.filter(link => link.earned_on.all(days => days.size >= 2))
@@ -115,6 +140,7 @@ pub fn Learner.succeed(edit self, asked: Flashcard) -> List<List<Flashcard>> {
 pub fn Learner.ask_again(edit self, step: Step) { @steps.insert(min(3, @steps.size), step) }
 
 pub fn Learner.miss(edit self, asked: Flashcard) {
+  @lose_chance(asked)
   @spacing[asked] = Spacing { reviewed: @today, gap: 0 }
 }
 
@@ -139,6 +165,7 @@ pub fn Learner.mix_up(edit self, asked: Flashcard, beside: [Flashcard], reply: W
   })
 
   @miss(asked)
+  @lose_chance(cards[1])
 
   @steps.retain(
     step => not is_same_pair(step.round, cards) and cards.all(card => step != Step { asked: card })

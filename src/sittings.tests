@@ -97,7 +97,8 @@ fn Both.answer(edit self, step: Step, asked: Flashcard, reply: Word, is_admitted
   :answered(_, outcome) = copy @trainer.stage else panic("there's no feedback")
   match kind {
     :right => {
-      untangled = @model.succeed(asked).filter(cards => cards.all(card => @model.deck.has(card)))
+      untangled =
+        @model.succeed(asked, reply).filter(cards => cards.all(card => @model.deck.has(card)))
       expect outcome is :right(pairs)
         and pairs.map(pair => pair_ids(pair)) == untangled.map(cards => ids(cards))
     }
@@ -163,9 +164,14 @@ fn Both.make(edit self, move: Move) {
 fn compare(cards: [Flashcard], moves: [Move]) {
   var both = Both(Learner { deck: Set.of(cards).keys() }, Progress())
   both.expect_same_screen()
-  for move in moves { both.make(move) }
+  var latest = 0
+  for move in moves {
+    both.make(move)
+    latest = max(latest, both.model.today)
+  }
 
-  // Whatever has happened, two days of right answers untangle all the deck's cards.
+  // Whatever has happened, two new days of right answers untangle all the deck's cards.
+  both.model.today = latest
   for _ in 0..2 {
     both.make(:come_back(:next_day))
     both.make(:know_them_all)

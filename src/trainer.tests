@@ -190,8 +190,9 @@ table expected_kind(prompt: Str, reply: Word) -> Str {
   _              | _                => "mix-up"
 }
 
-// For each tangled pair of answers, the (answer, day) of each success since its latest mix-up.
-type Model = Map<List<Text>, Set<(Text, Int)>>
+// `earned` has, for each tangled pair of answers, each (answer, day) that's been earned since its
+// latest mix-up. `spent` has each that no longer can be.
+data Model { earned: Map<List<Text>, Set<(Text, Int)>> = Map(), spent: Set<(Text, Int)> = Set() }
 
 fn answer_in_both(
   edit trainer: Trainer,
@@ -208,20 +209,23 @@ fn answer_in_both(
 
   if kind == "mix-up" or (kind == "doubt" and admits) {
     pair: List<Text> = [card.answer, word.name]
-    model[pair.sorted()] = Set()
-  } else if kind == "right" {
-    for pair in model.keys() { model[pair].add((card.answer, today)) }
-    model.retain(
+    model.earned[pair.sorted()] = Set()
+    for answer in pair { model.spent.add((answer, today)) }
+  } else if word.name == card.answer and not model.spent.has((card.answer, today)) {
+    for pair in model.earned.keys() { model.earned[pair].add((card.answer, today)) }
+    model.earned.retain(
       (pair, successes) => pair.any(answer => successes.count(each => each.0 == answer) < 2)
     )
   }
+
+  if kind is "right" | "wrong" { model.spent.add((card.answer, today)) }
 }
 
 test "the open confusions are those of a plain model, and every sitting can be finished" (
   moves: List<Move>,
 ) {
   var trainer = sitting("dog = perro\nbut = pero\ncat = gato\ncat = minino")
-  var model = Model()
+  var model = Model {}
   var today = 0
   for move in moves.first_items(80) {
     while trainer.stage is :answered(_, _) | :comparing(_) { trainer.advance(day(today)) }
@@ -239,11 +243,11 @@ test "the open confusions are those of a plain model, and every sitting can be f
     open = trainer.progress.confusions.map(
       link => [link.first.card.answer, link.second.card.answer].sorted()
     )
-    expect open.sorted() == model.keys().sorted()
+    expect open.sorted() == model.earned.keys().sorted()
   }
 
-  // Two days of right answers untangle everything.
-  for later in [today, today + 1] {
+  // Two new days of right answers untangle everything.
+  for later in [today + 1, today + 2] {
     trainer = trainer.on_day(later)
     _ = trainer.finish(later)
   }
