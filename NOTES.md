@@ -1,14 +1,15 @@
 # Notes
 
 ## Open questions about the spec
+- **Does quitting at "typo or mix-up?" use up the day's first reply?** Here it does, since that screen shows the answer, and only a look-alike that's been called a typo is let off. So a real typo costs a day if the learner quits without saying so.
 - **Which card gets the credit when two share a prompt?** The one that was asked, whichever answer was typed. The other answers are then shown. So a confusion between `perro` and `carro` can close though only `coche` was ever typed for "car". A contrast round could insist on its own answer, but the spec says that either is accepted.
 - **Should an answer count if it has just been shown?** It does, so a confusion can close with no answer from memory: give up, read the answer and type it, on each of two days. A card that's due also has its gap doubled straight after a typo (`habla` for `hablo`) or a comparison has shown its answer. Counting only unaided answers would be stricter, and would take a day longer to close a confusion.
 
 ## Rules that must always hold
-1. A right answer is never marked wrong, even if it's on another card with the same prompt.
+1. A right answer is never marked wrong, even if it's on another card with the same prompt. I can always finish a sitting by giving accepted answers, whether or not they earn a day.
 2. A plain typo never links two cards.
-3. When I give another card's answer, the two are linked, and I get a contrast round for them.
-4. A confusion stays open until I've got each of its cards right on two different days, and then it closes.
+3. When I give another card's answer, the two are linked, and I get a contrast round for them, even if I quit first.
+4. A confusion stays open until each of its cards has earned two different days, and then it closes.
 5. Each review that I get right puts the next one further off, and a card that I miss comes back today.
 6. My progress is never lost or overwritten without my being told.
 
@@ -17,9 +18,10 @@
 - Only an exact match with another card's answer makes a link. A misspelling of that answer is a plain miss.
 - If several other cards have the reply as their answer, one is linked: the other card of the contrast round, or else one that's linked already, or else one that has been answered before, or else the first in the deck.
 - A mix-up is a miss for the card that was asked. The other card's spacing isn't reset, and it's linked even if it has never been asked.
-- Quitting at "typo or mix-up?" records nothing for that reply.
-- Any right answer counts toward closing a confusion, even one just after the answer was shown. A plain miss takes no day away.
-- A contrast round shows the pair and then asks both cards. It comes back each day until the confusion closes, and on those days it asks first and shows the pair last.
+- Quitting at "typo or mix-up?" is neither a miss nor a mix-up.
+- A card's first reply of the day can earn it in a review as well as in a round. Another answer to a shared prompt uses up the first reply of the card that was asked, and moves that card's review on. It does nothing for the card that it belongs to.
+- Of a card's replies from before it was tangled, or in a file from an earlier version, only its last review is known. So another can't stop it from earning that day, if the date comes back.
+- A contrast round shows the pair and then asks both cards. On later days it asks first and shows the pair last. It's due each day until each of its cards that still needs days has had an accepted reply that day, since the mix-up, in any round or review.
 - A sitting has the contrast rounds, then the reviews with the most overdue first, and then all the new cards in the deck's order. Rounds go in the order of their latest mix-ups, and reviews that tie in the deck's order. A miss or a typo is asked again three steps later.
 - What's due is settled when a sitting begins. So a round is still asked if earlier ones have just closed its confusion, and what falls due at midnight waits until the rest is done.
 - There's no undo or skip. A card whose accents can't be typed on this keyboard is asked until the learner quits.

@@ -1,6 +1,6 @@
 # Cards You Mix Up
 
-A typed flashcard trainer for the terminal. When your wrong answer belongs to another card, it links the two and teaches them side by side, with their differences highlighted, until you've got each one right on two different days.
+A typed flashcard trainer for the terminal. When your wrong answer belongs to another card, it links the two and teaches them side by side, with their differences highlighted, until you've remembered each one on two different days.
 
     stet build
     tmp/main decks/spanish.txt
@@ -15,6 +15,15 @@ To see a mix-up, answer the first card with `estar`.
 | Esc | Quits |
 
 A card that you get right comes back after 1 day, then 3, 7, 15 and so on. A miss starts that again. A typo costs nothing, and the card is asked again.
+
+## Untangling a pair
+Each of its cards has to earn two different days.
+- A card earns a day only by its first reply of that day, and only with its own answer. Another answer to a shared prompt is correct, but earns no day.
+- A typo doesn't use up that first reply, and nor does a look-alike that you call a typo.
+- After a mix-up, neither of its cards can earn that day, in any confusion.
+- A day that's been earned stays until the same pair is mixed up again.
+
+When a correct reply in a contrast round earns no day, the screen says why.
 
 ## Decks
 A deck is a UTF-8 text file with a card on each line: a prompt, then ` = ` or a tab, then the answer. One or more tabs just before `= ` only line the cards up. Blank lines and lines that begin with `#` are skipped.
@@ -80,4 +89,4 @@ These hold for every deck, history and date. They're about texts once their case
 - The summary's clusters and tomorrow's rounds, which are checked on generated histories.
 - The highlighting, the screens and the keys.
 - That progress reads back as it was saved. That's tried with kills, power cuts, a full or failing disk, a damaged or replaced file and two trainers at once.
-- The built program is run on a terminal over two days, and with a deck of 100,000 cards.
+- The built program is run on a terminal over three days, and with a deck of 100,000 cards.

@@ -3,8 +3,9 @@ import json { Json }
 import time { Date }
 import ./deck { CardId }
 
-// `earned_on` has the days on which the card was answered correctly since the latest mix-up.
-pub data Side { card: CardId, earned_on: List<Date> = [] }
+// Both lists go back to the pair's latest mix-up. `earned_on` has the days that count toward
+// closing it, and `practiced_on` those with an accepted reply that didn't earn one.
+pub data Side { card: CardId, earned_on: List<Date> = [], practiced_on: List<Date> = [] }
 
 pub Side is Json { earned_on as "right_on" }
 
@@ -19,15 +20,26 @@ pub fn Side.is_settled(self) -> Bool {
   @earned_on.any(date => date != @earned_on[0])
 }
 
-pub fn Side.after_success(self, card: CardId, today: Date) -> Side {
-  // Only a card's own answers count for it, and no day is lost or made up.
+fn Side.was_accepted_on(self, date: Date) -> Bool {
+  @earned_on.has(date) or @practiced_on.has(date)
+}
+
+pub fn Side.after_success(self, card: CardId, today: Date, earns_day: Bool) -> Side {
+  // Only a card's own replies count for it, and no day is lost or made up.
   claim result.card == @card
   claim every date: Date {
-    result.earned_on.has(date) == (@earned_on.has(date) or (card == @card and date == today))
+    result.earned_on.has(date)
+      == (@earned_on.has(date) or (earns_day and card == @card and date == today))
+  }
+
+  claim every date: Date {
+    result.was_accepted_on(date) == (@was_accepted_on(date) or (card == @card and date == today))
   }
 
   if card != @card or @earned_on.has(today) { return self }
-  Side { card, earned_on: @earned_on + [today] }
+  if earns_day { return Side { ..self, earned_on: @earned_on + [today] } }
+  if @practiced_on.has(today) { return self }
+  Side { ..self, practiced_on: @practiced_on + [today] }
 }
 
 pub fn Confusion.is_open(self) -> Bool {
@@ -41,25 +53,34 @@ pub fn Confusion.is_open(self) -> Bool {
   not (@first.is_settled() and @second.is_settled())
 }
 
-fn Side.can_use_success(self, today: Date) -> Bool {
-  not @is_settled() and not @earned_on.has(today)
+fn Side.awaits_reply(self, today: Date) -> Bool {
+  not @is_settled() and not @was_accepted_on(today)
 }
 
-// A contrast round is due on each day when a right answer would bring the confusion nearer to
-// closing.
+// A contrast round is due until each card that still needs days has had an accepted reply today.
 pub fn Confusion.needs_round(self, today: Date) -> Bool {
+  claim result
+    == any side in [@first, @second] { not side.is_settled() and not side.was_accepted_on(today) }
+
   // So an open confusion isn't forgotten: it needs a round on any day that it hasn't been
   // practiced.
-  claim if @is_open() and not @first.earned_on.has(today) and not @second.earned_on.has(today) {
+  claim if @is_open() and not @first.was_accepted_on(today) and not @second.was_accepted_on(today) {
     result
   }
 
   // It doesn't need one once it's closed, or both its cards have been right today.
   claim if result {
-    @is_open() and not (@first.earned_on.has(today) and @second.earned_on.has(today))
+    @is_open() and not (@first.was_accepted_on(today) and @second.was_accepted_on(today))
   }
 
-  @first.can_use_success(today) or @second.can_use_success(today)
+  @first.awaits_reply(today) or @second.awaits_reply(today)
+}
+
+pub fn Confusion.has(self, card: CardId) -> Bool { @first.card == card or @second.card == card }
+
+pub fn Confusion.has_earned(self, card: CardId, date: Date) -> Bool {
+  (@first.card == card and @first.earned_on.has(date))
+    or (@second.card == card and @second.earned_on.has(date))
 }
 
 pub fn Confusion.joins(self, one: CardId, another: CardId) -> Bool {
@@ -71,13 +92,13 @@ pub fn Confusion.joins(self, one: CardId, another: CardId) -> Bool {
     or (@first.card == another and @second.card == one)
 }
 
-pub fn Confusion.after_success(self, card: CardId, today: Date) -> Confusion {
-  claim result.first == @first.after_success(card, today)
-  claim result.second == @second.after_success(card, today)
+pub fn Confusion.after_success(self, card: CardId, today: Date, earns_day: Bool) -> Confusion {
+  claim result.first == @first.after_success(card, today, earns_day)
+  claim result.second == @second.after_success(card, today, earns_day)
 
   Confusion {
     ..self,
-    first: @first.after_success(card, today),
-    second: @second.after_success(card, today),
+    first: @first.after_success(card, today, earns_day),
+    second: @second.after_success(card, today, earns_day),
   }
 }

@@ -30,8 +30,8 @@ pub fn Flashcard.line(self) -> Text { "{@prompt.name} = {@answer.text}" }
 // Days are numbered as in the fixtures.
 pub data Spacing { reviewed: Int, gap: Int }
 
-// Each card has the days that it has earned since the latest mix-up. `accepted` has the card and day
-// of each accepted reply since then.
+// Each card has the days that it has earned since the latest mix-up. `accepted` has the card and
+// day of each accepted reply since then.
 pub data Link {
   cards: List<Flashcard>,
   earned_on: List<Set<Int>>,
@@ -46,7 +46,8 @@ pub data Step { asked: Flashcard?, round: List<Flashcard> = [] }
 
 pub type Kind = right | typo | doubt | mix_up | wrong
 
-// The first of `steps` is on the screen. `chances_gone` has the card and day of each reply that wasn't a typo, and of both sides of each mix-up.
+// The first of `steps` is on the screen. `chances_gone` has the card and day of each reply that
+// wasn't a typo, and of both sides of each mix-up.
 pub data Learner {
   deck: List<Flashcard> = [],
   today: Int = 0,
@@ -99,7 +100,7 @@ pub fn Learner.kind_of(self, asked: Flashcard, reply: Word) -> Kind {
 }
 
 // Of the replies from before a card was tangled, only its last review is remembered.
-fn Learner.lose_chance(edit self, card: Flashcard) {
+pub fn Learner.lose_chance(edit self, card: Flashcard) {
   if @links.any(link => link.cards.has(card)) { @chances_gone.add((card, @today)) }
 }
 

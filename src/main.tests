@@ -170,7 +170,7 @@ test "a progress file that can't be opened isn't taken for a new learner" with s
   })
 }
 
-test "a miss and a mix-up are saved at once, and an unsettled doubt never is" with scenarios {
+test "a miss and a mix-up are saved at once, and an unsettled doubt is neither" with scenarios {
   (keys, feedback, after_restart, is_saved) = each(
     ("lobo\r", "Not this time", "2 to go", true),
     ("pero\rm", "now linked", "see how they differ", true),
@@ -182,6 +182,20 @@ test "a miss and a mix-up are saved at once, and an unsettled doubt never is" wi
     power_loss()
     expect holds(read_file(progress_file), "perro") == is_saved
     expect quit(start(after_restart)) == 0
+  })
+}
+
+test "a tangled card's unsettled doubt is saved at once as its first reply" with scenarios {
+  with_deck(() => {
+    write_file("deck.txt", "dog = perro\nbut = pero\n")
+    app = start("dog")
+    press(app, "pero\rm", "now linked")
+    expect quit(app) == 0
+
+    move_clock(24h)
+    press(start("Contrast round"), "pero\r", "Was it a typo")
+    power_loss()
+    press(start("Contrast round"), "perro\r", "perro earned no day")
   })
 }
 

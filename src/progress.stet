@@ -4,11 +4,14 @@ import time { Date }
 import ./confusion { Confusion, Side }
 import ./deck { CardId, Deck }
 import ./schedule { Schedule }
+import ./used_days { UsedDays }
 
 // A card has no schedule until it's first answered. A confusion is dropped when it closes.
+// `used_days` only grows while a card is tangled, so that it doesn't come to hold every review.
 pub type Progress {
   pub readonly schedules: Map<CardId, Schedule> = Map(),
   pub readonly confusions: List<Confusion> = [],
+  pub readonly used_days: UsedDays = UsedDays {},
 }
   claim every link in @confusions { link.is_open() }
 
@@ -31,7 +34,7 @@ pub fn Progress.with_updated_ids(self) -> Progress {
     second: Side { ..link.second, card: link.second.card.updated() },
   })
 
-  Progress { schedules, confusions }
+  Progress { schedules, confusions, used_days: @used_days.with_updated_ids() }
 }
 
 // A new card is due too.
@@ -58,23 +61,71 @@ pub fn Progress.are_linked(self, one: CardId, another: CardId) -> Bool {
   @confusions.any(link => link.joins(one, another))
 }
 
-// Whether, counting a success with `card` today, this side has been right on two different days.
-spec fn has_two_days(side: Side, card: CardId, today: Date) -> Bool {
+pub fn Progress.is_tangled(self, card: CardId) -> Bool {
+  claim result == any link in @confusions { link.first.card == card or link.second.card == card }
+
+  @confusions.any(link => link.has(card))
+}
+
+// Why an accepted reply earns its card no day.
+pub type NoDay = mixed_up | earned_already | not_first | other_answer
+
+// Returns none if the reply would earn a day. `is_other_answer` means that it's the answer on
+// another card with the same prompt.
+pub fn Progress.why_no_day(self, card: CardId, today: Date, is_other_answer: Bool) -> NoDay? {
+  claim (result is none)
+    == (not is_other_answer
+      and not @used_days.has(card, today)
+      and @schedules.get(card)?.reviewed != today
+      and every link in @confusions {
+        not (link.has(card) and link.mixed_up_on == today) and not link.has_earned(card, today)
+      })
+
+  if @confusions.any(link => link.mixed_up_on == today and link.has(card)) { return :mixed_up }
+  if @confusions.any(link => link.has_earned(card, today)) { return :earned_already }
+
+  // The last review is all that's known of replies in an older file, or before a card was tangled.
+  if @used_days.has(card, today) or @schedules.get(card)?.reviewed == today { return :not_first }
+  if is_other_answer { :other_answer } else { none }
+}
+
+// Whether this side has earned two different days, counting a success with `card` today.
+spec fn has_two_days(side: Side, card: CardId, today: Date, earns_day: Bool) -> Bool {
   any one in side.earned_on {
-    (side.card == card and one != today) or any another in side.earned_on { one != another }
+    (earns_day and side.card == card and one != today)
+      or any another in side.earned_on { one != another }
   }
 }
 
-proof fn settles_on_second_day(side: Side, after: Side, card: CardId, today: Date) {
+proof fn settles_on_second_day(
+  side: Side,
+  after: Side,
+  card: CardId,
+  today: Date,
+  earns_day: Bool,
+) {
   require every date: Date {
-    after.earned_on.has(date) == (side.earned_on.has(date) or (card == side.card and date == today))
+    after.earned_on.has(date)
+      == (side.earned_on.has(date) or (earns_day and card == side.card and date == today))
   }
 
-  claim after.is_settled() == has_two_days(side, card, today)
+  claim after.is_settled() == has_two_days(side, card, today, earns_day)
 }
 
-spec fn is_untangled_by(link: Confusion, card: CardId, today: Date) -> Bool {
-  has_two_days(link.first, card, today) and has_two_days(link.second, card, today)
+spec fn is_untangled_by(link: Confusion, card: CardId, today: Date, earns_day: Bool) -> Bool {
+  has_two_days(link.first, card, today, earns_day)
+    and has_two_days(link.second, card, today, earns_day)
+}
+
+// Today is used up for the card if it's tangled, and no other day changes.
+spec fn uses_up_day(before: Progress, after: Progress, card: CardId, today: Date) -> Bool {
+  every id: CardId {
+    every date: Date {
+      after.used_days.has(id, date)
+        == (before.used_days.has(id, date)
+          or (id == card and date == today and before.is_tangled(card)))
+    }
+  }
 }
 
 spec fn keeps_other_schedules(before: Progress, after: Progress, card: CardId) -> Bool {
@@ -91,18 +142,28 @@ spec fn restarts_spacing(before: Progress, after: Progress, card: CardId, today:
 }
 
 // What a right answer does to a learner's progress.
-pub spec fn is_success(before: Progress, after: Progress, card: CardId, today: Date) -> Bool {
+pub spec fn is_success(
+  before: Progress,
+  after: Progress,
+  card: CardId,
+  today: Date,
+  is_other_answer: Bool,
+) -> Bool {
   opaque
 
-  // A confusion stays open until each of its cards has been right on two different days.
+  earns_day = before.why_no_day(card, today, is_other_answer) is none
+
+  // A confusion stays open until each of its cards has earned two different days.
   stay_open = every link in before.confusions {
-    is_untangled_by(link, card, today) or after.confusions.has(link.after_success(card, today))
+    is_untangled_by(link, card, today, earns_day)
+      or after.confusions.has(link.after_success(card, today, earns_day))
   }
 
   // Then it closes, and no other appears.
   others_close = every link in after.confusions {
     any earlier in before.confusions {
-      link == earlier.after_success(card, today) and not is_untangled_by(earlier, card, today)
+      link == earlier.after_success(card, today, earns_day)
+        and not is_untangled_by(earlier, card, today, earns_day)
     }
   }
 
@@ -115,6 +176,7 @@ pub spec fn is_success(before: Progress, after: Progress, card: CardId, today: D
 
   stay_open
     and others_close
+    and uses_up_day(before, after, card, today)
     and after.schedules.get(card) == schedule
     and not after.is_due(card, today)
     and keeps_other_schedules(before, after, card)
@@ -122,7 +184,49 @@ pub spec fn is_success(before: Progress, after: Progress, card: CardId, today: D
 
 // A plain miss leaves every confusion as it was.
 pub spec fn is_miss(before: Progress, after: Progress, card: CardId, today: Date) -> Bool {
-  restarts_spacing(before, after, card, today) and after.confusions == before.confusions
+  restarts_spacing(before, after, card, today)
+    and after.confusions == before.confusions
+    and uses_up_day(before, after, card, today)
+}
+
+// A look-alike changes nothing but the card's chance to earn today. `used` is that day, unless
+// there was no chance to use up.
+pub spec fn is_doubt(
+  before: Progress,
+  after: Progress,
+  card: CardId,
+  today: Date,
+  used: Date?,
+) -> Bool {
+  opaque
+
+  identical(after.schedules, before.schedules)
+    and after.confusions == before.confusions
+    and uses_up_day(before, after, card, today)
+    and if used is none {
+      identical(after, before)
+    } else {
+      used == today and not before.used_days.has(card, today)
+    }
+}
+
+// Calling a look-alike a typo gives back the day that it used up, and changes nothing else.
+pub spec fn is_doubt_withdrawn(
+  before: Progress,
+  after: Progress,
+  card: CardId,
+  used: Date?,
+) -> Bool {
+  opaque
+
+  identical(after.schedules, before.schedules)
+    and after.confusions == before.confusions
+    and every id: CardId {
+      every date: Date {
+        after.used_days.has(id, date)
+          == (before.used_days.has(id, date) and not (id == card and used == date))
+      }
+    }
 }
 
 // A mix-up is a miss of `asked` alone, and links the two cards.
@@ -150,7 +254,15 @@ pub spec fn is_mix_up(
     link.joins(asked, given) or after.confusions.has(link)
   }
 
+  uses_up_both_days = every id: CardId {
+    every date: Date {
+      after.used_days.has(id, date)
+        == (before.used_days.has(id, date) or ((id == asked or id == given) and date == today))
+    }
+  }
+
   restarts_spacing(before, after, asked, today)
+    and uses_up_both_days
     and after.confusions.count(link => link.joins(asked, given)) == 1
     and after.are_linked(asked, given)
     and starts_afresh
@@ -158,18 +270,29 @@ pub spec fn is_mix_up(
 }
 
 // Returns the confusions that this closes.
-pub fn Progress.record_success(edit self, card: CardId, today: Date) -> List<Confusion> {
-  claim is_success(old self, self, card, today)
+pub fn Progress.record_success(
+  edit self,
+  card: CardId,
+  today: Date,
+  is_other_answer: Bool = false,
+) -> List<Confusion> {
+  claim is_success(old self, self, card, today, is_other_answer)
+
+  // Nothing is untangled by another card's answer, or by a second try.
+  claim if is_other_answer or (old @used_days).has(card, today) { result.is_empty() }
+
+  earns_day = @why_no_day(card, today, is_other_answer) is none
+  if @is_tangled(card) { @used_days.add(card, today) }
 
   edit schedule = @schedules.get_or_insert(card, Schedule.starting(today))
   schedule = schedule.after_success(today)
 
-  updated = @confusions.map(link => link.after_success(card, today))
+  updated = @confusions.map(link => link.after_success(card, today, earns_day))
   prove every at, link in @confusions {
-    updated[at].is_open() == not is_untangled_by(link, card, today)
+    updated[at].is_open() == not is_untangled_by(link, card, today, earns_day)
   } by {
-    settles_on_second_day(link.first, updated[at].first, card, today)
-    settles_on_second_day(link.second, updated[at].second, card, today)
+    settles_on_second_day(link.first, updated[at].first, card, today, earns_day)
+    settles_on_second_day(link.second, updated[at].second, card, today, earns_day)
   }
 
   @confusions = updated.filter(link => link.is_open())
@@ -179,7 +302,25 @@ pub fn Progress.record_success(edit self, card: CardId, today: Date) -> List<Con
 pub fn Progress.record_miss(edit self, card: CardId, today: Date) {
   claim is_miss(old self, self, card, today)
 
+  if @is_tangled(card) { @used_days.add(card, today) }
   @schedules[card] = Schedule.starting(today)
+}
+
+// The learner is shown the answer, and may quit without calling the look-alike a typo. So until
+// then it counts as a reply. Returns the day that it used up, if any.
+pub fn Progress.record_doubt(edit self, card: CardId, today: Date) -> Date? {
+  claim is_doubt(old self, self, card, today, result)
+  claim if result is none { identical(self, old self) }
+
+  if not @is_tangled(card) or @used_days.has(card, today) { return none }
+  @used_days.add(card, today)
+  today
+}
+
+pub fn Progress.withdraw_doubt(edit self, card: CardId, used: Date?) {
+  claim is_doubt_withdrawn(old self, self, card, used)
+
+  if used is some(date) { @used_days.remove(card, date) }
 }
 
 // The learner gave `given`'s answer when `asked` was asked.
@@ -188,6 +329,8 @@ pub fn Progress.record_mix_up(edit self, asked: CardId, given: CardId, today: Da
   claim @are_linked(asked, given)
 
   @record_miss(asked, today)
+  @used_days.add(asked, today)
+  @used_days.add(given, today)
   times = (@confusions.first_where(link => link.joins(asked, given))?.times else 0) + 1
   @confusions.retain(link => not link.joins(asked, given))
   @confusions.push(Confusion {

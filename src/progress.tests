@@ -22,13 +22,15 @@ fn is_open_after(successes: [(CardId, Int)]) -> Bool {
   progress.are_linked(cat, dog)
 }
 
-test "a confusion closes once each card has been right on two days" {
-  expect not is_open_after([(dog, 0), (cat, 0), (dog, 1), (cat, 1)])
+test "a confusion closes once each card has earned two days" {
+  expect not is_open_after([(dog, 1), (cat, 1), (dog, 2), (cat, 2)])
   expect not is_open_after([(dog, 1), (dog, 2), (cat, 30), (cat, 90)])
 }
 
 test "nothing less closes it" {
   expect is_open_after([(dog, 0), (cat, 0), (dog, 0), (cat, 0)])
+  expect is_open_after([(dog, 0), (cat, 0), (dog, 1), (cat, 1)])
+  expect is_open_after([(dog, 1), (cat, 1), (dog, 1), (cat, 1)])
   expect is_open_after([(dog, 1), (cat, 2)])
   expect is_open_after([(dog, 0), (dog, 1), (dog, 2), (cat, 2), (fish, 3)])
 }
@@ -36,16 +38,16 @@ test "nothing less closes it" {
 test "mixing a pair up again, either way round, starts its days again" {
   var progress = Progress()
   progress.record_mix_up(dog, cat, day(0))
-  for (card, today) in [(dog, 0), (cat, 0), (dog, 1)] {
+  for (card, today) in [(dog, 1), (cat, 1), (dog, 2)] {
     _ = progress.record_success(card, day(today))
   }
 
-  progress.record_mix_up(cat, dog, day(1))
+  progress.record_mix_up(cat, dog, day(2))
   expect progress.confusions == [
     Confusion {
       first: Side { card: cat },
       second: Side { card: dog },
-      mixed_up_on: day(1),
+      mixed_up_on: day(2),
       times: 2,
     },
   ]
@@ -54,9 +56,9 @@ test "mixing a pair up again, either way round, starts its days again" {
 test "one success can close several confusions" {
   var progress = Progress()
   for other in [cat, fish] { progress.record_mix_up(dog, other, day(0)) }
-  for card in [dog, cat, fish] { _ = progress.record_success(card, day(0)) }
-  for card in [cat, fish] { expect progress.record_success(card, day(1)).is_empty() }
-  expect progress.record_success(dog, day(1)).size == 2 and progress.confusions.is_empty()
+  for card in [dog, cat, fish] { _ = progress.record_success(card, day(1)) }
+  for card in [cat, fish] { expect progress.record_success(card, day(2)).is_empty() }
+  expect progress.record_success(dog, day(2)).size == 2 and progress.confusions.is_empty()
 }
 
 test "progress reads back as it was saved" (progress: Progress) {

@@ -1,7 +1,6 @@
 // Runs generated decks and sittings through the trainer and the plain model in learner.tests.
 import json
 import random
-import ./confusion { Side }
 import ./deck { CardId, Deck, Pair }
 import ./fixtures { day }
 import ./learner { Flashcard, Kind, Learner, Step, Word }
@@ -22,6 +21,7 @@ table Jump     | days: Int {
 type Move =
   | know_it
   | say(Word, is_admitted: Bool)
+  | say_and_quit(Word)
   | know_them_all
   | restart
   | come_back(Jump)
@@ -59,10 +59,10 @@ fn Both.expect_same_progress(self) {
   expect progress.confusions.size == @model.links.size
   for at, link in @model.links {
     found = progress.confusions[at]
-    expect [found.first, found.second] == [0, 1].map(side => Side {
-      card: id(link.cards[side]),
-      earned_on: link.earned_on[side].map(n => day(n)),
-    })
+    for place, side in [found.first, found.second] {
+      expect side.card == id(link.cards[place])
+      expect side.earned_on == link.earned_on[place].map(n => day(n))
+    }
 
     expect found.mixed_up_on == day(link.mixed_up_on) and found.times == link.times
   }
@@ -87,7 +87,7 @@ fn Both.expect_same_screen(self) {
 fn Both.answer(edit self, step: Step, asked: Flashcard, reply: Word, is_admitted: Bool) {
   var kind = @model.kind_of(asked, reply)
   @trainer.submit(reply.text, day(@model.today))
-  expect (@trainer.stage is :in_doubt(_, _)) == (kind is :doubt)
+  expect (@trainer.stage is :in_doubt(_, _, _)) == (kind is :doubt)
   if kind is :doubt {
     @expect_same_progress()
     @trainer.resolve_doubt(not is_admitted, day(@model.today))
@@ -97,9 +97,11 @@ fn Both.answer(edit self, step: Step, asked: Flashcard, reply: Word, is_admitted
   :answered(_, outcome) = copy @trainer.stage else panic("there's no feedback")
   match kind {
     :right => {
+      earns_day = @model.earns_day(asked, reply)
       untangled =
         @model.succeed(asked, reply).filter(cards => cards.all(card => @model.deck.has(card)))
-      expect outcome is :right(pairs)
+      expect outcome is :right(pairs, no_day)
+        and (no_day is none) == earns_day
         and pairs.map(pair => pair_ids(pair)) == untangled.map(cards => ids(cards))
     }
     :typo => {
@@ -138,11 +140,25 @@ fn Both.restart(edit self) {
   @expect_same_screen()
 }
 
+// If the reply is a look-alike, it's never called a typo or a mix-up.
+fn Both.say_and_quit(edit self, reply: Word) {
+  if @model.steps.first() is some(Step { asked: some(card), .. })
+      and @model.kind_of(card, reply) is :doubt {
+    @trainer.submit(reply.text, day(@model.today))
+    @model.lose_chance(card)
+  } else {
+    @take_step(reply)
+  }
+
+  @restart()
+}
+
 fn Both.make(edit self, move: Move) {
   match move {
     :know_it => @take_step()
     :say(word, is_admitted) => @take_step(word, is_admitted)
     :know_them_all => while not @model.steps.is_empty() { @take_step() }
+    :say_and_quit(word) => @say_and_quit(word)
     :restart => @restart()
     :come_back(jump) => {
       @model.today += jump.days
@@ -203,13 +219,14 @@ test "so does a long course of them" (seed: u64) {
   }
 
   for _ in 0..120 {
-    moves.push(match rng.below(20) {
+    moves.push(match rng.below(22) {
       0..=4 => :know_it
       5..=9 => :say(pick(edit rng, Word.all), rng.below(2) == 0)
       10..=12 => :know_them_all
       13..=16 => :come_back(pick(edit rng, Jump.all))
       17 => :leave_open(pick(edit rng, Jump.all))
       18 => :restart
+      19..=20 => :say_and_quit(pick(edit rng, Word.all))
       else => :add_or_remove(pick(edit rng, cards))
     })
   }

@@ -26,11 +26,11 @@ test "cards that are linked through each other are one cluster, and the worst co
 
 test "a cluster comes apart when the confusion in its middle closes" {
   var progress = mixed_up([("ser", "perro"), ("perro", "gato"), ("gato", "coche")])
-  for today in [0, 1] {
+  for today in [1, 2] {
     for answer in ["perro", "gato"] { _ = progress.record_success(id(answer), day(today)) }
   }
 
-  expect on_day(progress, 1).tangles() == [("perro ser", 1), ("coche gato", 1)]
+  expect on_day(progress, 2).tangles() == [("perro ser", 1), ("coche gato", 1)]
 }
 
 test "a card that's no longer in the deck is left out" {

@@ -13,7 +13,7 @@ const prompts_per_day = 50
 
 pub fn show(overview: Summary, today: Date) {
   ui.panel(
-    "Tangled cards (● is a day answered right, and each needs two)",
+    "Tangled cards (● is a day earned, and each needs two)",
     height: :fill,
     padding: (1, 0),
     () => {

@@ -4,7 +4,10 @@ import time { Date }
 import ./confusion { Confusion }
 import ./deck { Card, CardId, Deck, Pair }
 import ./grading { judge }
-import ./progress { Progress, is_all_done, is_miss, is_mix_up, is_round_due, is_success }
+import ./progress {
+  NoDay, Progress, is_all_done, is_doubt, is_doubt_withdrawn, is_miss, is_mix_up, is_round_due,
+  is_success,
+}
 import ./spelling
 
 // `round` is none for an ordinary review.
@@ -12,11 +15,13 @@ pub data Question { card: Card, round: Pair? = none }
 
 pub data Attempt { question: Question, reply: Text }
 
-pub type Outcome = right(untangled: List<Pair>) | typo | wrong | mix_up(other: Card)
+pub type Outcome = right(untangled: List<Pair>, no_day: NoDay?) | typo | wrong | mix_up(other: Card)
 
+// A reply that's `in_doubt` is `other`'s answer, but may be a typo, which would give back the day
+// that it `used`.
 pub type Stage =
   | asking(Question)
-  | in_doubt(Attempt, other: Card)  // the reply is `other`'s answer, but may be a typo
+  | in_doubt(Attempt, other: Card, used: Date?)
   | answered(Attempt, Outcome)
   | comparing(Pair)
   | finished
@@ -54,7 +59,7 @@ spec fn Question.fits(self, deck: Deck) -> Bool {
 spec fn Stage.fits(self, deck: Deck) -> Bool {
   match self {
     :asking(question) => question.fits(deck)
-    :in_doubt(attempt, other) =>
+    :in_doubt(attempt, other, _) =>
       attempt.question.fits(deck) and is_from(deck, other) and other.id != attempt.question.card.id
     :answered(_, _) | :comparing(_) | :finished => true
   }
@@ -79,7 +84,7 @@ fn Stage.round(self) -> Pair? {
   match self {
     :asking(question) => question.round
     :comparing(pair) => pair
-    :in_doubt(attempt, _) | :answered(attempt, _) => attempt.question.round
+    :in_doubt(attempt, _, _) | :answered(attempt, _) => attempt.question.round
     :finished => none
   }
 }
@@ -112,7 +117,7 @@ spec fn Stage.is_due(self, deck: Deck, progress: Progress, today: Date) -> Bool 
         is_round_due(link, deck, today) and is_pair_of(link, pair)
       }
     :asking(Question { card, .. }) => deck.cards.has(card.id) and progress.is_due(card.id, today)
-    :in_doubt(_, _) | :answered(_, _) | :finished => false
+    :in_doubt(_, _, _) | :answered(_, _) | :finished => false
   }
 }
 
@@ -223,13 +228,21 @@ pub fn Trainer.submit(edit self, reply: Str, today: Date) {
   require @stage is :asking(_)
   claim if old @stage is :asking(Question { card, .. }) {
     match judge(old @deck, card.id, spelling.key(reply)) {
-      :right =>
-        @stage is :answered(_, :right(_)) and is_success(old @progress, @progress, card.id, today)
+      :right => @stage is :answered(_, :right(_, no_day))
+        and no_day
+          == (old @progress).why_no_day(card.id, today, spelling.key(reply) != card.id.answer)
+        and is_success(
+          old @progress,
+          @progress,
+          card.id,
+          today,
+          spelling.key(reply) != card.id.answer,
+        )
       :typo => @stage is :answered(_, :typo) and identical(@progress, old @progress)
-      :look_alike => @stage is :in_doubt(attempt, other)
+      :look_alike => @stage is :in_doubt(attempt, other, used)
         and attempt.question.card == card
         and other.id.answer == spelling.key(reply)
-        and identical(@progress, old @progress)
+        and is_doubt(old @progress, @progress, card.id, today, used)
       :wrong => @stage is :answered(_, :wrong) and is_miss(old @progress, @progress, card.id, today)
       :mix_up => @stage is :answered(_, :mix_up(other))
         and other.id.answer == spelling.key(reply)
@@ -240,7 +253,7 @@ pub fn Trainer.submit(edit self, reply: Str, today: Date) {
 
   // The answer that's printed on the card is always accepted.
   claim if old @stage is :asking(Question { card, .. }) and reply == card.answer {
-    @stage is :answered(_, :right(_))
+    @stage is :answered(_, :right(_, _))
   }
 
   // No card is linked to itself, or to another with the same answer.
@@ -251,7 +264,7 @@ pub fn Trainer.submit(edit self, reply: Str, today: Date) {
   // In a contrast round, the other card's answer is never put down to a third card, which would
   // leave the pair that was just mixed up free to close.
   claim if old @stage is :asking(Question { round: some(pair), .. })
-      and (@stage is :answered(_, :mix_up(other)) | :in_doubt(_, other))
+      and (@stage is :answered(_, :mix_up(other)) | :in_doubt(_, other, _))
       and has_answer(pair, spelling.key(reply)) {
     pair.has(other.id)
   }
@@ -259,8 +272,8 @@ pub fn Trainer.submit(edit self, reply: Str, today: Date) {
   // A card that wasn't answered right is asked again, and no other card loses its turn.
   claim if old @stage is :asking(Question { card, .. }) {
     match @stage {
-      :answered(_, :right(_)) => keeps_questions(old @queue, @queue, settled: card.id)
-      :in_doubt(_, _) => @queue == old @queue
+      :answered(_, :right(_, _)) => keeps_questions(old @queue, @queue, settled: card.id)
+      :in_doubt(_, _, _) => @queue == old @queue
       else => asks(@queue, card.id) and keeps_questions(old @queue, @queue, settled: none)
     }
   }
@@ -269,9 +282,9 @@ pub fn Trainer.submit(edit self, reply: Str, today: Date) {
   typed = spelling.key(reply)
   attempt = Attempt { question, reply }
   match judge(@deck, question.card.id, typed) {
-    :right => @accept(attempt, today)
+    :right => @accept(attempt, today, is_other_answer: typed != question.card.id.answer)
     :typo => @forgive(attempt)
-    :look_alike => @stage = :in_doubt(attempt, @likeliest_source(question, typed))
+    :look_alike => @doubt(attempt, @likeliest_source(question, typed), today)
     :mix_up => @link(attempt, @likeliest_source(question, typed), today)
     :wrong => @reject(attempt, today)
   }
@@ -279,36 +292,49 @@ pub fn Trainer.submit(edit self, reply: Str, today: Date) {
 
 // Takes the learner's word for what a look-alike was.
 pub fn Trainer.resolve_doubt(edit self, was_typo: Bool, today: Date) {
-  require @stage is :in_doubt(_, _)
-  claim if was_typo {
-    @stage is :answered(_, :typo) and identical(@progress, old @progress)
+  require @stage is :in_doubt(_, _, _)
+  claim if was_typo and old @stage is :in_doubt(attempt, _, used) {
+    @stage is :answered(_, :typo)
+      and is_doubt_withdrawn(old @progress, @progress, attempt.question.card.id, used)
   }
 
-  claim if not was_typo and old @stage is :in_doubt(attempt, other) {
+  claim if not was_typo and old @stage is :in_doubt(attempt, other, _) {
     @stage == :answered(attempt, :mix_up(other))
       and is_mix_up(old @progress, @progress, attempt.question.card.id, other.id, today)
       and @has_just_linked(attempt.question.card, other)
   }
 
-  claim if old @stage is :in_doubt(attempt, _) {
+  claim if old @stage is :in_doubt(attempt, _, _) {
     asks(@queue, attempt.question.card.id) and keeps_questions(old @queue, @queue, settled: none)
   }
 
-  :in_doubt(attempt, other) = copy @stage else panic("there's no doubt to resolve")
-  if was_typo { @forgive(attempt) } else { @link(attempt, other, today) }
+  :in_doubt(attempt, other, used) = copy @stage else panic("there's no doubt to resolve")
+  if not was_typo { return @link(attempt, other, today) }
+  @progress.withdraw_doubt(attempt.question.card.id, used)
+  @forgive(attempt)
 }
 
-fn Trainer.accept(edit self, attempt: Attempt, today: Date) {
-  claim is_success(old @progress, @progress, attempt.question.card.id, today)
+fn Trainer.accept(edit self, attempt: Attempt, today: Date, is_other_answer: Bool) {
+  claim is_success(old @progress, @progress, attempt.question.card.id, today, is_other_answer)
   claim keeps_questions(old @queue, @queue, settled: attempt.question.card.id)
 
   card = attempt.question.card.id
-  closed = @progress.record_success(card, today)
+  no_day = @progress.why_no_day(card, today, is_other_answer)
+  closed = @progress.record_success(card, today, is_other_answer)
   @queue.retain(stage => not stage.is_review_of(card))
   @conclude(
     attempt,
-    :right(closed.filter_map(link => @deck.pair(link.first.card, link.second.card))),
+    :right(closed.filter_map(link => @deck.pair(link.first.card, link.second.card)), no_day),
   )
+}
+
+fn Trainer.doubt(edit self, attempt: Attempt, other: Card, today: Date) {
+  proved require attempt.question.fits(@deck) and is_from(@deck, other)
+  proved require other.id != attempt.question.card.id
+
+  used = @progress.record_doubt(attempt.question.card.id, today)
+  if used is not none { @reply_count += 1 }
+  @stage = :in_doubt(attempt, other, used)
 }
 
 fn Trainer.forgive(edit self, attempt: Attempt) {

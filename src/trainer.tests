@@ -20,7 +20,7 @@ fn Trainer.finish(edit self, today: Int = 0) -> Text {
   loop {
     match copy @stage {
       :asking(question) => {
-        expect @reply(question.card.answer, today) is :right(_)
+        expect @reply(question.card.answer, today) is :right(_, _)
         seen.push(question.card.answer)
       }
       :comparing(pair) => {
@@ -28,7 +28,7 @@ fn Trainer.finish(edit self, today: Int = 0) -> Text {
         seen.push("[{pair.first.answer} {pair.second.answer}]")
       }
       :finished => return seen.join(" ")
-      :in_doubt(_, _) | :answered(_, _) => panic("a reply is still on the screen")
+      :in_doubt(_, _, _) | :answered(_, _) => panic("a reply is still on the screen")
     }
   }
 }
@@ -67,7 +67,7 @@ test "a typo costs nothing, and the card is asked again" {
 
 test "either answer settles a card whose prompt is shared" {
   var trainer = sitting("car = coche\ncar = carro")
-  expect trainer.reply(" CARRO ") is :right(_) and trainer.reply("carro") is :right(_)
+  expect trainer.reply(" CARRO ") is :right(_, _) and trainer.reply("carro") is :right(_, _)
   expect trainer.stage is :finished
 }
 
@@ -93,7 +93,7 @@ test "a typo that spells another card's answer makes a link only if the learner 
   was_typo = each(true, false)
   var trainer = sitting()
   trainer.submit("pero", day(0))
-  expect trainer.stage is :in_doubt(_, _) and trainer.progress == Progress()
+  expect trainer.stage is :in_doubt(_, _, _) and trainer.progress == Progress()
 
   trainer.resolve_doubt(was_typo, day(0))
   expect trainer.links() == if was_typo { [] } else { ["dog/but"] }
@@ -135,7 +135,8 @@ test "mixing a pair up in its own round keeps it open, though a third card has t
 
   _ = trainer.reply("banco", 1)
   _ = trainer.finish(1)
-  expect trainer.links() == ["seat/bench"]
+  expect trainer.links() == ["shoal/seat", "seat/bench"]
+  expect trainer.progress.confusions.map(link => link.times) == [1, 2]
 }
 
 const pets = "dog = perro\nfish = pez\ncat = gato"
@@ -149,16 +150,19 @@ test "a contrast round follows a mix-up, and stands in for both cards' reviews" 
   expect trainer.links() == ["dog/cat"] and trainer.on_day(0).stage is :finished
 }
 
-test "on a later day the pair is asked before it's shown, and that closes the confusion" {
+test "on later days the pair is asked before it's shown, and the second closes the confusion" {
   var trainer = sitting(pets)
   _ = trainer.reply("gato")
   _ = trainer.finish()
 
   trainer = trainer.on_day(1)
-  expect trainer.reply("perro", 1) == :right([])
-  expect trainer.reply("gato", 1)
-    == :right([Pair { first: Card("dog", "perro"), second: Card("cat", "gato") }])
-  expect trainer.finish(1) == "[perro gato] pez" and trainer.links().is_empty()
+  expect trainer.finish(1) == "perro gato [perro gato] pez"
+
+  trainer = trainer.on_day(2)
+  expect trainer.reply("perro", 2) == :right([], none)
+  expect trainer.reply("gato", 2)
+    == :right([Pair { first: Card("dog", "perro"), second: Card("cat", "gato") }], none)
+  expect trainer.finish(2) == "[perro gato]" and trainer.links().is_empty()
 }
 
 test "a mix-up within a round starts the round again, once" {
@@ -204,7 +208,7 @@ fn answer_in_both(
 ) {
   kind = expected_kind(card.prompt, word)
   trainer.submit(word.name, day(today))
-  expect (trainer.stage is :in_doubt(_, _)) == (kind == "doubt")
+  expect (trainer.stage is :in_doubt(_, _, _)) == (kind == "doubt")
   if kind == "doubt" { trainer.resolve_doubt(not admits, day(today)) }
 
   if kind == "mix-up" or (kind == "doubt" and admits) {

@@ -43,7 +43,7 @@ fn Desk.finish(edit self, for_car: Str = "carro") -> List<Text> {
         verdicts.push(verdict)
       }
       :answered(_, _) | :comparing(_) => _ = @press("\r")
-      :in_doubt(_, _) => panic("a look-alike is still on the screen")
+      :in_doubt(_, _, _) => panic("a look-alike is still on the screen")
       :finished => return verdicts
     }
   }
@@ -120,6 +120,18 @@ test "a look-alike uses up the day's first reply unless it's called a typo" {
   desk.start(2)
   _ = desk.finish()
   desk.expect_shown([expected])
+}
+
+test "calling a look-alike a typo doesn't give back a day that an earlier reply used up" {
+  var desk = Desk("dog = perro\nbut = pero")
+  _ = desk.press("pero\rm")
+  for keys in [each("\r", "pero\r"), "pero\rt"] {
+    desk.start(2)
+    _ = desk.press(keys)
+  }
+
+  _ = desk.finish()
+  desk.expect_shown(["○○ perro", "●○ pero"])
 }
 
 test "quitting at a mix-up neither skips its round nor lets it earn a day" {

@@ -4,6 +4,7 @@ import extra/term_ui as ui
 import extra/tui { Color, Run, Style }
 import ./deck { Card, Deck, Pair }
 import ./differences { Piece }
+import ./progress { NoDay }
 import ./spelling
 import ./styles { bad, doubtful, good, heading, muted, strong }
 import ./summary { Summary }
@@ -71,7 +72,7 @@ fn show_stage(edit app: App, today: Date) {
       show_question(question)
       read_reply(edit app, today)
     }
-    :in_doubt(attempt, other) => {
+    :in_doubt(attempt, other, _) => {
       show_doubt(app.trainer.deck, attempt, other)
       if is_letter_pressed('t', help: "typo") {
         app.trainer.resolve_doubt(was_typo: true, today: today)
@@ -173,7 +174,7 @@ fn show_doubt(deck: Deck, attempt: Attempt, other: Card) {
 fn show_feedback(deck: Deck, attempt: Attempt, outcome: Outcome) {
   show_question(attempt.question)
   match outcome {
-    :right(_) => ui.text("✓ Correct", style: good)
+    :right(_, _) => ui.text("✓ Correct", style: good)
     :typo => ui.text("~ Just a typo. It doesn't count, and you'll be asked again.", style: doubtful)
     :wrong => ui.text("✗ Not this time. You'll be asked again.", style: bad)
     :mix_up(_) => ui.text("⇄ That's another card's answer, so the two are now linked.", style: bad)
@@ -185,11 +186,25 @@ fn show_feedback(deck: Deck, attempt: Attempt, outcome: Outcome) {
     if outcome is :mix_up(other) { other } else { none },
     is_close: outcome is :typo,
   )
-  if outcome is :right(untangled) {
+  if outcome is :right(untangled, no_day) {
+    if attempt.question.round is not none and no_day is some(reason) {
+      ui.text(
+        "{attempt.question.card.answer} earned no day by this reply: {explanation(reason)}.",
+        style: doubtful,
+      )
+    }
+
     for pair in untangled {
       ui.text("★ Untangled: {pair.first.answer} and {pair.second.answer}", style: good)
     }
   }
+}
+
+table explanation(reason: NoDay) -> Str {
+  :mixed_up       => "it was in a mix-up today"
+  :earned_already => "it has today's already"
+  :not_first      => "it wasn't the first today"
+  :other_answer   => "only its own answer does"
 }
 
 // `source` is the other card that has the reply as its answer, if there's one. If the reply

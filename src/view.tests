@@ -94,7 +94,7 @@ test "Tab shows the summary, and goes back to a reply that's half typed" {
   overview = rig.press("gato\r\r\rperro\r\rga\t")
   expect overview.contains("2 cards, 1 mix-up")
     and overview.contains("○○ gato cat")
-    and overview.contains("●○ perro dog")
+    and overview.contains("○○ perro dog")
   expect overview.contains("apart from 6 new cards")
     and overview.contains("Today 0 1 contrast round")
   expect overview.contains("Tomorrow 1 ■■■■■■■■■■■■ dog") and overview.contains("Wed 13 Jan 0")
@@ -131,6 +131,9 @@ test "the summary counts each card's days, and the reply that closes a confusion
   var rig = Rig("dog = perro\ncat = gato")
   _ = rig.press("gato\r\r\rperro\r\rgato\r\r")
   rig.today = 1
+  _ = rig.press("")
+  expect rig.press("\rperro\r\rgato\r\r\r").contains("●○ gato cat │ │ ●○ perro dog")
+  rig.today = 2
   _ = rig.press("")
   expect not rig.press("\rperro\r").contains("Untangled")
   expect rig.press("\t").contains("●○ gato cat │ │ ●● perro dog")
