@@ -171,3 +171,31 @@ test "each letter does the same with Caps Lock on, on every screen" {
       == plain.press("{to_screen}{letter}").lower_ascii()
   }
 }
+
+test "a window of 80 by 12 shows the answers and the reply box" {
+  var rig = Rig("dog = perro\nbut = pero")
+  rig.session.resize((80, 12))
+  doubt = rig.press("PERO\r")
+  expect doubt.contains("Was it a typo or a mix-up?") and doubt.contains("Answer perro")
+
+  linked = rig.press("M")
+  expect linked.contains("now linked") and linked.contains("Answer perro")
+
+  comparison = rig.press("\r")
+  expect ["dog", "but", "perro", "pero"].all(side => comparison.contains(side))
+  expect rig.press("\rxyz").contains("xyz")
+  expect rig.press("\x15\r").contains("Answer perro")  // Ctrl-U clears the reply.
+
+  rig.session.resize((40, 6))
+  smaller = rig.press("")
+  expect smaller.contains("too small")
+    or ["dog", "asked again.", "Answer perro"].all(part => smaller.contains(part))
+}
+
+test "a window of 80 by 12 shows a tangled pair in the summary" {
+  var rig = Rig("dog = perro\ncat = gato")
+  rig.session.resize((80, 12))
+  overview = rig.press("gato\r\r\rperro\r\rgato\r\r")
+  expect overview.contains("○○ gato cat") and overview.contains("○○ perro dog")
+  expect overview.contains("Tomorrow 2")
+}
