@@ -1,6 +1,7 @@
 // A Session runs the view with no terminal.
 import ./fixtures { day, sample_deck }
 import ./progress { Progress }
+import ./storage
 
 type Rig { app: App, session: ui.Session, today: Int = 0 }
 
@@ -198,4 +199,102 @@ test "a window of 80 by 12 shows a tangled pair in the summary" {
   overview = rig.press("gato\r\r\rperro\r\rgato\r\r")
   expect overview.contains("○○ gato cat") and overview.contains("○○ perro dog")
   expect overview.contains("Tomorrow 2")
+}
+
+// Each side is written with a letter of its own, which the screens don't otherwise use. So a side
+// is all there if its letter is shown often enough. Replies are typed with the answer's capital.
+table Script | prompt: Str | other_prompt: Str | answer: Str | capital: Str {
+  narrow     | "ж"         | "ю"               | "ф"         | "Ф"
+  wide       | "犬"        | "猫"              | "ｆ"        | "Ｆ"
+}
+
+type SideLength = Int where 4 <= it <= 120
+type WordLength = Int where 2 <= it <= 40
+type Columns = Int where 16 <= it <= 100  // Fewer can't hold the words on one row.
+type Rows = Int where 1 <= it <= 26
+
+fn written(letter: Str, length: Int, word_length: Int) -> Text {
+  var text = letter.repeat(1)
+  for at in 2..length {
+    text.add(if at % (word_length + 1) == 0 { " " } else { letter })
+  }
+
+  text + letter
+}
+
+// Goes through every screen of a review and of a round, with sides of up to `length` characters.
+fn expect_nothing_hidden(
+  size: (Int, Int),
+  script: Script,
+  length: Int,
+  word_length: Int,
+  has_warning: Bool,
+) {
+  prompt = written(script.prompt, length, word_length)
+  other_prompt = written(script.other_prompt, length, word_length)
+  answer = written(script.answer, length - 1, word_length)
+  reply = written(script.capital, length - 1, word_length)
+  prompt_shown = (script.prompt, prompt.count(script.prompt))
+  answer_shown = (script.answer, answer.count(script.answer))
+
+  var rig = Rig("{prompt} = {answer}\n{other_prompt} = {answer}s")
+  rig.session.resize(size)
+  if has_warning {
+    rig.app.warning = "Your progress isn't saved: {storage.ChangedElsewhere {}}"
+  }
+
+  must_fit = size.0 >= 80 and size.1 >= 12 and length <= 20
+  for is_round in [false, true] {
+    asking = copy rig.app
+    for (keys, verdict) in [
+      ("{reply}\r", if is_round { "it was in a mix-up today." } else { "✓ Correct" }),
+      ("{reply}\r", "✓ Correct"),
+      ("{reply}z\r", "~ Just a typo. It doesn't count, and you'll be asked again."),
+      ("{"long ".repeat(4)}\r", "✗ Not this time. You'll be asked again."),
+      ("{reply}s\r", "another card's answer. Was it a typo or a mix-up?"),
+      ("{reply}s\rm", "⇄ That's another card's answer, so the two are now linked."),
+    ] {
+      rig.app = asking
+      rig.expect_whole(keys, [prompt_shown, answer_shown, (verdict, 1)], must_fit)
+    }
+
+    both_cards = [
+      prompt_shown,
+      (script.other_prompt, prompt_shown.1),
+      (script.answer, 2 * answer_shown.1),
+    ]
+    rig.expect_whole("\r", both_cards, must_fit)
+    rig.expect_whole("\rxyz", [prompt_shown, ("xyz", 1)], must_fit)
+    rig.app.typed = ""
+  }
+}
+
+// Each part has to be shown that many times, unless the window is said to be too small.
+fn Rig.expect_whole(edit self, keys: Str, parts: [(Str, Int)], must_fit: Bool) {
+  // Typing a long reply key by key would be slow.
+  (reply, some(rest)) = keys.cut('\r') else panic("the keys include Enter")
+  @app.typed = reply
+  screen = @press("\r{rest}")
+  if screen.contains("Window too small") {
+    expect not must_fit
+  } else {
+    for (part, times) in parts {
+      expect screen.replace(" ", "").count(part.replace(" ", "")) >= times
+    }
+  }
+}
+
+test "a prompt, reply box, verdict or answer is never cut off without a word" (
+  columns: Columns,
+  rows: Rows,
+  script: Script,
+  length: SideLength,
+  word_length: WordLength,
+  has_warning: Bool,
+) {
+  expect_nothing_hidden((columns, rows), script, length, word_length, has_warning)
+}
+
+test "sides of 20 characters fit in 80 by 12 and up, even with a warning" {
+  expect_nothing_hidden((80, each(1..=20)), each(Script.all), 20, each(6, 20), each(false, true))
 }
