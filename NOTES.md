@@ -2,6 +2,7 @@
 
 ## Open questions about the spec
 - **Does quitting at "typo or mix-up?" use up the day's first reply?** Here it does, since that screen shows the answer, and only a look-alike that's been called a typo is let off. So a real typo costs a day if the learner quits without saying so.
+- **Does a long prompt or answer in the summary's lists count as cut off?** Here it doesn't. It ends in an ellipsis, with no "Window too small".
 - **Which card gets the credit when two share a prompt?** The one that was asked, whichever answer was typed. The other answers are then shown. So a confusion between `perro` and `carro` can close though only `coche` was ever typed for "car". A contrast round could insist on its own answer, but the spec says that either is accepted.
 - **Should an answer count if it has just been shown?** It does, so a confusion can close with no answer from memory: give up, read the answer and type it, on each of two days. A card that's due also has its gap doubled straight after a typo (`habla` for `hablo`) or a comparison has shown its answer. Counting only unaided answers would be stricter, and would take a day longer to close a confusion.
 
@@ -33,6 +34,7 @@
 - A line that's lined up is split at its tabs, even if its prompt has ` = ` in it. It's refused if it has a third column, or nothing after the `= `. A space between the tab and the `=` isn't lining up, so that `=` is part of the answer.
 - A deck with a bad line or no cards is refused, and so is a progress file that can't be read, which is left as it is. After a failed save, practice goes on with a warning while the save is retried.
 - Once something else has changed the progress file, saves fail until it's put back, so the sitting's later answers are lost, with a warning. The two aren't merged. A file that was only removed is written again.
-- Text that doesn't fit the window is cut off with an ellipsis. Only the summary's clusters scroll.
+- A screen that doesn't fit the window drops its spacing and the prompt's border, and puts the prompt, reply box, verdict and answer first. The rest, such as what was typed, gets any rows that are left. If those four don't fit, or there are fewer than 20 columns, "Window too small" covers the title. The keys still work.
+- Where the summary has no room for a tangled pair above the week, the week is one row of counts. If there's still none, it says "Window too small". Only its clusters scroll.
 - A progress file that's a link out of its folder is refused. The folder itself may be a link.
 - The exit code is 0 after Esc, 130 after Ctrl-C, 2 for a wrong command line and 1 for any other failure, including answers that were never saved.

@@ -16,6 +16,8 @@ To see a mix-up, answer the first card with `estar`.
 
 A card that you get right comes back after 1 day, then 3, 7, 15 and so on. A miss starts that again. A typo costs nothing, and the card is asked again.
 
+A window of 80 by 12 is enough to practice cards whose sides have up to 20 characters. If a prompt, reply box, verdict or answer doesn't fit as you practice, the top row says "Window too small".
+
 ## Untangling a pair
 Each of its cards has to earn two different days.
 - A card earns a day only by its first reply of that day, and only with its own answer. Another answer to a shared prompt is correct, but earns no day.

@@ -3,6 +3,7 @@ import time { Date }
 import zone
 import extra/term_ui as ui
 import extra/tui { Style }
+import ./page
 import ./styles { doubtful, good, muted, strong }
 import ./summary { Cluster, Day, Summary }
 
@@ -11,7 +12,21 @@ const bar_columns = 12
 // More than would fit on a row.
 const prompts_per_day = 50
 
+// Each of these counts its panel's border.
+const rows_for_pair = 5
+const rows_for_brief_week = 3
+
 pub fn show(overview: Summary, today: Date) {
+  ui.with_size((_, rows) => {
+    has_clusters = not overview.clusters.is_empty()
+    rows_left = rows - rows_for_pair
+    if has_clusters and rows_left < rows_for_brief_week { page.say_too_small() }
+    show_clusters(overview)
+    show_week(overview, today, is_brief: has_clusters and rows_left < overview.days.size + 2)
+  })
+}
+
+fn show_clusters(overview: Summary) {
   ui.panel(
     "Tangled cards (● is a day earned, and each needs two)",
     height: :fill,
@@ -21,7 +36,10 @@ pub fn show(overview: Summary, today: Date) {
       ui.scroll_list("clusters", overview.clusters.size, at => show_cluster(overview.clusters[at]))
     },
   )
+}
 
+// A brief week has only each day's number of reviews, which leaves room for the tangled cards.
+fn show_week(overview: Summary, today: Date, is_brief: Bool) {
   title =
     "Due in the coming week, apart from {overview.new_cards.with_noun("new card", "new cards")}"
   ui.panel(
@@ -29,6 +47,7 @@ pub fn show(overview: Summary, today: Date) {
     height: :fit,
     padding: (1, 0),
     () => {
+      if is_brief { return ui.label(review_counts(overview.days, today)) }
       busiest = overview.days.map(day => day.reviews.size).max() else panic("a week has days")
       for ahead, day in overview.days { show_day(day_name(today, ahead), day, busiest) }
     },
@@ -66,6 +85,16 @@ fn day_name(today: Date, ahead: Int) -> Text {
     1 => "Tomorrow"
     else => zone.format("%a %-d %b", today.start_of_day() + 24h * ahead)
   }
+}
+
+fn review_counts(days: [Day], today: Date) -> Text {
+  var counts = List<Text>()
+  for ahead, day in days {
+    name = day_name(today, ahead)
+    counts.push("{name.cut(' ').0} {day.reviews.size.with_commas()}")
+  }
+
+  counts.join(" · ")
 }
 
 fn show_day(name: Str, day: Day, busiest: Int) {

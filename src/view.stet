@@ -4,6 +4,7 @@ import extra/term_ui as ui
 import extra/tui { Color, Run, Style }
 import ./deck { Card, Deck, Pair }
 import ./differences { Piece }
+import ./page { Block, Field, Page, Panel }
 import ./progress { NoDay }
 import ./spelling
 import ./styles { bad, doubtful, good, heading, muted, strong }
@@ -35,7 +36,7 @@ pub fn show(edit app: App, today: Date) {
   if app.is_summary_open or app.trainer.stage is :finished {
     show_summary(edit app, today)
   } else {
-    ui.column(height: :fill, gap: 1, padding: (2, 1), () => show_stage(edit app, today))
+    show_stage(edit app, today)
   }
 
   if app.trainer.stage is not :finished
@@ -67,30 +68,38 @@ fn show_summary(edit app: App, today: Date) {
 }
 
 fn show_stage(edit app: App, today: Date) {
-  match copy app.trainer.stage {
-    :asking(question) => {
-      show_question(question)
-      read_reply(edit app, today)
-    }
-    :in_doubt(attempt, other, _) => {
-      show_doubt(app.trainer.deck, attempt, other)
-      if is_letter_pressed('t', help: "typo") {
-        app.trainer.resolve_doubt(was_typo: true, today: today)
-      }
-
-      if is_letter_pressed('m', help: "mix-up") {
-        app.trainer.resolve_doubt(was_typo: false, today: today)
-      }
-    }
-    :answered(attempt, outcome) => {
-      show_feedback(app.trainer.deck, attempt, outcome)
-      if ui.is_pressed(:enter, help: "continue") { app.trainer.advance(today) }
-    }
-    :comparing(pair) => {
-      show_comparison(pair)
-      if ui.is_pressed(:enter, help: "continue") { app.trainer.advance(today) }
-    }
+  stage = copy app.trainer.stage
+  screen = match stage {
+    :asking(question) => question_page(question)
+    :in_doubt(attempt, other, _) => doubt_page(app.trainer.deck, attempt, other)
+    :answered(attempt, outcome) => feedback_page(app.trainer.deck, attempt, outcome)
+    :comparing(pair) => comparison_page(pair)
     :finished => panic("a finished sitting shows the summary")
+  }
+
+  screen.show(() => read_reply(edit app, today))
+  if stage is :in_doubt(_, _, _) {
+    if is_letter_pressed('t', help: "typo") {
+      app.trainer.resolve_doubt(was_typo: true, today: today)
+    }
+
+    if is_letter_pressed('m', help: "mix-up") {
+      app.trainer.resolve_doubt(was_typo: false, today: today)
+    }
+  }
+
+  if (stage is :answered(_, _) | :comparing(_)) and ui.is_pressed(:enter, help: "continue") {
+    app.trainer.advance(today)
+  }
+}
+
+fn read_reply(edit app: App, today: Date) {
+  if ui.text_input(
+    "reply",
+    edit app.typed,
+    placeholder: "Type it and press Enter, or just Enter if you don't know",
+  ) {
+    app.trainer.submit(replace(edit app.typed, ""), today)
   }
 }
 
@@ -99,49 +108,65 @@ fn is_letter_pressed(letter: Char, help: Str) -> Bool {
   ui.is_pressed(:char(letter), help: help) or ui.is_pressed(:char(letter.upper_ascii()))
 }
 
-fn show_question(question: Question) {
-  pair = question.round else return ui.panel(
-    "Prompt",
-    padding: (1, 0),
-    () => ui.text(question.card.prompt, style: strong),
-  )
+fn prompt_blocks(question: Question) -> List<Block> {
+  pair = question.round else return [
+    :panels([
+      Panel { title: "Prompt", paragraphs: [[Run { text: question.card.prompt, style: strong }]] },
+    ]),
+  ]
 
-  ui.label("Contrast round", style: heading)
-  ui.row(
-    gap: 1,
-    () => for card in [pair.first, pair.second] {
-      (title, style) = if card.id == question.card.id {
-        ("Prompt", strong)
-      } else {
-        ("Not to be confused with", muted)
-      }
+  panels = [pair.first, pair.second].map(card => {
+    (title, style) = if card.id == question.card.id {
+      ("Prompt", strong)
+    } else {
+      ("Not to be confused with", muted)
+    }
 
-      ui.panel(
-        title,
-        width: :fill,
-        padding: (1, 0),
-        border_style: style,
-        () => ui.text(card.prompt, style: style),
-      )
-    },
-  )
+    Panel { title, paragraphs: [[Run { text: card.prompt, style }]], border: style }
+  })
+
+  [:text("Contrast round", heading), :panels(panels)]
 }
 
-fn show_comparison(pair: Pair) {
+// In a low window, these two stand in for `prompt_blocks`.
+fn prompt_line(question: Question) -> Block {
+  :fields([Field { name: "Prompt", value: [Run { text: question.card.prompt, style: strong }] }])
+}
+
+fn round_line(question: Question) -> List<Block> {
+  pair = question.round else return []
+  other = if pair.first.id == question.card.id { pair.second } else { pair.first }
+  [:text("Contrast round. Not to be confused with: {other.prompt}", muted)]
+}
+
+fn question_page(question: Question) -> Page {
+  Page {
+    roomy: prompt_blocks(question) + [:reply_box],
+    essential: [prompt_line(question), :reply_box],
+    extra: round_line(question),
+  }
+}
+
+fn comparison_page(pair: Pair) -> Page {
   prompts = differences.by_word(pair.first.prompt, pair.second.prompt)
   answers = differences.by_letter(pair.first.answer, pair.second.answer)
-  ui.label("Contrast round: see how they differ", style: heading)
-  ui.row(gap: 1, () => {
-    compared_card(prompts.0, answers.0, :cyan)
-    compared_card(prompts.1, answers.1, :yellow)
-  })
+  title = Block.text("Contrast round: see how they differ", heading)
+  cards: List<Panel> = [
+    compared_card(prompts.0, answers.0, :cyan),
+    compared_card(prompts.1, answers.1, :yellow),
+  ]
+  Page {
+    roomy: [title, :panels(cards.map(card => Panel { ..card, spacing: 1 }))],
+    essential: [title, :panels(cards)],
+  }
 }
 
-fn compared_card(prompt: [Piece], answer: [Piece], color: Color) {
-  ui.panel("", width: :fill, gap: 1, padding: (1, 1), border_style: Style { color }, () => {
-    ui.styled_text(highlighted(prompt, color), align: :center)
-    ui.styled_text(highlighted(answer, color), align: :center)
-  })
+fn compared_card(prompt: [Piece], answer: [Piece], color: Color) -> Panel {
+  Panel {
+    paragraphs: [highlighted(prompt, color), highlighted(answer, color)],
+    border: Style { color },
+    align: :center,
+  }
 }
 
 // The underline shows a difference where there's no color.
@@ -150,54 +175,51 @@ fn highlighted(pieces: [Piece], color: Color) -> List<Run> {
   pieces.map(piece => Run { text: piece.text, style: if piece.differs { mark } else { Style {} } })
 }
 
-fn read_reply(edit app: App, today: Date) {
-  ui.panel("Your answer", padding: (1, 0), () => {
-    if ui.text_input(
-      "reply",
-      edit app.typed,
-      placeholder: "Type it and press Enter, or just Enter if you don't know",
-    ) {
-      app.trainer.submit(replace(edit app.typed, ""), today)
-    }
-  })
+// `source` is the other card that has the reply as its answer, if there's one. If the reply
+// `is_close`, the slip is highlighted. `caveats` count as part of the verdict, and `news` doesn't.
+data Feedback {
+  verdict: Block,
+  source: Card? = none,
+  is_close: Bool = false,
+  caveats: List<Block> = [],
+  news: List<Block> = [],
 }
 
-fn show_doubt(deck: Deck, attempt: Attempt, other: Card) {
-  show_question(attempt.question)
-  ui.text(
+fn doubt_page(deck: Deck, attempt: Attempt, other: Card) -> Page {
+  verdict = Block.text(
     "? That's close, but it's also another card's answer. Was it a typo or a mix-up?",
-    style: doubtful,
+    doubtful,
   )
-  show_answers(deck, attempt, other, is_close: true)
+  answer_page(deck, attempt, Feedback { verdict, source: other, is_close: true })
 }
 
-fn show_feedback(deck: Deck, attempt: Attempt, outcome: Outcome) {
-  show_question(attempt.question)
-  match outcome {
-    :right(_, _) => ui.text("✓ Correct", style: good)
-    :typo => ui.text("~ Just a typo. It doesn't count, and you'll be asked again.", style: doubtful)
-    :wrong => ui.text("✗ Not this time. You'll be asked again.", style: bad)
-    :mix_up(_) => ui.text("⇄ That's another card's answer, so the two are now linked.", style: bad)
-  }
-
-  show_answers(
-    deck,
-    attempt,
-    if outcome is :mix_up(other) { other } else { none },
-    is_close: outcome is :typo,
-  )
-  if outcome is :right(untangled, no_day) {
-    if attempt.question.round is not none and no_day is some(reason) {
-      ui.text(
-        "{attempt.question.card.answer} earned no day by this reply: {explanation(reason)}.",
-        style: doubtful,
-      )
+fn feedback_page(deck: Deck, attempt: Attempt, outcome: Outcome) -> Page {
+  feedback = match outcome {
+    :right(untangled, no_day) => Feedback {
+      verdict: :text("✓ Correct", good),
+      caveats: no_day_line(attempt.question, no_day),
+      news: untangled.map(
+        pair => Block.text("★ Untangled: {pair.first.answer} and {pair.second.answer}", good)
+      ),
     }
-
-    for pair in untangled {
-      ui.text("★ Untangled: {pair.first.answer} and {pair.second.answer}", style: good)
+    :typo => Feedback {
+      verdict: :text("~ Just a typo. It doesn't count, and you'll be asked again.", doubtful),
+      is_close: true,
+    }
+    :wrong => Feedback { verdict: :text("✗ Not this time. You'll be asked again.", bad) }
+    :mix_up(other) => Feedback {
+      verdict: :text("⇄ That's another card's answer, so the two are now linked.", bad),
+      source: other,
     }
   }
+
+  answer_page(deck, attempt, feedback)
+}
+
+fn no_day_line(question: Question, no_day: NoDay?) -> List<Block> {
+  if question.round is none { return [] }
+  reason = no_day else return []
+  [:text("{question.card.answer} earned no day by this reply: {explanation(reason)}.", doubtful)]
 }
 
 table explanation(reason: NoDay) -> Str {
@@ -207,31 +229,37 @@ table explanation(reason: NoDay) -> Str {
   :other_answer   => "only its own answer does"
 }
 
-// `source` is the other card that has the reply as its answer, if there's one. If the reply
-// `is_close`, the slip is highlighted.
-fn show_answers(deck: Deck, attempt: Attempt, source: Card?, is_close: Bool) {
+fn answer_page(deck: Deck, attempt: Attempt, feedback: Feedback) -> Page {
   card = attempt.question.card
   var typed: List<Run> = [Run { text: attempt.reply }]
   var answer: List<Run> = [Run { text: card.answer, style: strong }]
 
   // It may be close to one of the other answers instead.
-  if is_close and spelling.could_be_typo(spelling.key(attempt.reply), card.id.answer) {
+  if feedback.is_close and spelling.could_be_typo(spelling.key(attempt.reply), card.id.answer) {
     (left, right) = differences.by_letter(attempt.reply, card.answer)
     (typed, answer) = (highlighted(left, :yellow), highlighted(right, :green))
   }
 
-  ui.column(() => {
-    if not attempt.reply.is_blank() { field("You typed", typed) }
-    if source is some(other) { field("That's for", [Run { text: other.prompt }]) }
-    field("Answer", answer)
-    others = deck.other_answers(card.id)
-    if not others.is_empty() { field("Also right", [Run { text: others.join(", ") }]) }
-  })
-}
+  var above = List<Field>(), below = List<Field>()
+  if not attempt.reply.is_blank() { above.push(Field { name: "You typed", value: typed }) }
+  if feedback.source is some(other) {
+    above.push(Field { name: "That's for", value: [Run { text: other.prompt }] })
+  }
 
-fn field(name: Str, take value: List<Run>) {
-  ui.row(() => {
-    ui.label(name, style: muted, width: :fixed(12))
-    ui.styled_text(value, width: :fill)
-  })
+  own = Field { name: "Answer", value: answer }
+  others = deck.other_answers(card.id)
+  if not others.is_empty() {
+    below.push(Field { name: "Also right", value: [Run { text: others.join(", ") }] })
+  }
+
+  Page {
+    roomy: prompt_blocks(attempt.question)
+      + [feedback.verdict, :fields(above + [own] + below)]
+      + feedback.caveats
+      + feedback.news,
+    essential: [prompt_line(attempt.question), feedback.verdict]
+      + feedback.caveats
+      + [:fields([own])],
+    extra: feedback.news + [:fields(above + below)] + round_line(attempt.question),
+  }
 }

@@ -298,3 +298,21 @@ test "a prompt, reply box, verdict or answer is never cut off without a word" (
 test "sides of 20 characters fit in 80 by 12 and up, even with a warning" {
   expect_nothing_hidden((80, each(1..=20)), each(Script.all), 20, each(6, 20), each(false, true))
 }
+
+test "characters of unusual widths push nothing out of sight without a word" {
+  odd = each("\u{ad}", "\x01", "\u{2028}", "\u{200b}", "\u{3000}", "e\u{301}", "क्ष्म्य", "🐕‍🦺")
+  var rig = Rig("ж{odd.repeat(18)}ж = ф{odd.repeat(18)}ф")
+  rig.session.resize((each(20, 31), each(6..=20)))
+  rig.expect_whole("\r", [("ж", 2), ("ф", 2), ("asked again.", 1)], must_fit: false)
+}
+
+test "the summary says when it has no room for a tangled pair" {
+  rows = each(1..=24)
+  var rig = Rig("dog = perro\ncat = gato")
+  rig.session.resize((80, rows))
+  rig.expect_whole(
+    "gato\r\r\rperro\r\rgato\r\r",
+    [("○○ gato cat", 1), ("○○ perro dog", 1), ("Wed", 1)],
+    must_fit: rows >= 12,
+  )
+}
