@@ -23,6 +23,7 @@ type Move =
   | say(Word, is_admitted: Bool)
   | say_and_quit(Word)
   | know_them_all
+  | use_shared_answers
   | restart
   | come_back(Jump)
   | leave_open(Jump)
@@ -159,6 +160,11 @@ fn Both.make(edit self, move: Move) {
     :say(word, is_admitted) => @take_step(word, is_admitted)
     :know_them_all => while not @model.steps.is_empty() { @take_step() }
     :say_and_quit(word) => @say_and_quit(word)
+    :use_shared_answers => while not @model.steps.is_empty() {
+      @take_step(
+        @model.deck.last_where(card => card.prompt == @model.steps[0].asked?.prompt)?.answer
+      )
+    }
     :restart => @restart()
     :come_back(jump) => {
       @model.today += jump.days
@@ -219,7 +225,7 @@ test "so does a long course of them" (seed: u64) {
   }
 
   for _ in 0..120 {
-    moves.push(match rng.below(22) {
+    moves.push(match rng.below(23) {
       0..=4 => :know_it
       5..=9 => :say(pick(edit rng, Word.all), rng.below(2) == 0)
       10..=12 => :know_them_all
@@ -227,6 +233,7 @@ test "so does a long course of them" (seed: u64) {
       17 => :leave_open(pick(edit rng, Jump.all))
       18 => :restart
       19..=20 => :say_and_quit(pick(edit rng, Word.all))
+      21 => :use_shared_answers
       else => :add_or_remove(pick(edit rng, cards))
     })
   }
