@@ -64,8 +64,10 @@ These hold for every deck, history and date. They're about texts once their case
 | isn't close | A mix-up | A miss |
 
 **What a reply does to your progress**
-- A right answer is recorded for the card that was asked, on that day. It closes a confusion exactly when each of its cards has then been right on two different days, and the others stay open.
-- A typo changes nothing, and nor does a reply that you haven't yet called a typo or a mix-up.
+- A right answer is recorded for the card that was asked, on that day. It earns the day exactly when it's the card's own answer, and no reply or mix-up is on record for that card and day. It closes a confusion exactly when each of its cards has then earned two different days, and the others stay open.
+- Every reply to a tangled card goes on that record, apart from a typo, and a mix-up does for both its cards. Only a look-alike that you call a typo is taken off it.
+- No reply takes an earned day from an open confusion, unless it mixes up that same pair.
+- A typo changes nothing. A look-alike that you haven't called a mix-up changes nothing but that record.
 - A miss starts the card's spacing again, so that it's due that day, and leaves every confusion as it was.
 - A mix-up is a miss that also links the card to one with the answer that you gave, clears that pair's days, and puts its contrast round next. Nothing else makes a link.
 - In a contrast round, giving the other card's answer is never put down to a third card.
@@ -73,7 +75,7 @@ These hold for every deck, history and date. They're about texts once their case
 - A review that was due and succeeds gets a longer gap, unless a wrong clock had dated it in the future, when its gap is no shorter. Early practice leaves the gap alone.
 
 **Sittings and the summary**
-- A sitting starts with every card and contrast round that's due and nothing else, and doesn't end while one is due. An open confusion between two of the deck's cards is due on any day that neither has been right.
+- A sitting starts with every card and contrast round that's due and nothing else, and doesn't end while one is due. An open confusion between two of the deck's cards is due exactly when a card that still needs days hasn't had an accepted reply that day, since the mix-up. So a new mix-up's round is due whenever the next sitting is.
 - A card that you didn't get right is asked again in that sitting, and a reply never costs another card its turn.
 - The summary's week lists each card on the day that it falls due, and counts the new cards and today's rounds. It says that there's work today exactly when a new sitting would have some.
 
@@ -89,6 +91,7 @@ These hold for every deck, history and date. They're about texts once their case
 - Reading a deck, and evening out case, spacing and apostrophes, in replies and in saved history.
 - The order of a sitting, the exact gaps, the count of a pair's mix-ups, and, outside a round's own pair, which card is linked when several have the same answer. Generated decks and sittings, with restarts, edits to the deck and dates that jump either way, are compared with a plain model at every step.
 - The summary's clusters and tomorrow's rounds, which are checked on generated histories.
-- The highlighting, the screens and the keys.
+- That accepted answers always finish a sitting, and which reason is given when one earns no day.
+- The highlighting, the screens and the keys, and what's shown in windows of generated sizes.
 - That progress reads back as it was saved. That's tried with kills, power cuts, a full or failing disk, a damaged or replaced file and two trainers at once.
 - The built program is run on a terminal over three days, and with a deck of 100,000 cards.

@@ -43,7 +43,7 @@ pub fn Side.after_success(self, card: CardId, today: Date, earns_day: Bool) -> S
 }
 
 pub fn Confusion.is_open(self) -> Bool {
-  // One of its cards has been right on one day at most.
+  // One of its cards has earned one day at most.
   claim result == any side in [@first, @second] {
     every one in side.earned_on {
       every another in side.earned_on { one == another }
@@ -76,9 +76,15 @@ pub fn Confusion.needs_round(self, today: Date) -> Bool {
   @first.awaits_reply(today) or @second.awaits_reply(today)
 }
 
-pub fn Confusion.has(self, card: CardId) -> Bool { @first.card == card or @second.card == card }
+pub fn Confusion.has(self, card: CardId) -> Bool {
+  claim result == any side in [@first, @second] { side.card == card }
+
+  @first.card == card or @second.card == card
+}
 
 pub fn Confusion.has_earned(self, card: CardId, date: Date) -> Bool {
+  claim result == any side in [@first, @second] { side.card == card and side.earned_on.has(date) }
+
   (@first.card == card and @first.earned_on.has(date))
     or (@second.card == card and @second.earned_on.has(date))
 }

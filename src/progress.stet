@@ -244,6 +244,8 @@ pub spec fn is_mix_up(
     if link.joins(asked, given) {
       link.first.earned_on.is_empty()
         and link.second.earned_on.is_empty()
+        and link.first.practiced_on.is_empty()
+        and link.second.practiced_on.is_empty()
         and link.mixed_up_on == today
     } else {
       before.confusions.has(link)
@@ -327,6 +329,13 @@ pub fn Progress.withdraw_doubt(edit self, card: CardId, used: Date?) {
 pub fn Progress.record_mix_up(edit self, asked: CardId, given: CardId, today: Date) {
   claim is_mix_up(old self, self, asked, given, today)
   claim @are_linked(asked, given)
+
+  // Quitting doesn't skip the contrast round, whenever the next sitting is.
+  claim every link in @confusions {
+    if link.joins(asked, given) {
+      every date: Date { link.needs_round(date) }
+    }
+  }
 
   @record_miss(asked, today)
   @used_days.add(asked, today)
