@@ -3,8 +3,6 @@
 ## Open questions about the spec
 - **Does quitting at "typo or mix-up?" use up the day's first reply?** Here it does, since that screen shows the answer, and only a look-alike that's been called a typo is let off. So a real typo costs a day if the learner quits without saying so.
 - **Does a long prompt or answer in the summary's lists count as cut off?** Here it doesn't. It ends in an ellipsis, with no "Window too small".
-- **Which card gets the credit when two share a prompt?** The one that was asked, whichever answer was typed. The other answers are then shown. So a confusion between `perro` and `carro` can close though only `coche` was ever typed for "car". A contrast round could insist on its own answer, but the spec says that either is accepted.
-- **Should an answer count if it has just been shown?** It does, so a confusion can close with no answer from memory: give up, read the answer and type it, on each of two days. A card that's due also has its gap doubled straight after a typo (`habla` for `hablo`) or a comparison has shown its answer. Counting only unaided answers would be stricter, and would take a day longer to close a confusion.
 
 ## Rules that must always hold
 1. A right answer is never marked wrong, even if it's on another card with the same prompt. I can always finish a sitting by giving accepted answers, whether or not they earn a day.
@@ -21,6 +19,7 @@
 - A mix-up is a miss for the card that was asked. The other card's spacing isn't reset, and it's linked even if it has never been asked.
 - Quitting at "typo or mix-up?" is neither a miss nor a mix-up.
 - A card's first reply of the day can earn it in a review as well as in a round. Another answer to a shared prompt uses up the first reply of the card that was asked, and moves that card's review on. It does nothing for the card that it belongs to.
+- An accepted reply lengthens a due card's gap whether or not it earns a day, even just after a typo or a comparison has shown the answer.
 - Of a card's replies from before it was tangled, or in a file from an earlier version, only its last review is known. So another can't stop it from earning that day, if the date comes back.
 - A contrast round shows the pair and then asks both cards. On later days it asks first and shows the pair last. It's due each day until each of its cards that still needs days has had an accepted reply that day, since the mix-up, in any round or review.
 - A sitting has the contrast rounds, then the reviews with the most overdue first, and then all the new cards in the deck's order. Rounds go in the order of their latest mix-ups, and reviews that tie in the deck's order. A miss or a typo is asked again three steps later.
