@@ -54,7 +54,12 @@ pub data Learner {
   spacing: Map<Flashcard, Spacing> = Map(),
   links: List<Link> = [],
   chances_gone: Set<(Flashcard, Int)> = Set(),
+  met_on: Map<Flashcard, Int> = Map(),
   steps: List<Step> = [],
+}
+
+fn Learner.meet(edit self, card: Flashcard) {
+  if not @met_on.has(card) { @met_on[card] = @today }
 }
 
 fn Learner.is_due(self, card: Flashcard) -> Bool {
@@ -113,6 +118,7 @@ pub fn Learner.earns_day(self, asked: Flashcard, reply: Word) -> Bool {
 // Returns the pairs that this untangles.
 pub fn Learner.succeed(edit self, asked: Flashcard, reply: Word) -> List<List<Flashcard>> {
   earns_day = @earns_day(asked, reply)
+  @meet(asked)
   @lose_chance(asked)
   if @is_due(asked) {
     earlier = copy @spacing.get(asked) else Spacing { reviewed: @today, gap: 0 }
@@ -141,6 +147,7 @@ pub fn Learner.succeed(edit self, asked: Flashcard, reply: Word) -> List<List<Fl
 pub fn Learner.ask_again(edit self, step: Step) { @steps.insert(min(3, @steps.size), step) }
 
 pub fn Learner.miss(edit self, asked: Flashcard) {
+  @meet(asked)
   @lose_chance(asked)
   @spacing[asked] = Spacing { reviewed: @today, gap: 0 }
 }
@@ -166,6 +173,7 @@ pub fn Learner.mix_up(edit self, asked: Flashcard, beside: [Flashcard], reply: W
   })
 
   @miss(asked)
+  @meet(cards[1])
   @lose_chance(cards[1])
 
   @steps.retain(

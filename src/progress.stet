@@ -8,10 +8,12 @@ import ./used_days { UsedDays }
 
 // A card has no schedule until it's first answered. A confusion is dropped when it closes.
 // `used_days` only grows while a card is tangled, so that it doesn't come to hold every review.
+// `met_on` has no date for a card that was met before those were saved.
 pub type Progress {
   pub readonly schedules: Map<CardId, Schedule> = Map(),
   pub readonly confusions: List<Confusion> = [],
   pub readonly used_days: UsedDays = UsedDays {},
+  pub readonly met_on: Map<CardId, Date?> = Map(),
 }
   claim every link in @confusions { link.is_open() }
 
@@ -20,7 +22,7 @@ pub Progress is Json { is_saved = true }
 pub fn Progress.new() -> Progress { Progress {} }
 
 // Files each card's history under the id that it has now. If two cards have become one, it keeps
-// the later review.
+// the later review and meeting.
 pub fn Progress.with_updated_ids(self) -> Progress {
   var schedules = Map<CardId, Schedule>()
   for card, schedule in @schedules {
@@ -34,7 +36,29 @@ pub fn Progress.with_updated_ids(self) -> Progress {
     second: Side { ..link.second, card: link.second.card.updated() },
   })
 
-  Progress { schedules, confusions, used_days: @used_days.with_updated_ids() }
+  var met_on = Map<CardId, Date?>()
+  for card, date in @met_on {
+    edit kept = met_on.get_or_insert(card.updated(), date)
+    if date is some(one) and kept is some(another) and one > another { kept = date }
+  }
+
+  Progress { schedules, confusions, used_days: @used_days.with_updated_ids(), met_on }
+}
+
+// In an older file, a confusion may be all that shows that a card has been met.
+pub fn Progress.meet_tangled_cards(edit self) {
+  for link in @confusions {
+    if @is_new(link.first.card) { @met_on[link.first.card] = none }
+    if @is_new(link.second.card) { @met_on[link.second.card] = none }
+  }
+}
+
+pub fn Progress.is_new(self, card: CardId) -> Bool {
+  not @schedules.has(card) and not @met_on.has(card)
+}
+
+pub fn Progress.meet(edit self, card: CardId, today: Date) {
+  if @is_new(card) { @met_on[card] = today }
 }
 
 // A new card is due too.
@@ -284,6 +308,7 @@ pub fn Progress.record_success(
   claim if is_other_answer or (old @used_days).has(card, today) { result.is_empty() }
 
   earns_day = @why_no_day(card, today, is_other_answer) is none
+  @meet(card, today)
   if @is_tangled(card) { @used_days.add(card, today) }
 
   edit schedule = @schedules.get_or_insert(card, Schedule.starting(today))
@@ -304,6 +329,7 @@ pub fn Progress.record_success(
 pub fn Progress.record_miss(edit self, card: CardId, today: Date) {
   claim is_miss(old self, self, card, today)
 
+  @meet(card, today)
   if @is_tangled(card) { @used_days.add(card, today) }
   @schedules[card] = Schedule.starting(today)
 }
@@ -338,6 +364,7 @@ pub fn Progress.record_mix_up(edit self, asked: CardId, given: CardId, today: Da
   }
 
   @record_miss(asked, today)
+  @meet(given, today)
   @used_days.add(asked, today)
   @used_days.add(given, today)
   times = (@confusions.first_where(link => link.joins(asked, given))?.times else 0) + 1

@@ -57,6 +57,9 @@ fn Both.expect_same_progress(self) {
       == Schedule { reviewed: day(spacing.reviewed), gap: spacing.gap }
   }
 
+  expect progress.met_on.size == @model.met_on.size
+  for card, date in @model.met_on { expect progress.met_on[id(card)] == day(date) }
+
   expect progress.confusions.size == @model.links.size
   for at, link in @model.links {
     found = progress.confusions[at]

@@ -40,9 +40,10 @@ pub fn Storage.load(edit self) -> Progress {
   }
 
   saved = io.read(@file) catch io.Error { reason: :missing, .. } { return Progress() }
-  progress = json.decode_saved<Progress>(saved)
+  var progress = json.decode_saved<Progress>(saved).with_updated_ids()
+  progress.meet_tangled_cards()
   @known = [saved]
-  progress.with_updated_ids()
+  progress
 }
 
 pub fn Storage.save(edit self, progress: Progress) {

@@ -64,6 +64,29 @@ test "any card's history loads as it was saved" (sides: [Text; 4])
 
 const file = "data/progress.json"
 
+test "an older file's cards with a review or a confusion are met, on no date"
+    with Fs, Disk, FileInfo, FileControl = FakeDisk.new() {
+  older_file = """
+    \{"schedules":[[\{"prompt":"dog","answer":"perro"},\{"reviewed":"2027-01-06"}]],
+    "confusions":[\{
+      "first":\{"card":\{"prompt":"dog","answer":"perro"}},
+      "second":\{"card":\{"prompt":"cat","answer":"gato"}},
+      "mixed_up_on":"2027-01-06"}]}
+    """
+  var store = Storage.open("data")
+  io.save(file, older_file)
+  var progress = store.load()
+  expect progress.is_new(Card("fish", "pez").id)
+  for card in [Card("dog", "perro"), Card("cat", "gato")] {
+    expect not progress.is_new(card.id)
+    _ = progress.record_success(card.id, day(0))
+  }
+
+  expect progress.met_on.all((_, date) => date is none)
+  store.save(progress)
+  expect store.load() == progress
+}
+
 type Change = Int where 0 <= it <= 12
 
 // `save_with_fault` fails one of the save's changes to the disk, which may be too late to stop it.

@@ -186,7 +186,7 @@ spec fn has_answer(pair: Pair, answer: Str) -> Bool {
 
 // Picks one of the cards whose answer is `reply`, so that a common answer doesn't link them all. It
 // prefers the round's other card, then one that's already linked to the card that was asked, and
-// then one that the learner has met.
+// then one that the learner has answered.
 fn Trainer.likeliest_source(self, question: Question, reply: Str) -> Card {
   proved require question.fits(@deck) and any id, _ in @deck.cards { id.answer == reply }
   claim result.id.answer == reply and is_from(@deck, result)
