@@ -3,21 +3,22 @@ import json
 import extra/term_ui as ui
 import ./deck { Deck }
 import ./fixtures { day }
+import ./pace { Pace }
 import ./progress { Progress }
 import ./trainer { Trainer }
 import ./view { App }
 
-pub data Desk { app: App, session: ui.Session, today: Int }
+pub data Desk { app: App, session: ui.Session, today: Int, pace: Pace }
 
-pub fn Desk.new(cards: Str, saved: Str = `{}`, today: Int = 1) -> Desk {
-  trainer = Trainer(Deck.parse(cards), json.decode_saved<Progress>(saved), day(today))
-  Desk { app: App(trainer), session: ui.Session.new((80, 24)), today }
+pub fn Desk.new(cards: Str, saved: Str = `{}`, today: Int = 1, pace: Pace = Pace {}) -> Desk {
+  trainer = Trainer(Deck.parse(cards), json.decode_saved<Progress>(saved), day(today), pace)
+  Desk { app: App(trainer), session: ui.Session.new((80, 24)), today, pace }
 }
 
 // Quits, and starts again from what was saved.
 pub fn Desk.start(edit self, today: Int) {
   saved = json.decode_saved<Progress>(json.encode(@app.trainer.progress))
-  @app = App(Trainer(@app.trainer.deck, saved.with_updated_ids(), day(today)))
+  @app = App(Trainer(@app.trainer.deck, saved.with_updated_ids(), day(today), @pace))
   @today = today
 }
 

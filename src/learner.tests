@@ -50,6 +50,7 @@ pub type Kind = right | typo | doubt | mix_up | wrong
 // wasn't a typo, and of both sides of each mix-up.
 pub data Learner {
   deck: List<Flashcard> = [],
+  daily_limit: Int = 20,
   today: Int = 0,
   spacing: Map<Flashcard, Spacing> = Map(),
   links: List<Link> = [],
@@ -85,11 +86,24 @@ pub fn Learner.begin_sitting(edit self) {
   }
 
   due = @deck.filter(card => @is_due(card) and not steps.any(step => step.asked == card))
-  reviews = due
-    .filter(card => @spacing.has(card))
-    .sorted_by(card => @spacing[card].reviewed + @spacing[card].gap)
-  new_cards = due.filter(card => not @spacing.has(card))
+  reviews = due.filter(card => @met_on.has(card)).sorted_by(card => {
+    spacing = @spacing.get(card) else return @met_on[card]
+    spacing.reviewed + spacing.gap
+  })
+
+  new_cards = due.filter(card => not @met_on.has(card))
   @steps = steps + (reviews + new_cards).map(card => Step { asked: card })
+  @apply_limit()
+}
+
+// The deck's last new cards wait, until those that are left are within today's limit.
+pub fn Learner.apply_limit(edit self) {
+  var count = @deck.count(card => @met_on.get(card) == @today)
+  for card in @deck {
+    if @met_on.has(card) or not @steps.has(Step { asked: card }) { continue }
+    count += 1
+    if count > @daily_limit { @steps.retain(step => step.asked != card) }
+  }
 }
 
 pub fn Learner.kind_of(self, asked: Flashcard, reply: Word) -> Kind {

@@ -1,4 +1,4 @@
-// mixup DECK [--data FOLDER]
+// mixup DECK [--new N] [--data FOLDER]
 //
 // A typed flashcard trainer that notices which cards you mix up.
 import cli
@@ -10,17 +10,32 @@ import time { Date }
 import zone { Zone }
 import extra/term_ui as ui
 import ./deck { Deck }
+import ./pace { Pace, default_daily_limit }
 import ./storage { Storage }
 import ./trainer { Trainer }
 import ./view { App }
 
+// Any whole number will do. One that's too large for a Size is more than any deck has.
+type Limit { cards: Size }
+
+Limit is Shown {
+  fn text(self) -> Text { "{@cards}" }
+}
+
+Limit is FromText {
+  misfit = "must be a whole number from 0 up"
+
+  fn read(text: Str) -> Limit? { Limit { cards: try text.bytes.parse_size_clamped() } }
+}
+
 // Trains you on the flashcards in DECK, and on the pairs of them that you mix up.
 data Options {
   deck: cli.File,
+  new: Limit = Limit { cards: default_daily_limit },  // meet up to N new cards a day
   data: cli.File?,  // keep your progress in this folder, not in ~/.local/share/mixup
 }
 
-Options is cli.Cli { deck as "DECK", data as "--data FOLDER" }
+Options is cli.Cli { deck as "DECK", new as "--new N", data as "--data FOLDER" }
 
 // How long the program has to finish after a signal such as SIGTERM.
 const time_to_stop = 5s
@@ -96,7 +111,8 @@ fn run(options: Options) -> ui.Ending {
     fail Failure { message: "can't read progress.json, so it's been left as it is: {e}" }
   }
 
-  var app = App(Trainer(cards, history, today(local))), saved_replies: Size = 0
+  pace = Pace { daily_limit: options.new.cards }
+  var app = App(Trainer(cards, history, today(local), pace)), saved_replies: Size = 0
   (ending, received) = terminal.full_screen(time_to_stop, screen => with ScreenIo = screen.io() {
     ui.run_without_undo((edit provider) => with ui.View = edit provider {
       view.show(edit app, today(local))

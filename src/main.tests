@@ -229,3 +229,16 @@ test "progress that's restored during a sitting isn't overwritten" with scenario
     expect quit(app) == 1 and read_file(progress_file) == backup
   })
 }
+
+test "--new takes any whole number from 0 up" with scenarios {
+  (limit, expected) =
+    each(("0", "Nothing more is due"), ("1", "1 to go"), ("99999999999999999999999", "2 to go"))
+  with_deck(() => press(start_command("deck.txt --new {limit}", has_terminal: true), "", expected))
+}
+
+test "any other limit is a wrong command line, and changes nothing" with scenarios {
+  option = each("--new -1", "--new ten", "--new 1.5", "--new=", "--new")
+  with_deck(() => {
+    expect run_command("deck.txt {option}").exit_code == 2 and read_file(progress_file) is none
+  })
+}

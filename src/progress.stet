@@ -61,22 +61,29 @@ pub fn Progress.meet(edit self, card: CardId, today: Date) {
   if @is_new(card) { @met_on[card] = today }
 }
 
-// A new card is due too.
-pub fn Progress.is_due(self, card: CardId, today: Date) -> Bool {
-  claim result == (not @schedules.has(card) or @schedules[card].days_left(today) == 0)
+// The days until the card's next review. A new card has none, and one that's met but not yet
+// answered is due.
+pub fn Progress.days_left(self, card: CardId, today: Date) -> Int? {
+  if @schedules.get(card) is some(schedule) { return schedule.days_left(today) }
+  if @met_on.has(card) { 0 } else { none }
+}
 
-  schedule = @schedules.get(card) else return true
-  schedule.days_left(today) == 0
+pub fn Progress.is_due(self, card: CardId, today: Date) -> Bool {
+  claim result
+    == (not @is_new(card) and (not @schedules.has(card) or @schedules[card].days_left(today) == 0))
+
+  @days_left(card, today) == 0
+}
+
+// The number of the day on which a card that's been met is or was due.
+pub fn Progress.due_day(self, card: CardId, today: Date) -> Int {
+  if @schedules.get(card) is some(schedule) { return schedule.reviewed.day_number() + schedule.gap }
+  if @met_on.get(card) is some(some(date)) { date.day_number() } else { today.day_number() }
 }
 
 // A confusion waits while one of its cards is out of the deck.
 pub spec fn is_round_due(link: Confusion, deck: Deck, today: Date) -> Bool {
   link.needs_round(today) and deck.cards.has(link.first.card) and deck.cards.has(link.second.card)
-}
-
-pub spec fn is_all_done(deck: Deck, progress: Progress, today: Date) -> Bool {
-  (every id, _ in deck.cards { not progress.is_due(id, today) })
-    and every link in progress.confusions { not is_round_due(link, deck, today) }
 }
 
 pub fn Progress.are_linked(self, one: CardId, another: CardId) -> Bool {

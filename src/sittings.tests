@@ -4,6 +4,7 @@ import random
 import ./deck { CardId, Deck, Pair }
 import ./fixtures { day }
 import ./learner { Flashcard, Kind, Learner, Step, Word }
+import ./pace { Pace }
 import ./progress { Progress }
 import ./schedule { Schedule }
 import ./trainer { Trainer }
@@ -17,6 +18,8 @@ table Jump     | days: Int {
   clock_mended | -2
 }
 
+type Limit = Int where 0 <= it <= 8
+
 // `is_admitted` is what the learner says if asked whether it was a mix-up.
 type Move =
   | know_it
@@ -25,6 +28,7 @@ type Move =
   | know_them_all
   | use_shared_answers
   | restart
+  | set_limit(Limit)
   | come_back(Jump)
   | leave_open(Jump)
   | add_or_remove(Flashcard)
@@ -46,7 +50,8 @@ fn Both.new(take model: Learner, progress: Progress) -> Both {
   cards = Deck.parse(model.deck.map(card => card.line()).join("\n"))
   loaded = json.decode_saved<Progress>(json.encode(progress))
   model.begin_sitting()
-  Both { trainer: Trainer(cards, loaded, day(model.today)), model }
+  pace = Pace { daily_limit: model.daily_limit }
+  Both { trainer: Trainer(cards, loaded, day(model.today), pace), model }
 }
 
 fn Both.expect_same_progress(self) {
@@ -132,6 +137,7 @@ fn Both.take_step(edit self, reply: Word? = none, is_admitted: Bool = false) {
     if step.asked is some(card) { @answer(step, card, reply else card.answer, is_admitted) }
   }
 
+  @model.apply_limit()
   if @model.steps.is_empty() { @model.begin_sitting() }
   @trainer.advance(day(@model.today))
   @expect_same_progress()
@@ -169,6 +175,10 @@ fn Both.make(edit self, move: Move) {
       )
     }
     :restart => @restart()
+    :set_limit(limit) => {
+      @model.daily_limit = limit
+      @restart()
+    }
     :come_back(jump) => {
       @model.today += jump.days
       @restart()
@@ -227,8 +237,9 @@ test "so does a long course of them" (seed: u64) {
     })
   }
 
+  moves.push(:set_limit(rng.below(9)))
   for _ in 0..120 {
-    moves.push(match rng.below(23) {
+    moves.push(match rng.below(25) {
       0..=4 => :know_it
       5..=9 => :say(pick(edit rng, Word.all), rng.below(2) == 0)
       10..=12 => :know_them_all
@@ -237,6 +248,7 @@ test "so does a long course of them" (seed: u64) {
       18 => :restart
       19..=20 => :say_and_quit(pick(edit rng, Word.all))
       21 => :use_shared_answers
+      22..=23 => :set_limit(rng.below(4))
       else => :add_or_remove(pick(edit rng, cards))
     })
   }

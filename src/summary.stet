@@ -3,7 +3,8 @@ import graph
 import time { Date }
 import ./confusion { Confusion }
 import ./deck { Card, CardId, Deck }
-import ./progress { Progress, is_all_done, is_round_due }
+import ./pace { Pace, is_all_done }
+import ./progress { Progress, is_round_due }
 
 pub const days_ahead = 7
 
@@ -15,12 +16,13 @@ pub data Cluster { cards: List<TangledCard> = [], mix_ups: Int = 0 }
 
 pub data Day { reviews: List<Card> = [], rounds: Int = 0 }
 
-// `days` has today, with all that's overdue, and then each of the days ahead.
-pub data Summary { clusters: List<Cluster>, days: List<Day>, new_cards: Int }
+// `days` has today, with all that's overdue, and then each of the days ahead. `new_today` is how
+// many of the `new_cards` the limit still has room for.
+pub data Summary { clusters: List<Cluster>, days: List<Day>, new_cards: Int, new_today: Int }
 
 // The cards whose next review is this many days ahead, in the deck's order. A new card has none.
 spec fn due_in(deck: Deck, progress: Progress, today: Date, ahead: Int?) -> [Card] {
-  deck.cards.values().filter(card => progress.schedules.get(card.id)?.days_left(today) == ahead)
+  deck.cards.values().filter(card => progress.days_left(card.id, today) == ahead)
 }
 
 // Returns the coming days' reviews, and the number of new cards.
@@ -31,26 +33,26 @@ fn sort_into_days(deck: Deck, progress: Progress, today: Date) -> (List<Day>, In
 
   var days = List.filled(days_ahead + 1, Day {}), new_cards = 0
   for id, card in deck.cards {
-    schedule = progress.schedules.get(id) else {
+    wait = progress.days_left(id, today) else {
       new_cards += 1
       continue
     }
 
-    wait = schedule.days_left(today)
     if wait <= days_ahead { days[wait].reviews.push(card) }
   }
 
   (days, new_cards)
 }
 
-pub fn Summary.new(deck: Deck, progress: Progress, today: Date) -> Summary {
+pub fn Summary.new(deck: Deck, progress: Progress, today: Date, pace: Pace) -> Summary {
   claim result.days.size == 8
   claim every ahead, day in result.days { day.reviews == due_in(deck, progress, today, ahead) }
   claim result.new_cards == due_in(deck, progress, today, none).size
+  claim result.new_today == pace.todays_new_cards(deck, progress, today).size
   claim result.days[0].rounds == progress.confusions.count(link => is_round_due(link, deck, today))
 
   // It says that there's work today exactly when a sitting would ask something.
-  claim result.has_work_today() == not is_all_done(deck, progress, today)
+  claim result.has_work_today() == not is_all_done(deck, progress, today, pace)
 
   links = progress.confusions.filter(
     link => deck.cards.has(link.first.card) and deck.cards.has(link.second.card)
@@ -66,10 +68,11 @@ pub fn Summary.new(deck: Deck, progress: Progress, today: Date) -> Summary {
   prove (days[0].rounds == 0)
     == every link in progress.confusions { not is_round_due(link, deck, today) }
 
-  Summary { clusters: find_clusters(deck, links), days, new_cards }
+  new_today = min(new_cards, pace.room(deck, progress, today))
+  Summary { clusters: find_clusters(deck, links), days, new_cards, new_today }
 }
 
-pub fn Summary.has_work_today(self) -> Bool { @new_cards > 0 or @days[0] != Day {} }
+pub fn Summary.has_work_today(self) -> Bool { @new_today > 0 or @days[0] != Day {} }
 
 // The cluster with the most mix-ups comes first.
 fn find_clusters(deck: Deck, links: [Confusion]) -> List<Cluster> {

@@ -12,7 +12,7 @@ fn mixed_up(pairs: [(Str, Str)]) -> Progress {
 }
 
 fn on_day(progress: Progress, today: Int) -> Summary {
-  Summary(Deck.parse(sample_deck), progress, day(today))
+  Summary(Deck.parse(sample_deck), progress, day(today), Pace {})
 }
 
 fn Summary.tangles(self) -> List<(Text, Int)> {
@@ -34,8 +34,9 @@ test "a cluster comes apart when the confusion in its middle closes" {
 }
 
 test "a card that's no longer in the deck is left out" {
-  summary = Summary(Deck.parse("dog = perro"), mixed_up([("gato", "perro")]), day(0))
-  expect summary.clusters.is_empty() and summary.days.all(each => each == Day {})
+  summary = Summary(Deck.parse("dog = perro"), mixed_up([("gato", "perro")]), day(0), Pace {})
+  expect summary.clusters.is_empty() and summary.days[1..].all(each => each == Day {})
+  expect summary.days[0] == Day { reviews: [Card("dog", "perro")] }
 }
 
 test "the week runs from today to seven days on, and today has what's overdue" {
@@ -145,7 +146,9 @@ test "the week shows each review and round on the first day that it would be ask
 ) {
   (progress, today) = after(events)
   summary = on_day(progress, today)
-  known = Deck.parse(sample_deck).cards.values().filter(card => progress.schedules.has(card.id))
+  known = Deck.parse(sample_deck).cards
+    .values()
+    .filter(card => progress.schedules.has(card.id) or progress.is_tangled(card.id))
   expect summary.new_cards == 7 - known.size
   expect summary.days == [0, 1, 2, 3, 4, 5, 6, 7].map(ahead => Day {
     reviews: known.filter(

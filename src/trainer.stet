@@ -4,9 +4,9 @@ import time { Date }
 import ./confusion { Confusion }
 import ./deck { Card, CardId, Deck, Pair }
 import ./grading { judge }
+import ./pace { Pace, is_all_done, met_count }
 import ./progress {
-  NoDay, Progress, is_all_done, is_doubt, is_doubt_withdrawn, is_miss, is_mix_up, is_round_due,
-  is_success,
+  NoDay, Progress, is_doubt, is_doubt_withdrawn, is_miss, is_mix_up, is_round_due, is_success,
 }
 import ./spelling
 
@@ -34,6 +34,7 @@ const steps_before_retry = 3
 pub type Trainer {
   pub readonly deck: Deck,
   pub readonly progress: Progress,
+  pub readonly pace: Pace,
   pub readonly stage: Stage = :finished,
   pub readonly reply_count: Size = 0,
   queue: List<Stage> = [],
@@ -65,11 +66,16 @@ spec fn Stage.fits(self, deck: Deck) -> Bool {
   }
 }
 
-pub fn Trainer.new(take deck: Deck, take progress: Progress, today: Date) -> Trainer {
+pub fn Trainer.new(
+  take deck: Deck,
+  take progress: Progress,
+  today: Date,
+  pace: Pace = Pace {},
+) -> Trainer {
   claim identical(result.deck, old deck) and identical(result.progress, old progress)
-  claim (result.stage is :finished) == is_all_done(result.deck, result.progress, today)
+  claim (result.stage is :finished) == is_all_done(result.deck, result.progress, today, pace)
 
-  var trainer = Trainer { deck, progress }
+  var trainer = Trainer { deck, progress, pace }
   trainer.advance(today)
   trainer
 }
@@ -91,6 +97,12 @@ fn Stage.round(self) -> Pair? {
 
 fn Stage.is_review_of(self, card: CardId) -> Bool {
   self is :asking(question) and question.round is none and question.card.id == card
+}
+
+// The card that this stage would bring in, if it hasn't been met.
+fn Stage.new_card(self, progress: Progress) -> CardId? {
+  :asking(Question { card, round: none }) = self else return none
+  if progress.is_new(card.id) { card.id } else { none }
 }
 
 // Just after a mix-up, the pair is taught and then asked. On a later day it's asked first, so that
@@ -122,8 +134,8 @@ spec fn Stage.is_due(self, deck: Deck, progress: Progress, today: Date) -> Bool 
 }
 
 // Contrast rounds come first, and stand in for their cards' reviews. Then come the other reviews,
-// the most overdue first, and then new cards.
-fn plan(deck: Deck, progress: Progress, today: Date) -> List<Stage> {
+// the most overdue first. The daily limit has no say in these.
+fn plan_reviews(deck: Deck, progress: Progress, today: Date) -> List<Stage> {
   // All that's due is asked.
   claim every id, _ in deck.cards {
     if progress.is_due(id, today) { asks(result, id) }
@@ -160,23 +172,46 @@ fn plan(deck: Deck, progress: Progress, today: Date) -> List<Stage> {
 
   var due = deck.cards.values()
     .filter(card => progress.is_due(card.id, today) and not in_rounds.has(card.id))
-  due.sort_by(card => {
-    schedule = progress.schedules.get(card.id) else return (1, 0)
-    (0, schedule.reviewed.day_number() + schedule.gap)
-  })
-
+  due.sort_by(card => progress.due_day(card.id, today))
   stages + due.map(card => Stage.asking(Question { card }))
 }
 
-// Goes on to the next stage. When there's none, it looks for more, since the date may have changed.
+fn plan(deck: Deck, progress: Progress, today: Date, pace: Pace) -> List<Stage> {
+  cards = pace.todays_new_cards(deck, progress, today)
+  plan_reviews(deck, progress, today) + cards.map(card => Stage.asking(Question { card }))
+}
+
+// Drops the new cards that there's no longer room for, which are the last in the deck.
+fn Trainer.keep_within_limit(edit self, today: Date) {
+  room = @pace.room(@deck, @progress, today)
+  coming = Set.of(@queue.filter_map(stage => stage.new_card(@progress)))
+  if coming.size <= room { return }
+
+  kept = Set.of(@deck.cards.keys().filter(id => coming.has(id)).first_items(room))
+  @queue.retain(stage => if stage.new_card(@progress) is some(id) { kept.has(id) } else { true })
+}
+
+// Goes on to the next stage. The date may have changed to one with less room for new cards.
 pub fn Trainer.advance(edit self, today: Date) {
+  claim identical(@progress, old @progress)
+  claim if met_count(@deck, @progress, today) >= @pace.daily_limit {
+    @stage.new_card(@progress) is none
+  }
+
+  @keep_within_limit(today)
+  @show_next(today)
+}
+
+// When no stage is waiting, it looks for more, since the date may have changed.
+fn Trainer.show_next(edit self, today: Date) {
   claim identical(@progress, old @progress)
   claim if (old @queue).first() is some(next) { @stage == next and @queue == (old @queue)[1..] }
 
   // A sitting ends exactly when nothing is waiting, and no card or contrast round is due.
-  claim (@stage is :finished) == ((old @queue).is_empty() and is_all_done(@deck, @progress, today))
+  claim (@stage is :finished)
+    == ((old @queue).is_empty() and is_all_done(@deck, @progress, today, @pace))
 
-  if @queue.is_empty() { @queue = plan(@deck, @progress, today) }
+  if @queue.is_empty() { @queue = plan(@deck, @progress, today, @pace) }
   @stage = if @queue.is_empty() { :finished } else { @queue.remove(0) }
 }
 
@@ -371,6 +406,7 @@ fn Trainer.link(edit self, attempt: Attempt, other: Card, today: Date) {
   round = contrast_round(Pair { first: attempt.question.card, second: other }, is_fresh: true)
   @queue = round + replace(edit @queue, [])
   @conclude(attempt, :mix_up(other))
+  @keep_within_limit(today)
 }
 
 fn Trainer.conclude(edit self, attempt: Attempt, take outcome: Outcome) {

@@ -54,7 +54,7 @@ pub fn show(edit app: App, today: Date) {
 
 fn show_summary(edit app: App, today: Date) {
   _ = ui.every("date", date_check_interval)
-  overview = Summary(app.trainer.deck, app.trainer.progress, today)
+  overview = Summary(app.trainer.deck, app.trainer.progress, today, app.trainer.pace)
   if app.trainer.stage is :finished {
     if overview.has_work_today() {
       ui.label(" More is due now.", style: doubtful)

@@ -96,8 +96,8 @@ test "Tab shows the summary, and goes back to a reply that's half typed" {
   expect overview.contains("2 cards, 1 mix-up")
     and overview.contains("○○ gato cat")
     and overview.contains("○○ perro dog")
-  expect overview.contains("apart from 6 new cards")
-    and overview.contains("Today 0 1 contrast round")
+  expect overview.contains("apart from 5 new cards")
+    and overview.contains("Today 1 ■■■■■■■■■■■■ 1 contrast round cat")
   expect overview.contains("Tomorrow 1 ■■■■■■■■■■■■ dog") and overview.contains("Wed 13 Jan 0")
   expect rig.press("\tto\r").contains("Correct You typed gato")
 }

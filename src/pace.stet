@@ -1,0 +1,42 @@
+// How many new cards a day brings, and which.
+import time { Date }
+import ./deck { Card, Deck }
+import ./progress { Progress, is_round_due }
+
+pub const default_daily_limit = 20
+
+pub data Pace { daily_limit: Size = default_daily_limit }
+
+pub spec fn met_count(deck: Deck, progress: Progress, today: Date) -> Int {
+  progress.met_on.count((id, date) => date == today and deck.cards.has(id))
+}
+
+// How many more of the deck's cards may be met today.
+pub fn Pace.room(self, deck: Deck, progress: Progress, today: Date) -> Size {
+  claim result == max(@daily_limit - met_count(deck, progress, today), 0)
+
+  // Mix-ups, or an earlier sitting with a higher limit, can take this past the limit.
+  met = progress.met_on.count((id, date) => date == today and deck.cards.has(id))
+  max(@daily_limit - met, 0)
+}
+
+// In the deck's order.
+pub spec fn new_cards(deck: Deck, progress: Progress) -> [Card] {
+  deck.cards.values().filter(card => progress.is_new(card.id))
+}
+
+pub fn Pace.todays_new_cards(self, deck: Deck, progress: Progress, today: Date) -> List<Card> {
+  claim result.size == min(new_cards(deck, progress).size, @room(deck, progress, today))
+  claim result == new_cards(deck, progress)[..result.size]
+
+  var cards = deck.cards.values().filter(card => progress.is_new(card.id))
+  cards.truncate(@room(deck, progress, today))
+  cards
+}
+
+pub spec fn is_all_done(deck: Deck, progress: Progress, today: Date, pace: Pace) -> Bool {
+  (every id, _ in deck.cards { not progress.is_due(id, today) })
+    and (every link in progress.confusions { not is_round_due(link, deck, today) })
+    and (new_cards(deck, progress).is_empty()
+      or met_count(deck, progress, today) >= pace.daily_limit)
+}

@@ -1,0 +1,95 @@
+// Working through a deck at one's own pace, as the screens show it.
+import json
+import ./desk { Desk }
+import ./pace { Pace }
+
+const numbers = """
+  one = uno
+  two = dos
+  three = tres
+  four = cuatro
+  five = cinco
+  six = seis
+  seven = siete
+  eight = ocho
+  """
+
+fn with_limit(daily_limit: Size) -> Desk { Desk(numbers, pace: Pace { daily_limit }) }
+
+// Gets the rest of the sitting right, and returns its prompts. A comparison is in brackets.
+fn Desk.prompts(edit self) -> Text {
+  var seen = List<Text>()
+  loop {
+    match copy @app.trainer.stage {
+      :asking(question) => {
+        expect @press("{question.card.answer}\r").contains("✓ Correct")
+        seen.push(question.card.prompt)
+      }
+      :comparing(pair) => seen.push("[{pair.first.prompt} {pair.second.prompt}]")
+      :answered(_, _) => {}
+      :in_doubt(_, _, _) => panic("a look-alike is still on the screen")
+      :finished => return seen.join(" ")
+    }
+
+    _ = @press("\r")
+  }
+}
+
+test "the limit counts a date's earlier sittings, and holds back no review" {
+  var desk = with_limit(3)
+  desk.expect_shown(["3 to go"])
+  expect desk.prompts() == "one two three"
+  desk.expect_shown(["Nothing more is due", "5 new cards"])
+  desk.start(1)
+  expect desk.prompts() == ""
+
+  for (today, limit, expected) in [
+    (1, 4, "four"),
+    (2, 0, "one two three four"),
+    (2, 3, "five six seven"),
+  ] {
+    desk.pace.daily_limit = limit
+    desk.start(today)
+    expect desk.prompts() == expected
+  }
+}
+
+test "both cards of a mix-up count toward the limit" {
+  var desk = with_limit(3)
+  expect desk.press("ocho\r").contains("3 to go")
+  expect desk.prompts() == "[one eight] one eight two"
+  desk.expect_shown(["5 new cards"])
+}
+
+test "a mix-up gets its round past the limit, and takes nothing from the next day" {
+  var desk = with_limit(3)
+  _ = desk.press("uno\r\rdos\r\rocho\r")
+  if each(false, true) { desk.start(1) }
+  expect desk.prompts() == "[three eight] three eight"
+  desk.expect_shown(["4 new cards"])
+  desk.start(2)
+  expect desk.prompts() == "three eight [three eight] one two four five six"
+}
+
+test "a miss meets a card, but a typo doesn't, so a mix-up can take its place" {
+  (reply, expected) = each(("", "[two eight] two eight one"), ("unoo", "[two eight] two eight"))
+  var desk = with_limit(2)
+  _ = desk.press("{reply}\r\rocho\r")
+  expect desk.prompts() == expected
+}
+
+test "cards that were met in another deck don't count" {
+  var other = Desk("dog = perro\none = uno")
+  _ = other.prompts()
+  var desk = Desk(numbers, json.encode(other.app.trainer.progress), pace: Pace { daily_limit: 3 })
+  expect desk.prompts() == "two three"
+}
+
+test "a sitting brings in no more cards once the date goes back to one that's full" {
+  var desk = with_limit(2)
+  _ = desk.prompts()
+  desk.start(2)
+  _ = desk.press("uno\r\rdos\r")
+  desk.today = 1
+  expect desk.prompts() == ""
+}
