@@ -39,7 +39,7 @@ test "the limit counts a date's earlier sittings, and holds back no review" {
   var desk = with_limit(3)
   desk.expect_shown(["3 to go"])
   expect desk.prompts() == "one two three"
-  desk.expect_shown(["Nothing more is due", "5 new cards"])
+  desk.expect_shown(["Nothing more is due", "0 new cards left today", "5 new cards waiting"])
   desk.start(1)
   expect desk.prompts() == ""
 
@@ -58,7 +58,7 @@ test "both cards of a mix-up count toward the limit" {
   var desk = with_limit(3)
   expect desk.press("ocho\r").contains("3 to go")
   expect desk.prompts() == "[one eight] one eight two"
-  desk.expect_shown(["5 new cards"])
+  desk.expect_shown(["5 new cards waiting"])
 }
 
 test "a mix-up gets its round past the limit, and takes nothing from the next day" {
@@ -66,7 +66,7 @@ test "a mix-up gets its round past the limit, and takes nothing from the next da
   _ = desk.press("uno\r\rdos\r\rocho\r")
   if each(false, true) { desk.start(1) }
   expect desk.prompts() == "[three eight] three eight"
-  desk.expect_shown(["4 new cards"])
+  desk.expect_shown(["4 new cards waiting"])
   desk.start(2)
   expect desk.prompts() == "three eight [three eight] one two four five six"
 }
@@ -92,4 +92,12 @@ test "a sitting brings in no more cards once the date goes back to one that's fu
   _ = desk.press("uno\r\rdos\r")
   desk.today = 1
   expect desk.prompts() == ""
+}
+
+test "the summary counts new cards during a sitting, and says as soon as nothing more is due" {
+  var desk = with_limit(2)
+  midway = desk.press("uno\r\t")
+  expect midway.contains("1 new card left today · 6 new cards waiting")
+    and not midway.contains("is due")
+  expect desk.press("\t\rdos\r\t").contains("Nothing more is due today. 0 new cards left today")
 }

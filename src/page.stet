@@ -60,7 +60,9 @@ fn printable(runs: [Run]) -> List<Run> {
   runs.map(run => Run { ..run, text: run.text.replace("\u{ad}", "") })
 }
 
-fn text_height(runs: [Run], width: Size) -> Int { max(tui.wrap(printable(runs), width).size, 1) }
+pub fn text_height(runs: [Run], width: Size) -> Int {
+  max(tui.wrap(printable(runs), width).size, 1)
+}
 
 // A border takes a cell on each side, and the padding one more on the left and right.
 fn Panel.height(self, width: Size) -> Int {

@@ -2,7 +2,7 @@
 import time { Date }
 import zone
 import extra/term_ui as ui
-import extra/tui { Style }
+import extra/tui { Run, Style }
 import ./page
 import ./styles { doubtful, good, muted, strong }
 import ./summary { Cluster, Day, Summary }
@@ -16,14 +16,40 @@ const prompts_per_day = 50
 const rows_for_pair = 5
 const rows_for_brief_week = 3
 
-pub fn show(overview: Summary, today: Date) {
-  ui.with_size((_, rows) => {
+pub fn show(overview: Summary, today: Date, has_ended: Bool) {
+  ui.with_size((columns, rows) => {
+    lines = status(overview, has_ended) + [Run { text: card_counts(overview) }]
+    rows_for_lines = lines.sum(line => page.text_height([line], max(columns - 2, 1)))
     has_clusters = not overview.clusters.is_empty()
-    rows_left = rows - rows_for_pair
-    if has_clusters and rows_left < rows_for_brief_week { page.say_too_small() }
+    rows_left = rows - rows_for_lines - rows_for_pair
+    rows_for_week = overview.days.size + 2
+    if rows < rows_for_lines or (has_clusters and rows_left < rows_for_brief_week) {
+      page.say_too_small()
+    }
+
+    if rows_left > rows_for_week { ui.separator() }
+    ui.column(
+      height: :fixed(rows_for_lines),
+      padding: (1, 0),
+      () => for line in lines { ui.styled_text([line]) },
+    )
     show_clusters(overview)
-    show_week(overview, today, is_brief: has_clusters and rows_left < overview.days.size + 2)
+    show_week(overview, today, is_brief: has_clusters and rows_left < rows_for_week)
   })
+}
+
+fn status(overview: Summary, has_ended: Bool) -> List<Run> {
+  if not overview.has_work_today() {
+    return [Run { text: "Nothing more is due today.", style: good }]
+  }
+
+  if has_ended { [Run { text: "More is due now.", style: doubtful }] } else { [] }
+}
+
+fn card_counts(overview: Summary) -> Text {
+  left = overview.new_today.with_noun("new card", "new cards")
+  waiting = (overview.new_cards - overview.new_today).with_noun("new card", "new cards")
+  "{left} left today · {waiting} waiting"
 }
 
 fn show_clusters(overview: Summary) {

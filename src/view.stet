@@ -32,10 +32,10 @@ pub fn show(edit app: App, today: Date) {
     ui.label("{app.trainer.questions_left().with_commas()} to go", style: muted)
   })
 
-  ui.separator()
   if app.is_summary_open or app.trainer.stage is :finished {
     show_summary(edit app, today)
   } else {
+    ui.separator()
     show_stage(edit app, today)
   }
 
@@ -55,16 +55,11 @@ pub fn show(edit app: App, today: Date) {
 fn show_summary(edit app: App, today: Date) {
   _ = ui.every("date", date_check_interval)
   overview = Summary(app.trainer.deck, app.trainer.progress, today, app.trainer.pace)
-  if app.trainer.stage is :finished {
-    if overview.has_work_today() {
-      ui.label(" More is due now.", style: doubtful)
-      if ui.is_pressed(:enter, help: "practice") { app.trainer.advance(today) }
-    } else {
-      ui.label(" Nothing more is due today.", style: good)
-    }
+  has_ended = app.trainer.stage is :finished
+  summary_view.show(overview, today, has_ended)
+  if has_ended and overview.has_work_today() and ui.is_pressed(:enter, help: "practice") {
+    app.trainer.advance(today)
   }
-
-  summary_view.show(overview, today)
 }
 
 fn show_stage(edit app: App, today: Date) {

@@ -316,3 +316,14 @@ test "the summary says when it has no room for a tangled pair" {
     must_fit: rows >= 12,
   )
 }
+
+test "the summary's counts are never cut off without a word" {
+  size = (each(16, 30, 80), each(1..=20))
+  var rig = Rig("dog = perro\ncat = gato")
+  rig.session.resize(size)
+  rig.expect_whole(
+    each("perro\r\rgato\r\r", "gato\r\r\rperro\r\rgato\r\r"),
+    [("Nothing more is due today. 0 new cards left today · 0 new cards waiting", 1)],
+    must_fit: size.0 >= 80 and size.1 >= 12,
+  )
+}
