@@ -43,7 +43,7 @@ pub fn Desk.finish(edit self, for_car: Str = "carro") -> List<Text> {
         expect verdict.contains("✓ Correct")
         verdicts.push(verdict)
       }
-      :answered(_, _) | :comparing(_) => _ = @press("\r")
+      :introducing(_) | :answered(_, _) | :comparing(_) => _ = @press("\r")
       :in_doubt(_, _, _) => panic("a look-alike is still on the screen")
       :finished => return verdicts
     }

@@ -41,8 +41,8 @@ pub data Link {
 }
 
 // `round` has a contrast round's two cards, and is empty for a review. A step with no card to ask
-// shows the pair.
-pub data Step { asked: Flashcard?, round: List<Flashcard> = [] }
+// shows the pair, or the card that's `introduced`.
+pub data Step { asked: Flashcard?, round: List<Flashcard> = [], introduced: Flashcard? = none }
 
 pub type Kind = right | typo | doubt | mix_up | wrong
 
@@ -51,6 +51,8 @@ pub type Kind = right | typo | doubt | mix_up | wrong
 pub data Learner {
   deck: List<Flashcard> = [],
   daily_limit: Int = 20,
+  teaches: Bool = false,
+  group: List<Flashcard> = [],
   today: Int = 0,
   spacing: Map<Flashcard, Spacing> = Map(),
   links: List<Link> = [],
@@ -92,7 +94,13 @@ pub fn Learner.begin_sitting(edit self) {
   })
 
   new_cards = due.filter(card => not @met_on.has(card))
-  @steps = steps + (reviews + new_cards).map(card => Step { asked: card })
+  steps.append(reviews.map(card => Step { asked: card }))
+  if @teaches {
+    steps.append(new_cards.map(card => Step { asked: none, introduced: card }))
+  }
+
+  @steps = steps + new_cards.map(card => Step { asked: card })
+  @group = []
   @apply_limit()
 }
 
@@ -102,7 +110,25 @@ pub fn Learner.apply_limit(edit self) {
   for card in @deck {
     if @met_on.has(card) or not @steps.has(Step { asked: card }) { continue }
     count += 1
-    if count > @daily_limit { @steps.retain(step => step.asked != card) }
+    if count > @daily_limit {
+      @steps.retain(step => step.asked != card and step.introduced != card)
+    }
+  }
+
+  if @steps.all(step => step.introduced is none) { @group = [] }
+}
+
+fn Learner.is_new(self, step: Step) -> Bool {
+  (step.asked else step.introduced) is some(card) and not @met_on.has(card)
+}
+
+// After five introductions, the other new cards wait for those five to be asked.
+pub fn Learner.introduce(edit self, card: Flashcard) {
+  @meet(card)
+  @group.push(card)
+  if @group.size == 5 {
+    @steps = @steps.sorted_by(step => @is_new(step))
+    @group = []
   }
 }
 
@@ -193,6 +219,7 @@ pub fn Learner.mix_up(edit self, asked: Flashcard, beside: [Flashcard], reply: W
   @steps.retain(
     step => not is_same_pair(step.round, cards) and cards.all(card => step != Step { asked: card })
   )
+  @steps.retain(step => step.introduced != cards[1])
   @steps = round(cards, is_shown_first: true) + @steps
 }
 

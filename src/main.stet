@@ -1,4 +1,4 @@
-// mixup DECK [--new N] [--data FOLDER]
+// mixup DECK [--new N] [--teach] [--data FOLDER]
 //
 // A typed flashcard trainer that notices which cards you mix up.
 import cli
@@ -32,6 +32,7 @@ Limit is FromText {
 data Options {
   deck: cli.File,
   new: Limit = Limit { cards: default_daily_limit },  // meet up to N new cards a day
+  teach: Bool,  // show each new card before asking it
   data: cli.File?,  // keep your progress in this folder, not in ~/.local/share/mixup
 }
 
@@ -81,15 +82,15 @@ fn open_storage(chosen: cli.File?) -> Storage {
 fn today(local: Zone) -> Date { local.to_local(Clock.now()).date }
 
 // Practice goes on after a failed save, with a warning on the screen until a retry succeeds.
-fn autosave(edit store: Storage, edit app: App, edit saved_replies: Size) {
-  // Replies only count as saved once they are, and until then there's a warning.
-  claim saved_replies == app.trainer.reply_count or app.warning is not none
-  claim if saved_replies != old saved_replies
+fn autosave(edit store: Storage, edit app: App, edit saved_changes: Size) {
+  // Changes only count as saved once they are, and until then there's a warning.
+  claim saved_changes == app.trainer.change_count or app.warning is not none
+  claim if saved_changes != old saved_changes
       or (old app.warning is not none and app.warning is none) {
     any Storage.save(_, saved) returned _ { identical(saved, app.trainer.progress) }
   }
 
-  if app.trainer.reply_count == saved_replies { return }
+  if app.trainer.change_count == saved_changes { return }
   if app.warning is not none and not ui.every("retry", save_retry_interval) { return }
 
   store.save(app.trainer.progress) catch e {
@@ -97,7 +98,7 @@ fn autosave(edit store: Storage, edit app: App, edit saved_replies: Size) {
     return
   }
 
-  (saved_replies, app.warning) = (app.trainer.reply_count, none)
+  (saved_changes, app.warning) = (app.trainer.change_count, none)
 }
 
 fn run(options: Options) -> ui.Ending {
@@ -111,12 +112,12 @@ fn run(options: Options) -> ui.Ending {
     fail Failure { message: "can't read progress.json, so it's been left as it is: {e}" }
   }
 
-  pace = Pace { daily_limit: options.new.cards }
-  var app = App(Trainer(cards, history, today(local), pace)), saved_replies: Size = 0
+  pace = Pace { daily_limit: options.new.cards, teaches: options.teach }
+  var app = App(Trainer(cards, history, today(local), pace)), saved_changes: Size = 0
   (ending, received) = terminal.full_screen(time_to_stop, screen => with ScreenIo = screen.io() {
     ui.run_without_undo((edit provider) => with ui.View = edit provider {
       view.show(edit app, today(local))
-      autosave(edit store, edit app, edit saved_replies)
+      autosave(edit store, edit app, edit saved_changes)
     })
   }) catch e {
     fail Failure { message: "can't use the terminal: {e}" }
@@ -125,7 +126,7 @@ fn run(options: Options) -> ui.Ending {
   // This takes effect when main returns.
   if received is some(signal) { Signals.exit_with_signal(signal) }
 
-  if app.trainer.reply_count != saved_replies {
+  if app.trainer.change_count != saved_changes {
     store.save(app.trainer.progress) catch e {
       fail Failure { message: "your latest answers weren't saved: {e}" }
     }

@@ -242,3 +242,13 @@ test "any other limit is a wrong command line, and changes nothing" with scenari
     expect run_command("deck.txt {option}").exit_code == 2 and read_file(progress_file) is none
   })
 }
+
+test "meeting a card by its introduction is saved at once" with scenarios {
+  with_deck(() => {
+    app = start_command("deck.txt --teach", has_terminal: true)
+    press(app, "", "New card")
+    press(app, "\r", "gato")
+    power_loss()
+    press(start_command("deck.txt --teach", has_terminal: true), "", "Your answer")
+  })
+}

@@ -5,7 +5,8 @@ import ./progress { Progress, is_round_due }
 
 pub const default_daily_limit = 20
 
-pub data Pace { daily_limit: Size = default_daily_limit }
+// If it `teaches`, a new card is introduced before it's asked.
+pub data Pace { daily_limit: Size = default_daily_limit, teaches: Bool = false }
 
 pub spec fn met_count(deck: Deck, progress: Progress, today: Date) -> Int {
   progress.met_on.count((id, date) => date == today and deck.cards.has(id))

@@ -16,7 +16,8 @@ const numbers = """
 
 fn with_limit(daily_limit: Size) -> Desk { Desk(numbers, pace: Pace { daily_limit }) }
 
-// Gets the rest of the sitting right, and returns its prompts. A comparison is in brackets.
+// Gets the rest of the sitting right, and returns its prompts. A comparison is in brackets, and an
+// introduction has a plus.
 fn Desk.prompts(edit self) -> Text {
   var seen = List<Text>()
   loop {
@@ -26,6 +27,10 @@ fn Desk.prompts(edit self) -> Text {
         seen.push(question.card.prompt)
       }
       :comparing(pair) => seen.push("[{pair.first.prompt} {pair.second.prompt}]")
+      :introducing(card) => {
+        @expect_shown(["New card", card.prompt, "Answer {card.answer}"])
+        seen.push("+{card.prompt}")
+      }
       :answered(_, _) => {}
       :in_doubt(_, _, _) => panic("a look-alike is still on the screen")
       :finished => return seen.join(" ")
@@ -100,4 +105,34 @@ test "the summary counts new cards during a sitting, and says as soon as nothing
   expect midway.contains("1 new card left today · 6 new cards waiting")
     and not midway.contains("is due")
   expect desk.press("\t\rdos\r\t").contains("Nothing more is due today. 0 new cards left today")
+}
+
+fn taught(daily_limit: Size) -> Desk { Desk(numbers, pace: Pace { daily_limit, teaches: true }) }
+
+test "new cards are introduced and then asked, five at a time" {
+  var desk = taught(7)
+  desk.expect_shown(["7 to go", "enter continue"])
+  expect desk.prompts()
+    == "+one +two +three +four +five one two three four five +six +seven six seven"
+  desk.expect_shown(["Tomorrow 7", "1 new card waiting"])
+}
+
+test "a card that was introduced is a review from then on" {
+  var desk = taught(3)
+  _ = desk.press("\r\r")
+  expect desk.app.trainer.progress.schedules.is_empty()
+  desk.start(1)
+  expect desk.prompts() == "one two +three three"
+}
+
+test "a card that a mix-up has met isn't introduced" {
+  var desk = taught(7)
+  _ = desk.press("\r\r\r\r\rseis\r")
+  expect desk.prompts() == "[one six] one six two three four five +seven seven"
+}
+
+test "a miss at the end of a group is still asked again three steps later" {
+  var desk = taught(7)
+  _ = desk.press("\r\r\r\r\runo\r\rdos\r\rtres\r\rcuatro\r\r\r")
+  expect desk.prompts() == "+six +seven six five seven"
 }

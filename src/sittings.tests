@@ -28,7 +28,7 @@ type Move =
   | know_them_all
   | use_shared_answers
   | restart
-  | set_limit(Limit)
+  | set_pace(Limit, teaches: Bool)
   | come_back(Jump)
   | leave_open(Jump)
   | add_or_remove(Flashcard)
@@ -50,7 +50,7 @@ fn Both.new(take model: Learner, progress: Progress) -> Both {
   cards = Deck.parse(model.deck.map(card => card.line()).join("\n"))
   loaded = json.decode_saved<Progress>(json.encode(progress))
   model.begin_sitting()
-  pace = Pace { daily_limit: model.daily_limit }
+  pace = Pace { daily_limit: model.daily_limit, teaches: model.teaches }
   Both { trainer: Trainer(cards, loaded, day(model.today), pace), model }
 }
 
@@ -88,6 +88,8 @@ fn Both.expect_same_screen(self) {
     expect @trainer.stage is :asking(question)
       and question.card.id == id(card)
       and pair_ids(question.round) == ids(step.round)
+  } else if step.introduced is some(card) {
+    expect @trainer.stage is :introducing(shown) and shown.id == id(card)
   } else {
     expect @trainer.stage is :comparing(pair) and pair_ids(pair) == ids(step.round)
   }
@@ -135,11 +137,13 @@ fn Both.take_step(edit self, reply: Word? = none, is_admitted: Bool = false) {
   if not @model.steps.is_empty() {
     step = @model.steps.remove(0)
     if step.asked is some(card) { @answer(step, card, reply else card.answer, is_admitted) }
+    if step.introduced is some(card) { @model.introduce(card) }
   }
 
   @model.apply_limit()
   if @model.steps.is_empty() { @model.begin_sitting() }
-  @trainer.advance(day(@model.today))
+  today = day(@model.today)
+  if @trainer.stage is :introducing(_) { @trainer.meet(today) } else { @trainer.advance(today) }
   @expect_same_progress()
   @expect_same_screen()
 }
@@ -175,8 +179,8 @@ fn Both.make(edit self, move: Move) {
       )
     }
     :restart => @restart()
-    :set_limit(limit) => {
-      @model.daily_limit = limit
+    :set_pace(limit, teaches) => {
+      (@model.daily_limit, @model.teaches) = (limit, teaches)
       @restart()
     }
     :come_back(jump) => {
@@ -230,14 +234,14 @@ fn pick<T: Copy>(edit rng: random.Rng, choices: [T]) -> T { choices[rng.below(ch
 // Generated lists are mostly short, and some rules only show after weeks of mostly right answers.
 test "so does a long course of them" (seed: u64) {
   var rng = random.new(seed), cards = List<Flashcard>(), moves = List<Move>()
-  for _ in 0..6 {
+  for _ in 0..6 + rng.below(5) {
     cards.push(Flashcard {
       prompt: pick(edit rng, learner.Prompt.all),
       answer: pick(edit rng, Word.all),
     })
   }
 
-  moves.push(:set_limit(rng.below(9)))
+  moves.push(:set_pace(rng.below(9), rng.below(2) == 0))
   for _ in 0..120 {
     moves.push(match rng.below(25) {
       0..=4 => :know_it
@@ -248,7 +252,7 @@ test "so does a long course of them" (seed: u64) {
       18 => :restart
       19..=20 => :say_and_quit(pick(edit rng, Word.all))
       21 => :use_shared_answers
-      22..=23 => :set_limit(rng.below(4))
+      22..=23 => :set_pace(rng.below(4), rng.below(2) == 0)
       else => :add_or_remove(pick(edit rng, cards))
     })
   }

@@ -20,6 +20,7 @@ pub type Outcome = right(untangled: List<Pair>, no_day: NoDay?) | typo | wrong |
 // A reply that's `in_doubt` is `other`'s answer, but may be a typo, which would give back the day
 // that it `used`.
 pub type Stage =
+  | introducing(Card)
   | asking(Question)
   | in_doubt(Attempt, other: Card, used: Date?)
   | answered(Attempt, Outcome)
@@ -29,21 +30,25 @@ pub type Stage =
 // How many other steps come before a missed question is asked again.
 const steps_before_retry = 3
 
-// `queue` holds the stages that come after this one. A caller saves `progress` when `reply_count`
-// has changed.
+// How many new cards are introduced before they're asked.
+const group_size = 5
+
+// `queue` holds the stages that come after this one. A caller saves `progress` when `change_count`
+// has changed. `introduced` counts the cards of a group whose introductions are under way.
 pub type Trainer {
   pub readonly deck: Deck,
   pub readonly progress: Progress,
   pub readonly pace: Pace,
   pub readonly stage: Stage = :finished,
-  pub readonly reply_count: Size = 0,
+  pub readonly change_count: Size = 0,
   queue: List<Stage> = [],
+  introduced: Size = 0,
 }
   claim every method {
-    identical(@progress, old @progress) or @reply_count > old @reply_count
+    identical(@progress, old @progress) or @change_count > old @change_count
   }
   claim @stage.fits(@deck) and every stage in @queue { stage.fits(@deck) }
-  claim every stage in @queue { stage is :asking(_) | :comparing(_) }
+  claim every stage in @queue { stage is :introducing(_) | :asking(_) | :comparing(_) }
 
 spec fn is_from(deck: Deck, card: Card) -> Bool { deck.cards.get(card.id) == card }
 
@@ -59,6 +64,7 @@ spec fn Question.fits(self, deck: Deck) -> Bool {
 // Only the deck's cards are asked, a round only asks its own two, and a doubt is between two cards.
 spec fn Stage.fits(self, deck: Deck) -> Bool {
   match self {
+    :introducing(card) => is_from(deck, card)
     :asking(question) => question.fits(deck)
     :in_doubt(attempt, other, _) =>
       attempt.question.fits(deck) and is_from(deck, other) and other.id != attempt.question.card.id
@@ -91,7 +97,7 @@ fn Stage.round(self) -> Pair? {
     :asking(question) => question.round
     :comparing(pair) => pair
     :in_doubt(attempt, _, _) | :answered(attempt, _) => attempt.question.round
-    :finished => none
+    :introducing(_) | :finished => none
   }
 }
 
@@ -101,8 +107,11 @@ fn Stage.is_review_of(self, card: CardId) -> Bool {
 
 // The card that this stage would bring in, if it hasn't been met.
 fn Stage.new_card(self, progress: Progress) -> CardId? {
-  :asking(Question { card, round: none }) = self else return none
-  if progress.is_new(card.id) { card.id } else { none }
+  match self {
+    :introducing(card) | :asking(Question { card, round: none }) if progress.is_new(card.id) =>
+      card.id
+    else => none
+  }
 }
 
 // Just after a mix-up, the pair is taught and then asked. On a later day it's asked first, so that
@@ -129,7 +138,7 @@ spec fn Stage.is_due(self, deck: Deck, progress: Progress, today: Date) -> Bool 
         is_round_due(link, deck, today) and is_pair_of(link, pair)
       }
     :asking(Question { card, .. }) => deck.cards.has(card.id) and progress.is_due(card.id, today)
-    :in_doubt(_, _, _) | :answered(_, _) | :finished => false
+    :introducing(_) | :in_doubt(_, _, _) | :answered(_, _) | :finished => false
   }
 }
 
@@ -176,9 +185,18 @@ fn plan_reviews(deck: Deck, progress: Progress, today: Date) -> List<Stage> {
   stages + due.map(card => Stage.asking(Question { card }))
 }
 
+// The new cards aren't split into groups yet, since they can change before their turn.
 fn plan(deck: Deck, progress: Progress, today: Date, pace: Pace) -> List<Stage> {
   cards = pace.todays_new_cards(deck, progress, today)
-  plan_reviews(deck, progress, today) + cards.map(card => Stage.asking(Question { card }))
+  introductions: List<Stage> = if pace.teaches {
+    cards.map(card => Stage.introducing(card))
+  } else {
+    []
+  }
+
+  plan_reviews(deck, progress, today)
+    + introductions
+    + cards.map(card => Stage.asking(Question { card }))
 }
 
 // Drops the new cards that there's no longer room for, which are the last in the deck.
@@ -199,7 +217,27 @@ pub fn Trainer.advance(edit self, today: Date) {
   }
 
   @keep_within_limit(today)
+  if not @queue.any(stage => stage is :introducing(_)) { @introduced = 0 }
   @show_next(today)
+}
+
+// Meets the card that's being introduced, and goes on.
+pub fn Trainer.meet(edit self, today: Date) {
+  require @stage is :introducing(_)
+
+  :introducing(card) = copy @stage else panic("there's no card to meet")
+  @progress.meet(card.id, today)
+  @change_count += 1
+  @introduced += 1
+  if @introduced == group_size { @end_group() }
+  @advance(today)
+}
+
+// Puts the questions of the cards that have been introduced before the rest of the new cards.
+fn Trainer.end_group(edit self) {
+  @introduced = 0
+  @queue = @queue.filter(stage => stage.new_card(@progress) is none)
+    + @queue.filter(stage => stage.new_card(@progress) is not none)
 }
 
 // When no stage is waiting, it looks for more, since the date may have changed.
@@ -368,7 +406,7 @@ fn Trainer.doubt(edit self, attempt: Attempt, other: Card, today: Date) {
   proved require other.id != attempt.question.card.id
 
   used = @progress.record_doubt(attempt.question.card.id, today)
-  if used is not none { @reply_count += 1 }
+  if used is not none { @change_count += 1 }
   @stage = :in_doubt(attempt, other, used)
 }
 
@@ -397,9 +435,11 @@ fn Trainer.link(edit self, attempt: Attempt, other: Card, today: Date) {
   (asked, given) = (attempt.question.card.id, other.id)
   @progress.record_mix_up(asked, given, today)
 
-  // The new round takes the place of any earlier one for this pair, and of its cards' reviews.
+  // The new round takes the place of any earlier one for this pair, and of its cards' reviews and
+  // introductions.
   @queue.retain(stage => {
     if stage.round() is some(pair) { return not (pair.has(asked) and pair.has(given)) }
+    if stage is :introducing(card) { return @progress.is_new(card.id) }
     not stage.is_review_of(asked) and not stage.is_review_of(given)
   })
 
@@ -410,7 +450,7 @@ fn Trainer.link(edit self, attempt: Attempt, other: Card, today: Date) {
 }
 
 fn Trainer.conclude(edit self, attempt: Attempt, take outcome: Outcome) {
-  @reply_count += 1
+  @change_count += 1
   @stage = :answered(attempt, outcome)
 }
 

@@ -27,6 +27,7 @@ fn Trainer.finish(edit self, today: Int = 0) -> Text {
         @advance(day(today))
         seen.push("[{pair.first.answer} {pair.second.answer}]")
       }
+      :introducing(_) => panic("it wasn't asked to teach")
       :finished => return seen.join(" ")
       :in_doubt(_, _, _) | :answered(_, _) => panic("a reply is still on the screen")
     }

@@ -65,6 +65,7 @@ fn show_summary(edit app: App, today: Date) {
 fn show_stage(edit app: App, today: Date) {
   stage = copy app.trainer.stage
   screen = match stage {
+    :introducing(card) => introduction_page(card)
     :asking(question) => question_page(question)
     :in_doubt(attempt, other, _) => doubt_page(app.trainer.deck, attempt, other)
     :answered(attempt, outcome) => feedback_page(app.trainer.deck, attempt, outcome)
@@ -81,6 +82,10 @@ fn show_stage(edit app: App, today: Date) {
     if is_letter_pressed('m', help: "mix-up") {
       app.trainer.resolve_doubt(was_typo: false, today: today)
     }
+  }
+
+  if stage is :introducing(_) and ui.is_pressed(:enter, help: "continue") {
+    app.trainer.meet(today)
   }
 
   if (stage is :answered(_, _) | :comparing(_)) and ui.is_pressed(:enter, help: "continue") {
@@ -132,6 +137,17 @@ fn round_line(question: Question) -> List<Block> {
   pair = question.round else return []
   other = if pair.first.id == question.card.id { pair.second } else { pair.first }
   [:text("Contrast round. Not to be confused with: {other.prompt}", muted)]
+}
+
+fn introduction_page(card: Card) -> Page {
+  question = Question { card }
+  title = Block.text("New card", heading)
+  answer =
+    Block.fields([Field { name: "Answer", value: [Run { text: card.answer, style: strong }] }])
+  Page {
+    roomy: [title] + prompt_blocks(question) + [answer],
+    essential: [title, prompt_line(question), answer],
+  }
 }
 
 fn question_page(question: Question) -> Page {

@@ -1,13 +1,14 @@
 // A Session runs the view with no terminal.
 import ./fixtures { day, sample_deck }
+import ./pace { Pace }
 import ./progress { Progress }
 import ./storage
 
 type Rig { app: App, session: ui.Session, today: Int = 0 }
 
-fn Rig.new(cards: Str = sample_deck) -> Rig {
+fn Rig.new(cards: Str = sample_deck, teaches: Bool = false) -> Rig {
   Rig {
-    app: App(Trainer(Deck.parse(cards), Progress(), day(0))),
+    app: App(Trainer(Deck.parse(cards), Progress(), day(0), Pace { teaches })),
     session: ui.Session.new((80, 24)),
   }
 }
@@ -222,7 +223,8 @@ fn written(letter: Str, length: Int, word_length: Int) -> Text {
   text + letter
 }
 
-// Goes through every screen of a review and of a round, with sides of up to `length` characters.
+// Goes through an introduction, and every screen of a review and of a round, with sides of up to
+// `length` characters.
 fn expect_nothing_hidden(
   size: (Int, Int),
   script: Script,
@@ -237,13 +239,20 @@ fn expect_nothing_hidden(
   prompt_shown = (script.prompt, prompt.count(script.prompt))
   answer_shown = (script.answer, answer.count(script.answer))
 
-  var rig = Rig("{prompt} = {answer}\n{other_prompt} = {answer}s")
+  var rig = Rig("{prompt} = {answer}\n{other_prompt} = {answer}s", teaches: true)
   rig.session.resize(size)
   if has_warning {
     rig.app.warning = "Your progress isn't saved: {storage.ChangedElsewhere {}}"
   }
 
   must_fit = size.0 >= 80 and size.1 >= 12 and length <= 20
+  introduction: List<(Str, Int)> = [
+    ("New card", 1),
+    (script.other_prompt, prompt_shown.1),
+    answer_shown,
+  ]
+  rig.expect_whole("\r", introduction, must_fit)
+  _ = rig.press("\r")
   for is_round in [false, true] {
     asking = copy rig.app
     for (keys, verdict) in [
