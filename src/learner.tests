@@ -58,6 +58,7 @@ pub data Learner {
   links: List<Link> = [],
   chances_gone: Set<(Flashcard, Int)> = Set(),
   met_on: Map<Flashcard, Int> = Map(),
+  aside: Set<Flashcard> = Set(),
   steps: List<Step> = [],
 }
 
@@ -66,6 +67,7 @@ fn Learner.meet(edit self, card: Flashcard) {
 }
 
 fn Learner.is_due(self, card: Flashcard) -> Bool {
+  if @aside.has(card) { return false }
   spacing = @spacing.get(card) else return true
   spacing.reviewed + spacing.gap <= @today or spacing.reviewed > @today + 1
 }
@@ -82,7 +84,7 @@ pub fn Learner.begin_sitting(edit self) {
     awaits_reply = [0, 1].any(
       at => link.earned_on[at].size < 2 and not link.accepted.has((link.cards[at], @today))
     )
-    if awaits_reply and link.cards.all(card => @deck.has(card)) {
+    if awaits_reply and link.cards.all(card => @deck.has(card) and not @aside.has(card)) {
       steps.append(round(link.cards, is_shown_first: link.mixed_up_on == @today))
     }
   }
@@ -130,6 +132,64 @@ pub fn Learner.introduce(edit self, card: Flashcard) {
     @steps = @steps.sorted_by(step => @is_new(step))
     @group = []
   }
+}
+
+fn Step.is_about(self, card: Flashcard) -> Bool {
+  @asked == card or @introduced == card or @round.has(card)
+}
+
+// What a sitting would have if it began now.
+pub fn Learner.new_sitting(self) -> List<Step> {
+  var restarted = copy self
+  restarted.begin_sitting()
+  restarted.steps
+}
+
+fn Learner.join(edit self, steps: [Step]) {
+  var at = 0
+  while at < @steps.size and not @steps[at].round.is_empty() { at += 1 }
+  for step in reverse steps { @steps.insert(at, step) }
+}
+
+// Today's first new card that isn't in the sitting joins it. Its introduction and its question each
+// go among the others, in the deck's order.
+fn Learner.take_new_card(edit self, on_screen: Step) {
+  card = @new_sitting()
+      .filter(step => @is_new(step) and not @steps.has(step))
+      .filter_map(step => step.asked)
+      .first_where(each => not on_screen.is_about(each))
+    else return
+
+  place = @deck.find(card) else panic("it's in the deck")
+  later = @deck[place + 1..].filter(each => not @met_on.has(each) and not on_screen.is_about(each))
+  var at = @steps.find_where(step => later.any(each => step.asked == each)) else @steps.size
+  @steps.insert(at, Step { asked: card })
+  if not @teaches { return }
+
+  if on_screen.introduced is not none { at = 0 }
+  for index, step in @steps {
+    other = step.introduced else continue
+    at = if later.has(other) { index } else { index + 1 }
+    if later.has(other) { break }
+  }
+
+  @steps.insert(at, Step { asked: none, introduced: card })
+}
+
+// `shown` has just been taken from `steps`.
+pub fn Learner.set_aside(edit self, card: Flashcard, shown: Step) {
+  @aside.add(card)
+  before = copy @steps
+  @steps.retain(step => not step.is_about(card))
+  @join(
+    @new_sitting().filter(
+      review => review.round.is_empty()
+        and review.asked is not none
+        and before.any(step => step.asked == review.asked)
+        and not @steps.any(step => step.asked == review.asked)
+    )
+  )
+  if not @met_on.has(card) { @take_new_card(shown) }
 }
 
 pub fn Learner.kind_of(self, asked: Flashcard, reply: Word) -> Kind {
@@ -214,6 +274,7 @@ pub fn Learner.mix_up(edit self, asked: Flashcard, beside: [Flashcard], reply: W
 
   @miss(asked)
   @meet(cards[1])
+  _ = @aside.swap_remove(cards[1])
   @lose_chance(cards[1])
 
   @steps.retain(
@@ -221,6 +282,7 @@ pub fn Learner.mix_up(edit self, asked: Flashcard, beside: [Flashcard], reply: W
   )
   @steps.retain(step => step.introduced != cards[1])
   @steps = round(cards, is_shown_first: true) + @steps
+  @apply_limit()
 }
 
 fn card_with_history(learner: Learner, cards: [Flashcard]) -> Flashcard? {

@@ -21,23 +21,24 @@ pub fn Pace.room(self, deck: Deck, progress: Progress, today: Date) -> Size {
   max(@daily_limit - met, 0)
 }
 
-// In the deck's order.
-pub spec fn new_cards(deck: Deck, progress: Progress) -> [Card] {
-  deck.cards.values().filter(card => progress.is_new(card.id))
+// Those that aren't set aside, in the deck's order.
+pub spec fn unmet_cards(deck: Deck, progress: Progress) -> [Card] {
+  deck.cards.values().filter(card => progress.is_new(card.id) and not progress.aside.has(card.id))
 }
 
 pub fn Pace.todays_new_cards(self, deck: Deck, progress: Progress, today: Date) -> List<Card> {
-  claim result.size == min(new_cards(deck, progress).size, @room(deck, progress, today))
-  claim result == new_cards(deck, progress)[..result.size]
+  claim result.size == min(unmet_cards(deck, progress).size, @room(deck, progress, today))
+  claim result == unmet_cards(deck, progress)[..result.size]
 
-  var cards = deck.cards.values().filter(card => progress.is_new(card.id))
+  var cards =
+    deck.cards.values().filter(card => progress.is_new(card.id) and not progress.aside.has(card.id))
   cards.truncate(@room(deck, progress, today))
   cards
 }
 
 pub spec fn is_all_done(deck: Deck, progress: Progress, today: Date, pace: Pace) -> Bool {
   (every id, _ in deck.cards { not progress.is_due(id, today) })
-    and (every link in progress.confusions { not is_round_due(link, deck, today) })
-    and (new_cards(deck, progress).is_empty()
+    and (every link in progress.confusions { not is_round_due(link, deck, progress, today) })
+    and (unmet_cards(deck, progress).is_empty()
       or met_count(deck, progress, today) >= pace.daily_limit)
 }

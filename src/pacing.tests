@@ -136,3 +136,66 @@ test "a miss at the end of a group is still asked again three steps later" {
   _ = desk.press("\r\r\r\r\runo\r\rdos\r\rtres\r\rcuatro\r\r\r")
   expect desk.prompts() == "+six +seven six five seven"
 }
+
+test "the next new card takes the place of one that's set aside at its introduction" {
+  (keys, expected) = each(
+    ("\rs", "+three +four +five +six one three four five six +seven seven"),
+    ("\r\r\r\rss", "+seven one two three four seven +eight eight"),
+  )
+  var desk = taught(6)
+  expect desk.press(keys).contains("6 to go")
+  expect desk.prompts() == expected
+}
+
+test "a card that's set aside at its verdict isn't asked again, and counts if it was met" {
+  (reply, expected) = each(("uno", "two"), ("", "two"), ("unoo", "two three"))
+  var desk = with_limit(2)
+  expect desk.press("{reply}\r").contains("s set aside")
+  _ = desk.press("s")
+  if each(false, true) { desk.start(1) }
+  expect desk.prompts() == expected
+  desk.expect_shown(["Nothing more is due", "1 card set aside", "Today 0"])
+}
+
+test "setting a card aside at its mix-up leaves the other card a review" {
+  var desk = with_limit(3)
+  expect desk.press("ocho\rs").contains("2 to go")
+  expect desk.prompts() == "eight two"
+}
+
+test "s does nothing at a look-alike or a comparison" {
+  var desk = Desk("dog = perro\nbut = pero")
+  before = desk.press(each("pero\r", "pero\rm\r"))
+  expect desk.press("sS") == before and not before.contains("set aside")
+  expect desk.app.trainer.progress.aside.is_empty()
+}
+
+// Both cards earn day 2, and saber earns day 3.
+fn with_saber_aside() -> Desk {
+  var desk = Desk("to know a fact = saber\nto know a person = conocer")
+  _ = desk.press("conocer\r")
+  _ = desk.finish()
+  desk.start(2)
+  _ = desk.finish()
+  desk.expect_shown(["●○ saber", "●○ conocer"])
+  desk.start(3)
+  _ = desk.press("saber\rs")
+  desk.expect_shown(["Nothing more is due", "Nothing is tangled"])
+  desk
+}
+
+test "the other card's reviews can untangle a pair while one is set aside" {
+  var desk = with_saber_aside()
+  desk.start(5)
+  expect desk.finish() is [verdict]
+    and verdict.contains("Untangled")
+    and not verdict.contains("Contrast round")
+}
+
+test "a card that's set aside still has an accepted answer, and a mix-up brings it back" {
+  var desk = Desk("car = carro\ncar = coche\ndog = perro")
+  expect desk.press("carro\rscarro\r").contains("✓ Correct")
+  expect desk.press("\rcarro\r").contains("now linked")
+  expect desk.prompts() == "[dog car] dog car"
+  desk.expect_shown(["0 cards set aside"])
+}

@@ -14,6 +14,7 @@ pub type Progress {
   pub readonly confusions: List<Confusion> = [],
   pub readonly used_days: UsedDays = UsedDays {},
   pub readonly met_on: Map<CardId, Date?> = Map(),
+  pub readonly aside: Set<CardId> = Set(),
 }
   claim every link in @confusions { link.is_open() }
 
@@ -42,7 +43,8 @@ pub fn Progress.with_updated_ids(self) -> Progress {
     if date is some(one) and kept is some(another) and one > another { kept = date }
   }
 
-  Progress { schedules, confusions, used_days: @used_days.with_updated_ids(), met_on }
+  aside = Set.of(@aside.map(card => card.updated()))
+  Progress { schedules, confusions, used_days: @used_days.with_updated_ids(), met_on, aside }
 }
 
 // In an older file, a confusion may be all that shows that a card has been met.
@@ -61,16 +63,23 @@ pub fn Progress.meet(edit self, card: CardId, today: Date) {
   if @is_new(card) { @met_on[card] = today }
 }
 
-// The days until the card's next review. A new card has none, and one that's met but not yet
-// answered is due.
+pub fn Progress.set_aside(edit self, card: CardId) { @aside.add(card) }
+
+pub fn Progress.bring_back(edit self, card: CardId) { _ = @aside.swap_remove(card) }
+
+// The days until the card's next review, or none if it's new or set aside. One that's met but not
+// yet answered is due.
 pub fn Progress.days_left(self, card: CardId, today: Date) -> Int? {
+  if @aside.has(card) { return none }
   if @schedules.get(card) is some(schedule) { return schedule.days_left(today) }
   if @met_on.has(card) { 0 } else { none }
 }
 
 pub fn Progress.is_due(self, card: CardId, today: Date) -> Bool {
   claim result
-    == (not @is_new(card) and (not @schedules.has(card) or @schedules[card].days_left(today) == 0))
+    == (not @is_new(card)
+      and not @aside.has(card)
+      and (not @schedules.has(card) or @schedules[card].days_left(today) == 0))
 
   @days_left(card, today) == 0
 }
@@ -81,9 +90,17 @@ pub fn Progress.due_day(self, card: CardId, today: Date) -> Int {
   if @met_on.get(card) is some(some(date)) { date.day_number() } else { today.day_number() }
 }
 
-// A confusion waits while one of its cards is out of the deck.
-pub spec fn is_round_due(link: Confusion, deck: Deck, today: Date) -> Bool {
-  link.needs_round(today) and deck.cards.has(link.first.card) and deck.cards.has(link.second.card)
+// A confusion waits while one of its cards is out of the deck, or set aside.
+pub spec fn is_round_due(link: Confusion, deck: Deck, progress: Progress, today: Date) -> Bool {
+  link.needs_round(today)
+    and deck.cards.has(link.first.card)
+    and deck.cards.has(link.second.card)
+    and not progress.aside.has(link.first.card)
+    and not progress.aside.has(link.second.card)
+}
+
+pub fn Progress.has_card_aside(self, link: Confusion) -> Bool {
+  @aside.has(link.first.card) or @aside.has(link.second.card)
 }
 
 pub fn Progress.are_linked(self, one: CardId, another: CardId) -> Bool {
@@ -168,7 +185,7 @@ spec fn keeps_other_schedules(before: Progress, after: Progress, card: CardId) -
 // The card's spacing starts again, so it's due today, and no other card's changes.
 spec fn restarts_spacing(before: Progress, after: Progress, card: CardId, today: Date) -> Bool {
   after.schedules.get(card) == Schedule { reviewed: today, gap: 0 }
-    and after.is_due(card, today)
+    and (after.is_due(card, today) or after.aside.has(card))
     and keeps_other_schedules(before, after, card)
 }
 
@@ -372,6 +389,7 @@ pub fn Progress.record_mix_up(edit self, asked: CardId, given: CardId, today: Da
 
   @record_miss(asked, today)
   @meet(given, today)
+  @bring_back(given)
   @used_days.add(asked, today)
   @used_days.add(given, today)
   times = (@confusions.first_where(link => link.joins(asked, given))?.times else 0) + 1

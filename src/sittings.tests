@@ -25,6 +25,7 @@ type Move =
   | know_it
   | say(Word, is_admitted: Bool)
   | say_and_quit(Word)
+  | set_aside_after(Word?)
   | know_them_all
   | use_shared_answers
   | restart
@@ -62,6 +63,7 @@ fn Both.expect_same_progress(self) {
       == Schedule { reviewed: day(spacing.reviewed), gap: spacing.gap }
   }
 
+  expect progress.aside == Set.of(ids(@model.aside.keys()))
   expect progress.met_on.size == @model.met_on.size
   for card, date in @model.met_on { expect progress.met_on[id(card)] == day(date) }
 
@@ -133,17 +135,27 @@ fn Both.answer(edit self, step: Step, asked: Flashcard, reply: Word, is_admitted
 }
 
 // Goes past what's on the screen. If that's a question and there's no `reply`, it's answered right.
-fn Both.take_step(edit self, reply: Word? = none, is_admitted: Bool = false) {
-  if not @model.steps.is_empty() {
-    step = @model.steps.remove(0)
-    if step.asked is some(card) { @answer(step, card, reply else card.answer, is_admitted) }
-    if step.introduced is some(card) { @model.introduce(card) }
+fn Both.take_step(
+  edit self,
+  reply: Word? = none,
+  is_admitted: Bool = false,
+  sets_aside: Bool = false,
+) {
+  step = if @model.steps.is_empty() { Step { asked: none } } else { @model.steps.remove(0) }
+  if step.asked is some(card) { @answer(step, card, reply else card.answer, is_admitted) }
+
+  if sets_aside and (step.asked else step.introduced) is some(card) {
+    @model.set_aside(card, step)
+    @trainer.set_aside(day(@model.today))
+  } else if step.introduced is some(card) {
+    @model.introduce(card)
+    @trainer.meet(day(@model.today))
+  } else {
+    @trainer.advance(day(@model.today))
   }
 
   @model.apply_limit()
   if @model.steps.is_empty() { @model.begin_sitting() }
-  today = day(@model.today)
-  if @trainer.stage is :introducing(_) { @trainer.meet(today) } else { @trainer.advance(today) }
   @expect_same_progress()
   @expect_same_screen()
 }
@@ -173,6 +185,7 @@ fn Both.make(edit self, move: Move) {
     :say(word, is_admitted) => @take_step(word, is_admitted)
     :know_them_all => while not @model.steps.is_empty() { @take_step() }
     :say_and_quit(word) => @say_and_quit(word)
+    :set_aside_after(reply) => @take_step(reply, is_admitted: true, sets_aside: true)
     :use_shared_answers => while not @model.steps.is_empty() {
       @take_step(
         @model.deck.last_where(card => card.prompt == @model.steps[0].asked?.prompt)?.answer
@@ -209,7 +222,8 @@ fn compare(cards: [Flashcard], moves: [Move]) {
     latest = max(latest, both.model.today)
   }
 
-  // Whatever has happened, two new days of right answers untangle all the deck's cards.
+  // Whatever has happened, two new days of right answers untangle all the deck's cards, unless
+  // they're set aside.
   both.model.today = latest
   for _ in 0..2 {
     both.make(:come_back(:next_day))
@@ -219,6 +233,7 @@ fn compare(cards: [Flashcard], moves: [Move]) {
   deck = both.trainer.deck
   expect both.trainer.progress.confusions.all(
     link => deck.pair(link.first.card, link.second.card) is none
+      or both.model.aside.any(card => link.has(id(card)))
   )
 }
 
@@ -243,7 +258,7 @@ test "so does a long course of them" (seed: u64) {
 
   moves.push(:set_pace(rng.below(9), rng.below(2) == 0))
   for _ in 0..120 {
-    moves.push(match rng.below(25) {
+    moves.push(match rng.below(27) {
       0..=4 => :know_it
       5..=9 => :say(pick(edit rng, Word.all), rng.below(2) == 0)
       10..=12 => :know_them_all
@@ -253,6 +268,8 @@ test "so does a long course of them" (seed: u64) {
       19..=20 => :say_and_quit(pick(edit rng, Word.all))
       21 => :use_shared_answers
       22..=23 => :set_pace(rng.below(4), rng.below(2) == 0)
+      24 => :set_aside_after(none)
+      25 => :set_aside_after(pick(edit rng, Word.all))
       else => :add_or_remove(pick(edit rng, cards))
     })
   }

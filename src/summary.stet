@@ -3,7 +3,7 @@ import graph
 import time { Date }
 import ./confusion { Confusion }
 import ./deck { Card, CardId, Deck }
-import ./pace { Pace, is_all_done }
+import ./pace { Pace, is_all_done, unmet_cards }
 import ./progress { Progress, is_round_due }
 
 pub const days_ahead = 7
@@ -17,11 +17,18 @@ pub data Cluster { cards: List<TangledCard> = [], mix_ups: Int = 0 }
 pub data Day { reviews: List<Card> = [], rounds: Int = 0 }
 
 // `days` has today, with all that's overdue, and then each of the days ahead. `new_today` is how
-// many of the `new_cards` the limit still has room for.
-pub data Summary { clusters: List<Cluster>, days: List<Day>, new_cards: Int, new_today: Int }
+// many of the `new_cards` the limit still has room for. Cards that are `set_aside` count in nothing
+// else.
+pub data Summary {
+  clusters: List<Cluster>,
+  days: List<Day>,
+  new_cards: Int,
+  new_today: Int,
+  set_aside: Int,
+}
 
-// The cards whose next review is this many days ahead, in the deck's order. A new card has none.
-spec fn due_in(deck: Deck, progress: Progress, today: Date, ahead: Int?) -> [Card] {
+// The cards whose next review is this many days ahead, in the deck's order.
+spec fn due_in(deck: Deck, progress: Progress, today: Date, ahead: Int) -> [Card] {
   deck.cards.values().filter(card => progress.days_left(card.id, today) == ahead)
 }
 
@@ -29,12 +36,12 @@ spec fn due_in(deck: Deck, progress: Progress, today: Date, ahead: Int?) -> [Car
 fn sort_into_days(deck: Deck, progress: Progress, today: Date) -> (List<Day>, Int) {
   claim result.0.size == 8
   claim every ahead, day in result.0 { day.reviews == due_in(deck, progress, today, ahead) }
-  claim result.1 == due_in(deck, progress, today, none).size
+  claim result.1 == unmet_cards(deck, progress).size
 
   var days = List.filled(days_ahead + 1, Day {}), new_cards = 0
   for id, card in deck.cards {
     wait = progress.days_left(id, today) else {
-      new_cards += 1
+      if not progress.aside.has(id) { new_cards += 1 }
       continue
     }
 
@@ -47,15 +54,19 @@ fn sort_into_days(deck: Deck, progress: Progress, today: Date) -> (List<Day>, In
 pub fn Summary.new(deck: Deck, progress: Progress, today: Date, pace: Pace) -> Summary {
   claim result.days.size == 8
   claim every ahead, day in result.days { day.reviews == due_in(deck, progress, today, ahead) }
-  claim result.new_cards == due_in(deck, progress, today, none).size
+  claim result.new_cards == unmet_cards(deck, progress).size
+  claim result.set_aside == progress.aside.count(id => deck.cards.has(id))
   claim result.new_today == pace.todays_new_cards(deck, progress, today).size
-  claim result.days[0].rounds == progress.confusions.count(link => is_round_due(link, deck, today))
+  claim result.days[0].rounds
+    == progress.confusions.count(link => is_round_due(link, deck, progress, today))
 
   // It says that there's work today exactly when a sitting would ask something.
   claim result.has_work_today() == not is_all_done(deck, progress, today, pace)
 
   links = progress.confusions.filter(
-    link => deck.cards.has(link.first.card) and deck.cards.has(link.second.card)
+    link => deck.cards.has(link.first.card)
+      and deck.cards.has(link.second.card)
+      and not progress.has_card_aside(link)
   )
   var (days, new_cards) = sort_into_days(deck, progress, today)
   prove (days[0].reviews.is_empty() and new_cards == 0)
@@ -66,10 +77,11 @@ pub fn Summary.new(deck: Deck, progress: Progress, today: Date, pace: Pace) -> S
   days[1].rounds = links.count(link => not link.needs_round(today))
 
   prove (days[0].rounds == 0)
-    == every link in progress.confusions { not is_round_due(link, deck, today) }
+    == every link in progress.confusions { not is_round_due(link, deck, progress, today) }
 
   new_today = min(new_cards, pace.room(deck, progress, today))
-  Summary { clusters: find_clusters(deck, links), days, new_cards, new_today }
+  set_aside = progress.aside.count(id => deck.cards.has(id))
+  Summary { clusters: find_clusters(deck, links), days, new_cards, new_today, set_aside }
 }
 
 pub fn Summary.has_work_today(self) -> Bool { @new_today > 0 or @days[0] != Day {} }

@@ -49,7 +49,7 @@ fn status(overview: Summary, has_ended: Bool) -> List<Run> {
 fn card_counts(overview: Summary) -> Text {
   left = overview.new_today.with_noun("new card", "new cards")
   waiting = (overview.new_cards - overview.new_today).with_noun("new card", "new cards")
-  "{left} left today · {waiting} waiting"
+  "{left} left today · {waiting} waiting · {overview.set_aside.with_noun("card", "cards")} set aside"
 }
 
 fn show_clusters(overview: Summary) {

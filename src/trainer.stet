@@ -105,6 +105,16 @@ fn Stage.is_review_of(self, card: CardId) -> Bool {
   self is :asking(question) and question.round is none and question.card.id == card
 }
 
+fn Stage.asked(self) -> CardId? {
+  if self is :asking(question) { question.card.id } else { none }
+}
+
+// Whether this stage introduces or asks the card, or is a part of one of its rounds.
+fn Stage.needs(self, card: CardId) -> Bool {
+  if @round() is some(pair) { return pair.has(card) }
+  @asked() == card or (self is :introducing(shown) and shown.id == card)
+}
+
 // The card that this stage would bring in, if it hasn't been met.
 fn Stage.new_card(self, progress: Progress) -> CardId? {
   match self {
@@ -135,7 +145,7 @@ spec fn Stage.is_due(self, deck: Deck, progress: Progress, today: Date) -> Bool 
   match self {
     :asking(Question { round: some(pair), .. })
       | :comparing(pair) => any link in progress.confusions {
-        is_round_due(link, deck, today) and is_pair_of(link, pair)
+        is_round_due(link, deck, progress, today) and is_pair_of(link, pair)
       }
     :asking(Question { card, .. }) => deck.cards.has(card.id) and progress.is_due(card.id, today)
     :introducing(_) | :in_doubt(_, _, _) | :answered(_, _) | :finished => false
@@ -151,7 +161,7 @@ fn plan_reviews(deck: Deck, progress: Progress, today: Date) -> List<Stage> {
   }
 
   claim every link in progress.confusions {
-    if is_round_due(link, deck, today) {
+    if is_round_due(link, deck, progress, today) {
       asks(result, link.first.card)
         and asks(result, link.second.card)
         and any stage in result { stage is :comparing(pair) and is_pair_of(link, pair) }
@@ -166,14 +176,16 @@ fn plan_reviews(deck: Deck, progress: Progress, today: Date) -> List<Stage> {
     invariant every id in in_rounds { asks(stages, id) }
     invariant every stage in stages { stage.is_due(deck, progress, today) and stage.fits(deck) }
     invariant every done in progress.confusions[..at] {
-      if is_round_due(done, deck, today) {
+      if is_round_due(done, deck, progress, today) {
         asks(stages, done.first.card)
           and asks(stages, done.second.card)
           and any stage in stages { stage is :comparing(pair) and is_pair_of(done, pair) }
       }
     }
 
-    if link.needs_round(today) and deck.pair(link.first.card, link.second.card) is some(pair) {
+    if link.needs_round(today)
+        and not progress.has_card_aside(link)
+        and deck.pair(link.first.card, link.second.card) is some(pair) {
       stages.append(contrast_round(pair, is_fresh: link.mixed_up_on == today))
       in_rounds.extend([pair.first.id, pair.second.id])
     }
@@ -238,6 +250,68 @@ fn Trainer.end_group(edit self) {
   @introduced = 0
   @queue = @queue.filter(stage => stage.new_card(@progress) is none)
     + @queue.filter(stage => stage.new_card(@progress) is not none)
+}
+
+// Sets aside the card whose verdict or introduction is on the screen, and goes on.
+pub fn Trainer.set_aside(edit self, today: Date) {
+  require @stage is :introducing(_) | :answered(_, _)
+
+  card = match copy @stage {
+    :introducing(shown) => shown.id
+    :answered(attempt, _) => attempt.question.card.id
+    else => panic("there's no card to set aside")
+  }
+
+  @progress.set_aside(card)
+  @change_count += 1
+  @withdraw(card, today)
+  if @progress.is_new(card) { @add_new_card(today) }
+  @advance(today)
+}
+
+// Takes a card and its rounds out of the sitting. Those may have stood in for other cards' reviews.
+fn Trainer.withdraw(edit self, card: CardId, today: Date) {
+  were_asked = Set.of(@queue.filter_map(stage => stage.asked()))
+  @queue.retain(stage => not stage.needs(card))
+  dropped = were_asked.difference(Set.of(@queue.filter_map(stage => stage.asked())))
+  @add_after_rounds(
+    plan_reviews(@deck, @progress, today).filter(
+      stage => stage is :asking(Question { card: other, round: none }) and dropped.has(other.id)
+    )
+  )
+}
+
+fn Trainer.add_after_rounds(edit self, take stages: List<Stage>) {
+  rest = @queue.split_off(@queue.find_where(stage => stage.round() is none) else @queue.size)
+  @queue.append(stages)
+  @queue.append(rest)
+}
+
+// Adds the first of today's new cards that the sitting lacks, at its place in the deck's order.
+fn Trainer.add_new_card(edit self, today: Date) {
+  on_screen = @stage.new_card(@progress)
+  coming = Set.of(@queue.filter_map(stage => stage.new_card(@progress)))
+  cards = @pace.todays_new_cards(@deck, @progress, today)
+  at = cards.find_where(each => each.id != on_screen and not coming.has(each.id)) else return
+
+  earlier = Set.of(cards[..at].map(each => each.id))
+  later = coming.filter(id => id != on_screen and not earlier.has(id))
+  ask_at = @queue.find_where(stage => stage.asked() is some(id) and later.has(id)) else @queue.size
+  @queue.insert(ask_at, :asking(Question { card: cards[at] }))
+  if @pace.teaches {
+    @queue.insert(@place_to_introduce(later) else ask_at, :introducing(cards[at]))
+  }
+}
+
+// A place among the other introductions, before those of the `later` cards, or none if they're
+// over.
+fn Trainer.place_to_introduce(self, later: Set<CardId>) -> Int? {
+  if @queue.find_where(stage => stage is :introducing(card) and later.has(card.id)) is some(next) {
+    return next
+  }
+
+  if @queue.find_last_where(stage => stage is :introducing(_)) is some(last) { return last + 1 }
+  if @stage is :introducing(_) { 0 } else { none }
 }
 
 // When no stage is waiting, it looks for more, since the date may have changed.

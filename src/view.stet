@@ -91,6 +91,10 @@ fn show_stage(edit app: App, today: Date) {
   if (stage is :answered(_, _) | :comparing(_)) and ui.is_pressed(:enter, help: "continue") {
     app.trainer.advance(today)
   }
+
+  if (stage is :introducing(_) | :answered(_, _)) and is_letter_pressed('s', help: "set aside") {
+    app.trainer.set_aside(today)
+  }
 }
 
 fn read_reply(edit app: App, today: Date) {

@@ -332,7 +332,10 @@ test "the summary's counts are never cut off without a word" {
   rig.session.resize(size)
   rig.expect_whole(
     each("perro\r\rgato\r\r", "gato\r\r\rperro\r\rgato\r\r"),
-    [("Nothing more is due today. 0 new cards left today · 0 new cards waiting", 1)],
+    [
+      ("Nothing more is due today. 0 new cards left today · 0 new cards waiting", 1),
+      ("0 cards set aside", 1),
+    ],
     must_fit: size.0 >= 80 and size.1 >= 12,
   )
 }
