@@ -107,9 +107,11 @@ pub fn Learner.begin_sitting(edit self) {
 }
 
 // The deck's last new cards wait, until those that are left are within today's limit.
-pub fn Learner.apply_limit(edit self) {
+pub fn Learner.apply_limit(edit self, on_screen: Step = Step { asked: none }) {
   var count = @deck.count(card => @met_on.get(card) == @today)
+  if @is_new(on_screen) { count += 1 }
   for card in @deck {
+    if on_screen.is_about(card) { continue }
     if @met_on.has(card) or not @steps.has(Step { asked: card }) { continue }
     count += 1
     if count > @daily_limit {
@@ -190,6 +192,29 @@ pub fn Learner.set_aside(edit self, card: Flashcard, shown: Step) {
     )
   )
   if not @met_on.has(card) { @take_new_card(shown) }
+}
+
+fn Learner.catch_up(edit self, card: Flashcard) {
+  due = @new_sitting().filter(step => step.is_about(card))
+  @steps.retain(
+    step => not due.any(each => each.asked is not none and step == Step { asked: each.asked })
+  )
+  @join(due)
+}
+
+pub fn Learner.bring_back(edit self, card: Flashcard) {
+  _ = @aside.swap_remove(card)
+  if @steps.is_empty() { return @begin_sitting() }
+
+  on_screen = @steps.remove(0)
+  if @met_on.has(card) {
+    @catch_up(card)
+  } else {
+    @take_new_card(on_screen)
+    @apply_limit(on_screen)
+  }
+
+  @steps.insert(0, on_screen)
 }
 
 pub fn Learner.kind_of(self, asked: Flashcard, reply: Word) -> Kind {
@@ -274,7 +299,7 @@ pub fn Learner.mix_up(edit self, asked: Flashcard, beside: [Flashcard], reply: W
 
   @miss(asked)
   @meet(cards[1])
-  _ = @aside.swap_remove(cards[1])
+  if @aside.swap_remove(cards[1]) { @catch_up(cards[1]) }
   @lose_chance(cards[1])
 
   @steps.retain(

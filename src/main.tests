@@ -252,3 +252,15 @@ test "meeting a card by its introduction is saved at once" with scenarios {
     press(start_command("deck.txt --teach", has_terminal: true), "", "Your answer")
   })
 }
+
+test "setting a card aside and bringing it back are saved at once" with scenarios {
+  with_deck(() => {
+    app = start("dog")
+    press(app, "\r", "Not this time")
+    press(app, "s", "cat")
+    power_loss()
+    press(start("1 to go"), "\ts\r", "No card is set aside")
+    power_loss()
+    expect quit(start("2 to go")) == 0
+  })
+}

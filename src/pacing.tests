@@ -199,3 +199,52 @@ test "a card that's set aside still has an accepted answer, and a mix-up brings 
   expect desk.prompts() == "[dog car] dog car"
   desk.expect_shown(["0 cards set aside"])
 }
+
+test "a new card that's brought back waits if the limit has been reached" {
+  var desk = taught(2)
+  _ = desk.press("S")
+  expect desk.prompts() == "+two +three two three"
+  if each(false, true) { desk.start(1) }
+  desk.expect_shown(["1 card set aside", "5 new cards waiting", "s cards set aside"])
+  _ = desk.press("S")
+  desk.expect_shown(["one uno", "↑ ↓", "enter bring back", "tab summary"])
+  expect desk.press("\r\r").contains("No card is set aside")
+  _ = desk.press("\t")
+  desk.expect_shown(["6 new cards waiting", "0 cards set aside", "Nothing more is due"])
+}
+
+test "a card comes back with its days, and its round reopens a sitting that had ended" {
+  var desk = with_saber_aside()
+  desk.start(4)
+  desk.expect_shown(["Nothing more is due"])
+  _ = desk.press("s\r\t")
+  desk.expect_shown(["●● saber", "●○ conocer", "More is due now", "2 to go"])
+  expect desk.press(each("\r", "\t")).contains("Contrast round")
+  expect desk.finish().map(verdict => verdict.contains("Untangled")) == [false, true]
+}
+
+test "the arrows choose a card, and its review comes before the new cards that are left" {
+  var desk = with_limit(4)
+  _ = desk.press("\rs\rstr\ts\x1b[B\r\t\t")
+  desk.expect_shown(["3 to go"])
+  expect desk.press("es\r").contains("✓ Correct")
+  expect desk.prompts() == "two four"
+}
+
+test "new cards that are brought back take the places of the last, but not of the one on screen" {
+  var desk = taught(3)
+  expect desk.press("sss\ts\x1b[F\r\r\r\t\t").contains("3 to go")
+  expect desk.prompts() == "+four +one +two four one two"
+}
+
+test "bringing a new card back during a look-alike can't get past the limit" {
+  var desk = Desk("cat = gato\ndog = perro\nbut = pero", pace: Pace { daily_limit: 1 })
+  _ = desk.press("gaot\rspero\r\ts\r\t\tt")
+  expect desk.prompts() == "dog"
+}
+
+test "another deck's cards that are set aside aren't counted or listed" {
+  var desk = Desk(numbers, json.encode(with_saber_aside().app.trainer.progress))
+  expect desk.press("\t").contains("0 cards set aside")
+  expect desk.press("s").contains("No card is set aside")
+}

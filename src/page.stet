@@ -8,7 +8,7 @@ const margin = 2
 const name_columns = 12
 
 // With fewer, a field or a panel may have no room for even one wide character.
-const fewest_columns = 20
+pub const fewest_columns = 20
 
 pub data Field { name: Text, value: List<Run> }
 

@@ -26,6 +26,7 @@ type Move =
   | say(Word, is_admitted: Bool)
   | say_and_quit(Word)
   | set_aside_after(Word?)
+  | bring_back(choice: u8)
   | know_them_all
   | use_shared_answers
   | restart
@@ -179,6 +180,18 @@ fn Both.say_and_quit(edit self, reply: Word) {
   @restart()
 }
 
+fn Both.bring_back(edit self, choice: Size) {
+  cards = @model.deck.filter(card => @model.aside.has(card))
+  if cards.is_empty() { return }
+
+  card = cards[choice % cards.size]
+  @model.bring_back(card)
+  @trainer.bring_back(id(card), day(@model.today))
+  if @trainer.stage is :finished { @trainer.advance(day(@model.today)) }
+  @expect_same_progress()
+  @expect_same_screen()
+}
+
 fn Both.make(edit self, move: Move) {
   match move {
     :know_it => @take_step()
@@ -186,6 +199,7 @@ fn Both.make(edit self, move: Move) {
     :know_them_all => while not @model.steps.is_empty() { @take_step() }
     :say_and_quit(word) => @say_and_quit(word)
     :set_aside_after(reply) => @take_step(reply, is_admitted: true, sets_aside: true)
+    :bring_back(choice) => @bring_back(choice)
     :use_shared_answers => while not @model.steps.is_empty() {
       @take_step(
         @model.deck.last_where(card => card.prompt == @model.steps[0].asked?.prompt)?.answer
@@ -222,9 +236,9 @@ fn compare(cards: [Flashcard], moves: [Move]) {
     latest = max(latest, both.model.today)
   }
 
-  // Whatever has happened, two new days of right answers untangle all the deck's cards, unless
-  // they're set aside.
+  // Whatever has happened, two new days of right answers untangle all the deck's cards.
   both.model.today = latest
+  for _ in 0..both.model.deck.size { both.bring_back(0) }
   for _ in 0..2 {
     both.make(:come_back(:next_day))
     both.make(:know_them_all)
@@ -233,7 +247,6 @@ fn compare(cards: [Flashcard], moves: [Move]) {
   deck = both.trainer.deck
   expect both.trainer.progress.confusions.all(
     link => deck.pair(link.first.card, link.second.card) is none
-      or both.model.aside.any(card => link.has(id(card)))
   )
 }
 
@@ -258,7 +271,7 @@ test "so does a long course of them" (seed: u64) {
 
   moves.push(:set_pace(rng.below(9), rng.below(2) == 0))
   for _ in 0..120 {
-    moves.push(match rng.below(27) {
+    moves.push(match rng.below(30) {
       0..=4 => :know_it
       5..=9 => :say(pick(edit rng, Word.all), rng.below(2) == 0)
       10..=12 => :know_them_all
@@ -270,6 +283,7 @@ test "so does a long course of them" (seed: u64) {
       22..=23 => :set_pace(rng.below(4), rng.below(2) == 0)
       24 => :set_aside_after(none)
       25 => :set_aside_after(pick(edit rng, Word.all))
+      26..=28 => :bring_back(u8(rng.below(8)))
       else => :add_or_remove(pick(edit rng, cards))
     })
   }

@@ -1,8 +1,9 @@
-// The summary's screen.
+// The summary's screen, and its list of the cards that are set aside.
 import time { Date }
 import zone
 import extra/term_ui as ui
 import extra/tui { Run, Style }
+import ./deck { Card }
 import ./page
 import ./styles { doubtful, good, muted, strong }
 import ./summary { Cluster, Day, Summary }
@@ -15,6 +16,7 @@ const prompts_per_day = 50
 // Each of these counts its panel's border.
 const rows_for_pair = 5
 const rows_for_brief_week = 3
+const rows_for_one_card = 3
 
 pub fn show(overview: Summary, today: Date, has_ended: Bool) {
   ui.with_size((columns, rows) => {
@@ -145,4 +147,27 @@ fn show_day(name: Str, day: Day, busiest: Int) {
       width: :fill,
     )
   })
+}
+
+// Returns the position of the card that's selected now.
+pub fn show_set_aside(cards: [Card], selected: Size) -> Size {
+  var chosen = selected
+  ui.with_size((columns, rows) => {
+    if columns < page.fewest_columns or rows < rows_for_one_card { page.say_too_small() }
+    title: Str = if cards.is_empty() {
+      "Cards set aside"
+    } else {
+      "Cards set aside (↑ ↓ choose one)"
+    }
+
+    ui.panel(title, height: :fill, padding: (1, 0), () => {
+      if cards.is_empty() { return ui.text("No card is set aside.", style: muted) }
+      chosen = ui.list("set aside", cards.size, selected, at => ui.row(gap: 2, () => {
+        ui.label(cards[at].prompt, width: :fill)
+        ui.label(cards[at].answer, style: strong, width: :fill)
+      }))
+    })
+  })
+
+  chosen
 }

@@ -105,9 +105,15 @@ fn Stage.is_review_of(self, card: CardId) -> Bool {
   self is :asking(question) and question.round is none and question.card.id == card
 }
 
+fn Stage.is_review_in(self, cards: Set<CardId>) -> Bool {
+  self is :asking(question) and question.round is none and cards.has(question.card.id)
+}
+
 fn Stage.asked(self) -> CardId? {
   if self is :asking(question) { question.card.id } else { none }
 }
+
+fn asked_cards(stages: [Stage]) -> Set<CardId> { Set.of(stages.filter_map(stage => stage.asked())) }
 
 // Whether this stage introduces or asks the card, or is a part of one of its rounds.
 fn Stage.needs(self, card: CardId) -> Bool {
@@ -118,8 +124,13 @@ fn Stage.needs(self, card: CardId) -> Bool {
 // The card that this stage would bring in, if it hasn't been met.
 fn Stage.new_card(self, progress: Progress) -> CardId? {
   match self {
-    :introducing(card) | :asking(Question { card, round: none }) if progress.is_new(card.id) =>
-      card.id
+    :introducing(card)
+      | :asking(Question { card, round: none })
+      | :in_doubt(
+        Attempt { question: Question { card, round: none }, .. },
+        _,
+        _,
+      ) => if progress.is_new(card.id) { card.id } else { none }
     else => none
   }
 }
@@ -211,14 +222,24 @@ fn plan(deck: Deck, progress: Progress, today: Date, pace: Pace) -> List<Stage> 
     + cards.map(card => Stage.asking(Question { card }))
 }
 
-// Drops the new cards that there's no longer room for, which are the last in the deck.
-fn Trainer.keep_within_limit(edit self, today: Date) {
-  room = @pace.room(@deck, @progress, today)
-  coming = Set.of(@queue.filter_map(stage => stage.new_card(@progress)))
+fn Trainer.coming_new_cards(self, except: CardId?) -> Set<CardId> {
+  Set.of(@queue.filter_map(stage => stage.new_card(@progress)).filter(id => id != except))
+}
+
+// Drops the new cards that there's no longer room for, which are the last in the deck. One that's
+// staying `on_screen` keeps its place.
+fn Trainer.keep_within_limit(edit self, today: Date, on_screen: CardId? = none) {
+  var room = @pace.room(@deck, @progress, today)
+  if on_screen is not none and room > 0 { room -= 1 }
+  coming = @coming_new_cards(on_screen)
   if coming.size <= room { return }
 
   kept = Set.of(@deck.cards.keys().filter(id => coming.has(id)).first_items(room))
-  @queue.retain(stage => if stage.new_card(@progress) is some(id) { kept.has(id) } else { true })
+  @queue.retain(stage => if stage.new_card(@progress) is some(id) {
+    kept.has(id) or id == on_screen
+  } else {
+    true
+  })
 }
 
 // Goes on to the next stage. The date may have changed to one with less room for new cards.
@@ -271,14 +292,35 @@ pub fn Trainer.set_aside(edit self, today: Date) {
 
 // Takes a card and its rounds out of the sitting. Those may have stood in for other cards' reviews.
 fn Trainer.withdraw(edit self, card: CardId, today: Date) {
-  were_asked = Set.of(@queue.filter_map(stage => stage.asked()))
+  were_asked = asked_cards(@queue)
   @queue.retain(stage => not stage.needs(card))
-  dropped = were_asked.difference(Set.of(@queue.filter_map(stage => stage.asked())))
-  @add_after_rounds(
-    plan_reviews(@deck, @progress, today).filter(
-      stage => stage is :asking(Question { card: other, round: none }) and dropped.has(other.id)
-    )
-  )
+  dropped = were_asked.difference(asked_cards(@queue))
+  reviews = plan_reviews(@deck, @progress, today).filter(stage => stage.is_review_in(dropped))
+  @add_after_rounds(reviews)
+}
+
+// What's on the screen stays there. If the sitting had ended, `advance` starts it again.
+pub fn Trainer.bring_back(edit self, card: CardId, today: Date) {
+  require @progress.aside.has(card)
+
+  @progress.bring_back(card)
+  @change_count += 1
+  if @stage is :finished {
+    @queue = plan(@deck, @progress, today, @pace)
+  } else if @progress.is_new(card) {
+    @add_new_card(today)
+    @keep_within_limit(today, on_screen: @stage.new_card(@progress))
+  } else {
+    @resume(card, today)
+  }
+}
+
+// Adds what's due for a card that's back. Its rounds stand in for their cards' reviews.
+fn Trainer.resume(edit self, card: CardId, today: Date) {
+  stages = plan_reviews(@deck, @progress, today).filter(stage => stage.needs(card))
+  covered = asked_cards(stages)
+  @queue.retain(stage => not stage.is_review_in(covered))
+  @add_after_rounds(stages)
 }
 
 fn Trainer.add_after_rounds(edit self, take stages: List<Stage>) {
@@ -290,12 +332,12 @@ fn Trainer.add_after_rounds(edit self, take stages: List<Stage>) {
 // Adds the first of today's new cards that the sitting lacks, at its place in the deck's order.
 fn Trainer.add_new_card(edit self, today: Date) {
   on_screen = @stage.new_card(@progress)
-  coming = Set.of(@queue.filter_map(stage => stage.new_card(@progress)))
+  coming = @coming_new_cards(on_screen)
   cards = @pace.todays_new_cards(@deck, @progress, today)
   at = cards.find_where(each => each.id != on_screen and not coming.has(each.id)) else return
 
   earlier = Set.of(cards[..at].map(each => each.id))
-  later = coming.filter(id => id != on_screen and not earlier.has(id))
+  later = coming.filter(id => not earlier.has(id))
   ask_at = @queue.find_where(stage => stage.asked() is some(id) and later.has(id)) else @queue.size
   @queue.insert(ask_at, :asking(Question { card: cards[at] }))
   if @pace.teaches {
@@ -507,7 +549,9 @@ fn Trainer.link(edit self, attempt: Attempt, other: Card, today: Date) {
   claim keeps_questions(old @queue, @queue, settled: none)
 
   (asked, given) = (attempt.question.card.id, other.id)
+  was_aside = @progress.aside.has(given)
   @progress.record_mix_up(asked, given, today)
+  if was_aside { @resume(given, today) }
 
   // The new round takes the place of any earlier one for this pair, and of its cards' reviews and
   // introductions.

@@ -15,11 +15,16 @@ import ./trainer { Attempt, Outcome, Question, Trainer }
 // An idle screen is redrawn this often, so that it notices a new day.
 const date_check_interval = 1m
 
+// A sitting that has ended shows the summary in place of `practice`.
+type Screen = practice | summary | set_aside
+
+// `selected` is a position in the list of cards that are set aside.
 pub type App {
   pub readonly trainer: Trainer,
   pub warning: Text? = none,
   typed: Text = "",
-  is_summary_open: Bool = false,
+  screen: Screen = :practice,
+  selected: Size = 0,
 }
 
 pub fn App.new(take trainer: Trainer) -> App { App { trainer } }
@@ -32,16 +37,10 @@ pub fn show(edit app: App, today: Date) {
     ui.label("{app.trainer.questions_left().with_commas()} to go", style: muted)
   })
 
-  if app.is_summary_open or app.trainer.stage is :finished {
-    show_summary(edit app, today)
-  } else {
-    ui.separator()
-    show_stage(edit app, today)
-  }
-
-  if app.trainer.stage is not :finished
-      and ui.is_pressed(:tab, help: if app.is_summary_open { "back" } else { "summary" }) {
-    app.is_summary_open = not app.is_summary_open
+  match app.screen {
+    :practice if app.trainer.stage is not :finished => show_stage(edit app, today)
+    :practice | :summary => show_summary(edit app, today)
+    :set_aside => show_set_aside(edit app, today)
   }
 
   if app.warning is some(warning) {
@@ -57,9 +56,31 @@ fn show_summary(edit app: App, today: Date) {
   overview = Summary(app.trainer.deck, app.trainer.progress, today, app.trainer.pace)
   has_ended = app.trainer.stage is :finished
   summary_view.show(overview, today, has_ended)
-  if has_ended and overview.has_work_today() and ui.is_pressed(:enter, help: "practice") {
-    app.trainer.advance(today)
+  if (has_ended and overview.has_work_today() and ui.is_pressed(:enter, help: "practice"))
+      or ((not has_ended or app.trainer.questions_left() > 0)
+        and ui.is_pressed(:tab, help: "back")) {
+    app.screen = :practice
+    if has_ended { app.trainer.advance(today) }
   }
+
+  if is_letter_pressed('s', help: "cards set aside") {
+    (app.screen, app.selected) = (:set_aside, 0)
+  }
+}
+
+fn show_set_aside(edit app: App, today: Date) {
+  cards = app.trainer.deck.cards.filter_map((id, card) => if app.trainer.progress.aside.has(id) {
+    card
+  } else {
+    none
+  })
+
+  app.selected = summary_view.show_set_aside(cards, app.selected)
+  if cards.get(app.selected) is some(card) and ui.is_pressed(:enter, help: "bring back") {
+    app.trainer.bring_back(card.id, today)
+  }
+
+  if ui.is_pressed(:tab, help: "summary") { app.screen = :summary }
 }
 
 fn show_stage(edit app: App, today: Date) {
@@ -73,6 +94,7 @@ fn show_stage(edit app: App, today: Date) {
     :finished => panic("a finished sitting shows the summary")
   }
 
+  ui.separator()
   screen.show(() => read_reply(edit app, today))
   if stage is :in_doubt(_, _, _) {
     if is_letter_pressed('t', help: "typo") {
@@ -95,6 +117,8 @@ fn show_stage(edit app: App, today: Date) {
   if (stage is :introducing(_) | :answered(_, _)) and is_letter_pressed('s', help: "set aside") {
     app.trainer.set_aside(today)
   }
+
+  if ui.is_pressed(:tab, help: "summary") { app.screen = :summary }
 }
 
 fn read_reply(edit app: App, today: Date) {

@@ -114,8 +114,8 @@ test "a sitting ends on the summary, which offers more when the date changes" {
 }
 
 test "no keys make it panic, on a screen of any size" (choices: List<u8>, columns: u8, rows: u8) {
-  keys = ["\r", "\t", "t", "m", "perro\r", "pero\r", "gato\r", "gaot\r", "\x1b[B", "犬"]
-  var rig = Rig("dog = perro\ncat = gato\nbut = pero")
+  keys = ["\r", "\t", "t", "m", "s", "perro\r", "pero\r", "gato\r", "gaot\r", "\x1b[B", "犬"]
+  var rig = Rig("dog = perro\ncat = gato\nbut = pero", teaches: each(false, true))
   rig.session.resize((columns % 100, rows % 30))
   for choice in choices.first_items(40) {
     if choice % 7 == 6 { rig.today += 1 }
@@ -165,8 +165,8 @@ test "T and M settle a look-alike too" {
 }
 
 test "each letter does the same with Caps Lock on, on every screen" {
-  // A question, its verdict, a look-alike, a comparison and the summary.
-  to_screen = each("", "perro\r", "pero\r", "pero\rm\r", "\t")
+  // A question, its verdict, a look-alike, a comparison, the summary and the cards set aside.
+  to_screen = each("", "perro\r", "pero\r", "pero\rm\r", "\t", "\rs\ts")
   for letter in "abcdefghijklmnopqrstuvwxyz".chars {
     var plain = Rig("dog = perro\nbut = pero"), locked = Rig("dog = perro\nbut = pero")
     expect locked.press("{to_screen}{letter.upper_ascii()}").lower_ascii()
@@ -337,5 +337,17 @@ test "the summary's counts are never cut off without a word" {
       ("0 cards set aside", 1),
     ],
     must_fit: size.0 >= 80 and size.1 >= 12,
+  )
+}
+
+test "the list of cards set aside says when it has no room for one" {
+  size = (each(16, 20, 80), each(1..=14))
+  var rig = Rig()
+  rig.session.resize(size)
+  rows_for_keys = if size.0 == 80 { 1 } else { 3 }
+  rig.expect_whole(
+    "\rs\ts",
+    [("dog perro", 1)],
+    must_fit: size.0 >= 20 and size.1 >= 4 + rows_for_keys,
   )
 }
