@@ -269,7 +269,11 @@ pub fn Learner.succeed(edit self, asked: Flashcard, reply: Word) -> List<List<Fl
   untangled.map(link => link.cards)
 }
 
-pub fn Learner.ask_again(edit self, step: Step) { @steps.insert(min(3, @steps.size), step) }
+pub fn Learner.ask_again(edit self, step: Step) {
+  is_in_a_round = @steps.any(each => each.asked == step.asked and not each.round.is_empty())
+  if step.round.is_empty() and is_in_a_round { return }
+  @steps.insert(min(3, @steps.size), step)
+}
 
 pub fn Learner.miss(edit self, asked: Flashcard) {
   @meet(asked)

@@ -1,7 +1,10 @@
 // Working through a deck at one's own pace, as the screens show it.
 import json
+import random
 import ./desk { Desk }
+import ./fixtures { day }
 import ./pace { Pace }
+import ./trainer { Trainer }
 
 const numbers = """
   one = uno
@@ -223,6 +226,13 @@ test "a card comes back with its days, and its round reopens a sitting that had 
   expect desk.finish().map(verdict => verdict.contains("Untangled")) == [false, true]
 }
 
+test "a round that's brought back behind a review stands in for its retry" {
+  var desk = with_saber_aside()
+  desk.start(5)
+  expect desk.press("\ts\r\t\t\r").contains("2 to go")
+  expect desk.finish().size == 2
+}
+
 test "the arrows choose a card, and its review comes before the new cards that are left" {
   var desk = with_limit(4)
   _ = desk.press("\rs\rstr\ts\x1b[B\r\t\t")
@@ -247,4 +257,65 @@ test "another deck's cards that are set aside aren't counted or listed" {
   var desk = Desk(numbers, json.encode(with_saber_aside().app.trainer.progress))
   expect desk.press("\t").contains("0 cards set aside")
   expect desk.press("s").contains("No card is set aside")
+}
+
+// With right answers from here on, "to go" is exact, the limit is used up, and no group has more
+// than five introductions.
+fn expect_sound_rest(take trainer: Trainer, today: Int) {
+  var left = trainer.questions_left(), in_a_row = 0
+  while left > 0 or trainer.stage is not :finished {
+    match copy trainer.stage {
+      :introducing(card) => {
+        in_a_row += 1
+        expect in_a_row <= 5 and trainer.progress.is_new(card.id)
+        trainer.meet(day(today))
+      }
+      :asking(question) => {
+        (left, in_a_row) = (left - 1, 0)
+        expect not (trainer.pace.teaches and trainer.progress.is_new(question.card.id))
+        expect not trainer.progress.aside.has(question.card.id)
+        trainer.submit(question.card.answer, day(today))
+      }
+      :in_doubt(_, _, _) => return
+      :answered(_, _) | :comparing(_) | :finished => trainer.advance(day(today))
+    }
+
+    expect trainer.questions_left() == left
+  }
+
+  expect Trainer(trainer.deck, trainer.progress, day(today), trainer.pace).stage is :finished
+}
+
+test "no keys get past the limit, ask a card that's set aside or miscount what's to go" (
+  seed: u64,
+) {
+  var rng = random.new(seed)
+  pace = Pace { daily_limit: rng.below(10), teaches: rng.below(2) == 0 }
+  var desk = Desk("{numbers}\ngod = dios", pace: pace)
+  for _ in 0..40 {
+    before = copy desk.app.trainer
+    keys: Text = match (before.stage, rng.below(12)) {
+      (_, 0..=1) => "\ts{"\x1b[B".repeat(rng.below(3))}\r\t\t"
+      (_, 2) => {
+        desk.start(desk.today + rng.below(3) - 1)
+        continue
+      }
+      (:asking(_), 3) => "\r"
+      (:asking(_), 4..=5) => "{before.deck.cards.values()[rng.below(9)].answer}\r"
+      (:asking(question), 6..=7) => "{question.card.answer}x\r"
+      (:asking(question), _) => "{question.card.answer}\r"
+      (:in_doubt(_, _, _), choice) => if choice < 8 { "t" } else { "m" }
+      (:introducing(_) | :answered(_, _), 3..=5) => "s"
+      else => "\r"
+    }
+
+    _ = desk.press(keys)
+    after = desk.app.trainer
+    if after.progress.met_on != before.progress.met_on
+        and after.stage is not :answered(_, :mix_up(_)) {
+      expect after.progress.met_on.count((_, date) => date == day(desk.today)) <= pace.daily_limit
+    }
+
+    expect_sound_rest(after, desk.today)
+  }
 }

@@ -576,5 +576,7 @@ fn Trainer.ask_again(edit self, question: Question) {
   proved require question.fits(@deck)
   claim asks(@queue, question.card.id) and keeps_questions(old @queue, @queue, settled: none)
 
+  // A round that was brought back during a review stands in for its retry.
+  if question.round is none and @queue.any(stage => stage.asked() == question.card.id) { return }
   @queue.insert(min(steps_before_retry, @queue.size), :asking(question))
 }
