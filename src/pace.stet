@@ -29,6 +29,9 @@ pub spec fn unmet_cards(deck: Deck, progress: Progress) -> [Card] {
 pub fn Pace.todays_new_cards(self, deck: Deck, progress: Progress, today: Date) -> List<Card> {
   claim result.size == min(unmet_cards(deck, progress).size, @room(deck, progress, today))
   claim result == unmet_cards(deck, progress)[..result.size]
+  claim every card in result {
+    deck.cards.get(card.id) == card and progress.is_new(card.id) and not progress.aside.has(card.id)
+  }
 
   var cards =
     deck.cards.values().filter(card => progress.is_new(card.id) and not progress.aside.has(card.id))

@@ -49,6 +49,10 @@ pub fn Progress.with_updated_ids(self) -> Progress {
 
 // In an older file, a confusion may be all that shows that a card has been met.
 pub fn Progress.meet_tangled_cards(edit self) {
+  claim every link in @confusions {
+    not @is_new(link.first.card) and not @is_new(link.second.card)
+  }
+
   for link in @confusions {
     if @is_new(link.first.card) { @met_on[link.first.card] = none }
     if @is_new(link.second.card) { @met_on[link.second.card] = none }
@@ -59,17 +63,54 @@ pub fn Progress.is_new(self, card: CardId) -> Bool {
   not @schedules.has(card) and not @met_on.has(card)
 }
 
+// Each of these two cards is met today if it was new, and no other meeting changes.
+pub spec fn meets(
+  before: Progress,
+  after: Progress,
+  one: CardId,
+  another: CardId?,
+  today: Date,
+) -> Bool {
+  every id: CardId {
+    if (id == one or id == another) and before.is_new(id) {
+      after.met_on.has(id) and after.met_on[id] == today
+    } else {
+      after.met_on.get(id) == before.met_on.get(id)
+    }
+  }
+}
+
 pub fn Progress.meet(edit self, card: CardId, today: Date) {
+  claim meets(old self, self, card, none, today)
+  claim identical(self, Progress { ..old self, met_on: @met_on })
+
   if @is_new(card) { @met_on[card] = today }
 }
 
-pub fn Progress.set_aside(edit self, card: CardId) { @aside.add(card) }
+// No spacing, link, earned day or meeting changes, and no other card is set aside or brought back.
+pub spec fn only_moves(before: Progress, after: Progress, card: CardId) -> Bool {
+  identical(after, Progress { ..before, aside: after.aside })
+    and every id: CardId { id == card or after.aside.has(id) == before.aside.has(id) }
+}
 
-pub fn Progress.bring_back(edit self, card: CardId) { _ = @aside.swap_remove(card) }
+pub fn Progress.set_aside(edit self, card: CardId) {
+  claim @aside.has(card) and only_moves(old self, self, card)
+
+  @aside.add(card)
+}
+
+pub fn Progress.bring_back(edit self, card: CardId) {
+  claim not @aside.has(card) and only_moves(old self, self, card)
+
+  _ = @aside.swap_remove(card)
+}
 
 // The days until the card's next review, or none if it's new or set aside. One that's met but not
 // yet answered is due.
 pub fn Progress.days_left(self, card: CardId, today: Date) -> Int? {
+  claim (result is none) == (@is_new(card) or @aside.has(card))
+  claim if result is some(days) { days == (@schedules.get(card)?.days_left(today) else 0) }
+
   if @aside.has(card) { return none }
   if @schedules.get(card) is some(schedule) { return schedule.days_left(today) }
   if @met_on.has(card) { 0 } else { none }
@@ -224,6 +265,8 @@ pub spec fn is_success(
 
   stay_open
     and others_close
+    and meets(before, after, card, none, today)
+    and identical(after.aside, before.aside)
     and uses_up_day(before, after, card, today)
     and after.schedules.get(card) == schedule
     and not after.is_due(card, today)
@@ -233,6 +276,8 @@ pub spec fn is_success(
 // A plain miss leaves every confusion as it was.
 pub spec fn is_miss(before: Progress, after: Progress, card: CardId, today: Date) -> Bool {
   restarts_spacing(before, after, card, today)
+    and meets(before, after, card, none, today)
+    and identical(after.aside, before.aside)
     and after.confusions == before.confusions
     and uses_up_day(before, after, card, today)
 }
@@ -248,8 +293,7 @@ pub spec fn is_doubt(
 ) -> Bool {
   opaque
 
-  identical(after.schedules, before.schedules)
-    and after.confusions == before.confusions
+  identical(after, Progress { ..before, used_days: after.used_days })
     and uses_up_day(before, after, card, today)
     and if used is none {
       identical(after, before)
@@ -267,14 +311,12 @@ pub spec fn is_doubt_withdrawn(
 ) -> Bool {
   opaque
 
-  identical(after.schedules, before.schedules)
-    and after.confusions == before.confusions
-    and every id: CardId {
-      every date: Date {
-        after.used_days.has(id, date)
-          == (before.used_days.has(id, date) and not (id == card and used == date))
-      }
+  identical(after, Progress { ..before, used_days: after.used_days }) and every id: CardId {
+    every date: Date {
+      after.used_days.has(id, date)
+        == (before.used_days.has(id, date) and not (id == card and used == date))
     }
+  }
 }
 
 // A mix-up is a miss of `asked` alone, and links the two cards.
@@ -312,6 +354,10 @@ pub spec fn is_mix_up(
   }
 
   restarts_spacing(before, after, asked, today)
+    and meets(before, after, asked, given, today)
+    and (every id: CardId {
+      after.aside.has(id) == (before.aside.has(id) and id != given)
+    })
     and uses_up_both_days
     and after.confusions.count(link => link.joins(asked, given)) == 1
     and after.are_linked(asked, given)
@@ -379,6 +425,7 @@ pub fn Progress.withdraw_doubt(edit self, card: CardId, used: Date?) {
 pub fn Progress.record_mix_up(edit self, asked: CardId, given: CardId, today: Date) {
   claim is_mix_up(old self, self, asked, given, today)
   claim @are_linked(asked, given)
+  claim every id: CardId { @aside.has(id) == ((old @aside).has(id) and id != given) }
 
   // Quitting doesn't skip the contrast round, whenever the next sitting is.
   claim every link in @confusions {

@@ -69,13 +69,14 @@ pub fn Summary.new(deck: Deck, progress: Progress, today: Date, pace: Pace) -> S
       and not progress.has_card_aside(link)
   )
   var (days, new_cards) = sort_into_days(deck, progress, today)
-  prove (days[0].reviews.is_empty() and new_cards == 0)
-    == every id, _ in deck.cards { not progress.is_due(id, today) }
+  prove days[0].reviews.is_empty() == every id, _ in deck.cards { not progress.is_due(id, today) }
 
   // A round that's done for today comes back tomorrow.
   days[0].rounds = links.count(link => link.needs_round(today))
   days[1].rounds = links.count(link => not link.needs_round(today))
 
+  prove days[0].rounds
+    == progress.confusions.count(link => is_round_due(link, deck, progress, today))
   prove (days[0].rounds == 0)
     == every link in progress.confusions { not is_round_due(link, deck, progress, today) }
 

@@ -4,9 +4,10 @@ import time { Date }
 import ./confusion { Confusion }
 import ./deck { Card, CardId, Deck, Pair }
 import ./grading { judge }
-import ./pace { Pace, is_all_done, met_count }
+import ./pace { Pace, is_all_done, met_count, unmet_cards }
 import ./progress {
   NoDay, Progress, is_doubt, is_doubt_withdrawn, is_miss, is_mix_up, is_round_due, is_success,
+  meets, only_moves,
 }
 import ./spelling
 
@@ -49,6 +50,9 @@ pub type Trainer {
   }
   claim @stage.fits(@deck) and every stage in @queue { stage.fits(@deck) }
   claim every stage in @queue { stage is :introducing(_) | :asking(_) | :comparing(_) }
+  // A card is never asked while it's set aside, and nor is its partner in a round.
+  claim every stage in @queue { stage.avoids(@progress.aside) }
+  claim if @stage is :asking(_) | :in_doubt(_, _, _) { @stage.avoids(@progress.aside) }
 
 spec fn is_from(deck: Deck, card: Card) -> Bool { deck.cards.get(card.id) == card }
 
@@ -72,6 +76,28 @@ spec fn Stage.fits(self, deck: Deck) -> Bool {
   }
 }
 
+spec fn Question.avoids(self, aside: Set<CardId>) -> Bool {
+  not aside.has(@card.id)
+    and if @round is some(pair) {
+      not aside.has(pair.first.id) and not aside.has(pair.second.id)
+    }
+}
+
+spec fn Stage.avoids(self, aside: Set<CardId>) -> Bool {
+  match self {
+    :introducing(card) => not aside.has(card.id)
+    :asking(question) => question.avoids(aside)
+    :in_doubt(attempt, _, _) => attempt.question.avoids(aside)
+    :comparing(pair) => not aside.has(pair.first.id) and not aside.has(pair.second.id)
+    :answered(_, _) | :finished => true
+  }
+}
+
+// Whether this stage may be put in the queue.
+spec fn Stage.can_wait(self, deck: Deck, progress: Progress) -> Bool {
+  (self is :introducing(_) | :asking(_) | :comparing(_)) and @fits(deck) and @avoids(progress.aside)
+}
+
 pub fn Trainer.new(
   take deck: Deck,
   take progress: Progress,
@@ -80,6 +106,7 @@ pub fn Trainer.new(
 ) -> Trainer {
   claim identical(result.deck, old deck) and identical(result.progress, old progress)
   claim (result.stage is :finished) == is_all_done(result.deck, result.progress, today, pace)
+  claim result.is_within_limit(today)
 
   var trainer = Trainer { deck, progress, pace }
   trainer.advance(today)
@@ -180,12 +207,17 @@ fn plan_reviews(deck: Deck, progress: Progress, today: Date) -> List<Stage> {
   }
 
   // Nothing else is.
-  claim every stage in result { stage.is_due(deck, progress, today) and stage.fits(deck) }
+  claim every stage in result {
+    stage.is_due(deck, progress, today) and stage.can_wait(deck, progress)
+  }
 
   var stages = List<Stage>(), in_rounds = Set<CardId>()
   for at, link in progress.confusions {
     invariant every id in in_rounds { asks(stages, id) }
-    invariant every stage in stages { stage.is_due(deck, progress, today) and stage.fits(deck) }
+    invariant every stage in stages {
+      stage.is_due(deck, progress, today) and stage.can_wait(deck, progress)
+    }
+
     invariant every done in progress.confusions[..at] {
       if is_round_due(done, deck, progress, today) {
         asks(stages, done.first.card)
@@ -205,11 +237,31 @@ fn plan_reviews(deck: Deck, progress: Progress, today: Date) -> List<Stage> {
   var due = deck.cards.values()
     .filter(card => progress.is_due(card.id, today) and not in_rounds.has(card.id))
   due.sort_by(card => progress.due_day(card.id, today))
+  prove every card in due { is_from(deck, card) and progress.is_due(card.id, today) }
   stages + due.map(card => Stage.asking(Question { card }))
 }
 
 // The new cards aren't split into groups yet, since they can change before their turn.
 fn plan(deck: Deck, progress: Progress, today: Date, pace: Pace) -> List<Stage> {
+  // The limit holds back no review or round, and each of today's new cards is asked.
+  claim every stage in plan_reviews(deck, progress, today) { result.has(stage) }
+  claim every card in pace.todays_new_cards(deck, progress, today) { asks(result, card.id) }
+
+  // Nothing else is.
+  claim every stage in result {
+    stage.is_due(deck, progress, today)
+      or any card in pace.todays_new_cards(deck, progress, today) {
+        stage.new_card(progress) == card.id
+      }
+  }
+
+  claim every stage in result { stage.can_wait(deck, progress) }
+  claim if met_count(deck, progress, today) >= pace.daily_limit {
+    every stage in result { stage.new_card(progress) is none }
+  }
+
+  claim result.is_empty() == is_all_done(deck, progress, today, pace)
+
   cards = pace.todays_new_cards(deck, progress, today)
   introductions: List<Stage> = if pace.teaches {
     cards.map(card => Stage.introducing(card))
@@ -226,9 +278,27 @@ fn Trainer.coming_new_cards(self, except: CardId?) -> Set<CardId> {
   Set.of(@queue.filter_map(stage => stage.new_card(@progress)).filter(id => id != except))
 }
 
+// No review or part of a round has been dropped.
+spec fn keeps_reviews(before: [Stage], after: [Stage], progress: Progress) -> Bool {
+  every stage in before { stage.new_card(progress) is not none or after.has(stage) }
+}
+
+// A new card is on the screen only if fewer than the limit have been met today.
+spec fn Trainer.is_within_limit(self, today: Date) -> Bool {
+  if @stage is :introducing(card) | :asking(Question { card, round: none })
+      and @progress.is_new(card.id) {
+    met_count(@deck, @progress, today) < @pace.daily_limit
+  }
+}
+
 // Drops the new cards that there's no longer room for, which are the last in the deck. One that's
 // staying `on_screen` keeps its place.
 fn Trainer.keep_within_limit(edit self, today: Date, on_screen: CardId? = none) {
+  claim keeps_reviews(old @queue, @queue, @progress)
+  claim if on_screen is none and met_count(@deck, @progress, today) >= @pace.daily_limit {
+    every stage in @queue { stage.new_card(@progress) is none }
+  }
+
   var room = @pace.room(@deck, @progress, today)
   if on_screen is not none and room > 0 { room -= 1 }
   coming = @coming_new_cards(on_screen)
@@ -245,8 +315,11 @@ fn Trainer.keep_within_limit(edit self, today: Date, on_screen: CardId? = none) 
 // Goes on to the next stage. The date may have changed to one with less room for new cards.
 pub fn Trainer.advance(edit self, today: Date) {
   claim identical(@progress, old @progress)
-  claim if met_count(@deck, @progress, today) >= @pace.daily_limit {
-    @stage.new_card(@progress) is none
+  claim @is_within_limit(today) and @stage.avoids(@progress.aside)
+  claim keeps_reviews(old @queue, [@stage] + @queue, @progress)
+  claim if @stage is :finished { is_all_done(@deck, @progress, today, @pace) }
+  claim if (old @queue).is_empty() and is_all_done(@deck, @progress, today, @pace) {
+    @stage is :finished
   }
 
   @keep_within_limit(today)
@@ -257,6 +330,16 @@ pub fn Trainer.advance(edit self, today: Date) {
 // Meets the card that's being introduced, and goes on.
 pub fn Trainer.meet(edit self, today: Date) {
   require @stage is :introducing(_)
+  claim if old @stage is :introducing(card) {
+    meets(old @progress, @progress, card.id, none, today)
+  }
+
+  claim @is_within_limit(today)
+
+  // That's no reply, and no miss.
+  claim identical(@progress.schedules, old @progress.schedules)
+    and identical(@progress.used_days, old @progress.used_days)
+    and @progress.confusions == old @progress.confusions
 
   :introducing(card) = copy @stage else panic("there's no card to meet")
   @progress.meet(card.id, today)
@@ -276,6 +359,12 @@ fn Trainer.end_group(edit self) {
 // Sets aside the card whose verdict or introduction is on the screen, and goes on.
 pub fn Trainer.set_aside(edit self, today: Date) {
   require @stage is :introducing(_) | :answered(_, _)
+  claim if old @stage is :introducing(card)
+      | :answered(Attempt { question: Question { card, .. }, .. }, _) {
+    @progress.aside.has(card.id) and only_moves(old @progress, @progress, card.id)
+  }
+
+  claim @is_within_limit(today)
 
   card = match copy @stage {
     :introducing(shown) => shown.id
@@ -283,17 +372,22 @@ pub fn Trainer.set_aside(edit self, today: Date) {
     else => panic("there's no card to set aside")
   }
 
-  @progress.set_aside(card)
-  @change_count += 1
   @withdraw(card, today)
   if @progress.is_new(card) { @add_new_card(today) }
   @advance(today)
 }
 
-// Takes a card and its rounds out of the sitting. Those may have stood in for other cards' reviews.
+// Sets a card aside, and takes it and its rounds out of the sitting. Those may have stood in for
+// other cards' reviews.
 fn Trainer.withdraw(edit self, card: CardId, today: Date) {
+  proved require @stage is :introducing(_) | :answered(_, _)
+  claim @progress.aside.has(card) and only_moves(old @progress, @progress, card)
+
   were_asked = asked_cards(@queue)
   @queue.retain(stage => not stage.needs(card))
+  @progress.set_aside(card)
+  @change_count += 1
+
   dropped = were_asked.difference(asked_cards(@queue))
   reviews = plan_reviews(@deck, @progress, today).filter(stage => stage.is_review_in(dropped))
   @add_after_rounds(reviews)
@@ -302,6 +396,8 @@ fn Trainer.withdraw(edit self, card: CardId, today: Date) {
 // What's on the screen stays there. If the sitting had ended, `advance` starts it again.
 pub fn Trainer.bring_back(edit self, card: CardId, today: Date) {
   require @progress.aside.has(card)
+  claim not @progress.aside.has(card) and only_moves(old @progress, @progress, card)
+  claim @stage == old @stage
 
   @progress.bring_back(card)
   @change_count += 1
@@ -317,6 +413,8 @@ pub fn Trainer.bring_back(edit self, card: CardId, today: Date) {
 
 // Adds what's due for a card that's back. Its rounds stand in for their cards' reviews.
 fn Trainer.resume(edit self, card: CardId, today: Date) {
+  claim keeps_questions(old @queue, @queue, settled: none)
+
   stages = plan_reviews(@deck, @progress, today).filter(stage => stage.needs(card))
   covered = asked_cards(stages)
   @queue.retain(stage => not stage.is_review_in(covered))
@@ -324,6 +422,9 @@ fn Trainer.resume(edit self, card: CardId, today: Date) {
 }
 
 fn Trainer.add_after_rounds(edit self, take stages: List<Stage>) {
+  proved require every stage in stages { stage.can_wait(@deck, @progress) }
+  claim every stage in old @queue + old stages { @queue.has(stage) }
+
   rest = @queue.split_off(@queue.find_where(stage => stage.round() is none) else @queue.size)
   @queue.append(stages)
   @queue.append(rest)
@@ -395,8 +496,11 @@ fn Trainer.likeliest_source(self, question: Question, reply: Str) -> Card {
 
 // The two cards are linked, and a contrast round for them comes next.
 spec fn Trainer.has_just_linked(self, asked: Card, other: Card) -> Bool {
-  @progress.are_linked(asked.id, other.id)
-    and @queue.size >= 3
+  @progress.are_linked(asked.id, other.id) and @has_round_next(asked, other)
+}
+
+spec fn Trainer.has_round_next(self, asked: Card, other: Card) -> Bool {
+  @queue.size >= 3
     and @queue[0] is :comparing(pair)
     and pair.first == asked
     and pair.second == other
@@ -410,6 +514,15 @@ spec fn Trainer.has_just_linked(self, asked: Card, other: Card) -> Bool {
 spec fn keeps_questions(before: [Stage], after: [Stage], settled: CardId?) -> Bool {
   every stage in before {
     if stage is :asking(question) and question.card.id != settled { asks(after, question.card.id) }
+  }
+}
+
+// The same, apart from new cards, which a mix-up can leave no room for.
+spec fn keeps_met_cards(before: [Stage], after: [Stage], progress: Progress) -> Bool {
+  every stage in before {
+    if stage is :asking(question) and not progress.is_new(question.card.id) {
+      asks(after, question.card.id)
+    }
   }
 }
 
@@ -463,6 +576,8 @@ pub fn Trainer.submit(edit self, reply: Str, today: Date) {
     match @stage {
       :answered(_, :right(_, _)) => keeps_questions(old @queue, @queue, settled: card.id)
       :in_doubt(_, _, _) => @queue == old @queue
+      :answered(_, :mix_up(_)) =>
+        asks(@queue, card.id) and keeps_met_cards(old @queue, @queue, @progress)
       else => asks(@queue, card.id) and keeps_questions(old @queue, @queue, settled: none)
     }
   }
@@ -494,7 +609,12 @@ pub fn Trainer.resolve_doubt(edit self, was_typo: Bool, today: Date) {
   }
 
   claim if old @stage is :in_doubt(attempt, _, _) {
-    asks(@queue, attempt.question.card.id) and keeps_questions(old @queue, @queue, settled: none)
+    asks(@queue, attempt.question.card.id)
+      and if was_typo {
+        keeps_questions(old @queue, @queue, settled: none)
+      } else {
+        keeps_met_cards(old @queue, @queue, @progress)
+      }
   }
 
   :in_doubt(attempt, other, used) = copy @stage else panic("there's no doubt to resolve")
@@ -518,8 +638,8 @@ fn Trainer.accept(edit self, attempt: Attempt, today: Date, is_other_answer: Boo
 }
 
 fn Trainer.doubt(edit self, attempt: Attempt, other: Card, today: Date) {
-  proved require attempt.question.fits(@deck) and is_from(@deck, other)
-  proved require other.id != attempt.question.card.id
+  proved require attempt.question.fits(@deck) and attempt.question.avoids(@progress.aside)
+  proved require is_from(@deck, other) and other.id != attempt.question.card.id
 
   used = @progress.record_doubt(attempt.question.card.id, today)
   if used is not none { @change_count += 1 }
@@ -527,14 +647,14 @@ fn Trainer.doubt(edit self, attempt: Attempt, other: Card, today: Date) {
 }
 
 fn Trainer.forgive(edit self, attempt: Attempt) {
-  proved require attempt.question.fits(@deck)
+  proved require attempt.question.fits(@deck) and attempt.question.avoids(@progress.aside)
 
   @ask_again(attempt.question)
   @conclude(attempt, :typo)
 }
 
 fn Trainer.reject(edit self, attempt: Attempt, today: Date) {
-  proved require attempt.question.fits(@deck)
+  proved require attempt.question.fits(@deck) and attempt.question.avoids(@progress.aside)
 
   @progress.record_miss(attempt.question.card.id, today)
   @ask_again(attempt.question)
@@ -542,29 +662,39 @@ fn Trainer.reject(edit self, attempt: Attempt, today: Date) {
 }
 
 fn Trainer.link(edit self, attempt: Attempt, other: Card, today: Date) {
-  proved require attempt.question.fits(@deck) and is_from(@deck, other)
-  proved require other.id != attempt.question.card.id
+  proved require attempt.question.fits(@deck) and attempt.question.avoids(@progress.aside)
+  proved require is_from(@deck, other) and other.id != attempt.question.card.id
   claim is_mix_up(old @progress, @progress, attempt.question.card.id, other.id, today)
   claim @has_just_linked(attempt.question.card, other)
-  claim keeps_questions(old @queue, @queue, settled: none)
+  claim keeps_met_cards(old @queue, @queue, @progress)
 
   (asked, given) = (attempt.question.card.id, other.id)
   was_aside = @progress.aside.has(given)
   @progress.record_mix_up(asked, given, today)
   if was_aside { @resume(given, today) }
+  @keep_within_limit(today)
+  @start_round(Pair { first: attempt.question.card, second: other })
+  @conclude(attempt, :mix_up(other))
+}
 
-  // The new round takes the place of any earlier one for this pair, and of its cards' reviews and
-  // introductions.
+// The round takes the place of any earlier one for this pair, and of its cards' reviews and
+// introductions.
+fn Trainer.start_round(edit self, pair: Pair) {
+  proved require every card in [pair.first, pair.second] {
+    is_from(@deck, card) and not @progress.aside.has(card.id)
+  }
+
+  proved require pair.first.id != pair.second.id
+  claim @has_round_next(pair.first, pair.second)
+  claim keeps_questions(old @queue, @queue, settled: none)
+
+  (asked, given) = (pair.first.id, pair.second.id)
   @queue.retain(stage => {
-    if stage.round() is some(pair) { return not (pair.has(asked) and pair.has(given)) }
-    if stage is :introducing(card) { return @progress.is_new(card.id) }
-    not stage.is_review_of(asked) and not stage.is_review_of(given)
+    if stage.round() is some(earlier) { return not (earlier.has(asked) and earlier.has(given)) }
+    not stage.needs(asked) and not stage.needs(given)
   })
 
-  round = contrast_round(Pair { first: attempt.question.card, second: other }, is_fresh: true)
-  @queue = round + replace(edit @queue, [])
-  @conclude(attempt, :mix_up(other))
-  @keep_within_limit(today)
+  @queue = contrast_round(pair, is_fresh: true) + replace(edit @queue, [])
 }
 
 fn Trainer.conclude(edit self, attempt: Attempt, take outcome: Outcome) {
@@ -573,7 +703,7 @@ fn Trainer.conclude(edit self, attempt: Attempt, take outcome: Outcome) {
 }
 
 fn Trainer.ask_again(edit self, question: Question) {
-  proved require question.fits(@deck)
+  proved require question.fits(@deck) and question.avoids(@progress.aside)
   claim asks(@queue, question.card.id) and keeps_questions(old @queue, @queue, settled: none)
 
   // A round that was brought back during a review stands in for its retry.
