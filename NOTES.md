@@ -30,7 +30,7 @@
 - When there are more new cards in a sitting than the limit has room for, the last in the deck wait. That can follow a mix-up, or bringing back a new card, which takes its place in the deck's order. The card on the screen keeps its turn.
 - A card counts toward the date on which it's met, even if the sitting began the day before.
 - `s` at a mix-up's verdict sets aside the card that was asked. It does nothing at a comparison.
-- A review or round that joins a sitting, because a card was set aside or brought back, comes straight after any rounds that are next. If the sitting had ended, the summary says that more is due, and Enter or Tab starts it.
+- A review or round that joins a sitting, because a card was set aside or brought back, comes straight after any rounds that are next. A round stands in for its cards' reviews, and for their retries. If the sitting had ended, the summary says that more is due, and Enter or Tab starts it.
 - What's due is settled when a sitting begins. So a round is still asked if earlier ones have just closed its confusion, and what falls due at midnight waits until the rest is done.
 - There's no undo. A card whose accents can't be typed on this keyboard is asked until the learner sets it aside or quits.
 - A day is a calendar date in the local time zone. A review that's dated more than a day in the future, as by a wrong clock, is due now, after the other reviews. Getting it right keeps its gap.

@@ -11,12 +11,24 @@ To see a mix-up, answer the first card with `estar`.
 |-|-|
 | Enter | Submits your reply, or goes on. A blank reply shows the answer, and counts as a miss |
 | `t` or `m` | Says whether a reply such as `pero` for `perro` was a typo or a mix-up. `T` and `M` work too |
-| Tab | Shows or hides the summary: clusters of tangled cards, which the arrows scroll, and the coming week's reviews |
+| `s` | At a verdict or an introduction, sets that card aside. In the summary, lists the cards that are set aside. `S` works too |
+| Tab | Shows or hides the summary: how many new cards are left today, how many wait and how many cards are set aside, clusters of tangled cards, which the arrows scroll, and the coming week's reviews |
 | Esc | Quits |
 
 A card that you get right comes back after 1 day, then 3, 7, 15 and so on. A miss starts that again. A typo costs nothing, and the card is asked again.
 
 A window of 80 by 12 is enough to practice cards whose sides have up to 20 characters. If a prompt, reply box, verdict or answer doesn't fit as you practice, the top row says "Window too small".
+
+## Your own pace
+    tmp/main decks/spanish.txt --new 10 --teach
+
+`--new N` sets the daily limit on new cards, which is 20 by default and may be 0. They come after your rounds and reviews, in the deck's order, until N of the deck's cards have been met on that date, in any sitting. "To go" counts only today's questions.
+
+A card is met by an accepted reply, a miss, a mix-up or its introduction, but not by a typo. A mix-up meets both its cards and gets its round even past the limit. A card that's met but not yet answered is a review that's due.
+
+With `--teach`, new cards come five at a time. You're shown each with its answer, and Enter meets it. Then they're asked.
+
+A card that you set aside isn't asked until it's back, and its contrast rounds wait too. If it was still new, the next new card takes its place. To bring one back with its old spacing, press `s` in the summary, choose it with the arrows and press Enter. Tab leaves the list. A mix-up with it also brings it back.
 
 ## Untangling a pair
 Each of its cards has to earn two different days.
@@ -44,7 +56,7 @@ A deck has these limits:
 - An answer after a tab can't begin with `= `.
 
 ## Your progress
-It's saved after every reply, in `~/.local/share/mixup/progress.json`, or under `$XDG_DATA_HOME` if that's set. The deck is never changed. For another learner, or a second trainer at the same time, choose another folder:
+It's saved after every reply, and whenever a card is met, set aside or brought back, in `~/.local/share/mixup/progress.json`, or under `$XDG_DATA_HOME` if that's set. The deck is never changed. For another learner, or a second trainer at the same time, choose another folder:
 
     tmp/main decks/spanish.txt --data ~/mixup-for-bob
 
@@ -68,30 +80,39 @@ These hold for every deck, history and date. They're about texts once their case
 - Every reply to a tangled card goes on that record, apart from a typo, and a mix-up does for both its cards. Only a look-alike that you call a typo is taken off it.
 - No reply takes an earned day from an open confusion, unless it mixes up that same pair.
 - A typo changes nothing. A look-alike that you haven't called a mix-up changes nothing but that record.
-- A miss starts the card's spacing again, so that it's due that day, and leaves every confusion as it was.
+- A miss starts the card's spacing again, so that it's due that day unless you set it aside, and leaves every confusion as it was.
 - A mix-up is a miss that also links the card to one with the answer that you gave, clears that pair's days, and puts its contrast round next. Nothing else makes a link.
 - In a contrast round, giving the other card's answer is never put down to a third card.
 - No reply changes another card's spacing.
 - A review that was due and succeeds gets a longer gap, unless a wrong clock had dated it in the future, when its gap is no shorter. Early practice leaves the gap alone.
 
+**New cards and cards set aside**
+- An accepted reply, a miss or an introduction meets a new card on that date, and a mix-up meets both of its cards. None of them changes the date of a card that's been met. An introduction changes no spacing or confusion, and isn't a reply.
+- Once N of the deck's cards have been met on a date, a sitting never starts with or goes on to a new card's introduction or question. One that's on the screen when the date changes can still be met.
+- The limit holds back no review or contrast round.
+- A card is never asked while it's set aside, and nor is any part of its rounds. Setting it aside or bringing it back changes nothing else in your progress.
+- A mix-up brings back the card that it links. No other reply changes which cards are set aside.
+
 **Sittings and the summary**
-- A sitting starts with every card and contrast round that's due and nothing else, and doesn't end while one is due. An open confusion between two of the deck's cards is due exactly when a card that still needs days hasn't had an accepted reply that day, since the mix-up. So a new mix-up's round is due whenever the next sitting is.
-- A card that you didn't get right is asked again in that sitting, and a reply never costs another card its turn.
-- The summary's week lists each card on the day that it falls due, and counts the new cards and today's rounds. It says that there's work today exactly when a new sitting would have some.
+- A sitting starts with every review and contrast round that's due, the deck's first new cards as far as the limit allows, and nothing else. It doesn't end while one of those is left. An open confusion between two of the deck's cards, with neither set aside, is due exactly when a card that still needs days hasn't had an accepted reply that day, since the mix-up. So a new mix-up's round is due whenever the next sitting is.
+- A card that you didn't get right is put back in that sitting, and a reply never costs another card its turn. But a card that's still new may have to wait for the limit.
+- The summary's week lists each card on the day that it falls due, and counts today's rounds. It counts today's new cards, those that wait and the cards that are set aside, and leaves the last out of those other counts. It says that there's work today exactly when a new sitting would have some.
 
 **Saving**
 - Nothing is saved unless the earlier progress was read or there was no such file, and the program writes nothing else.
 - A save goes ahead only if the file is missing, or holds what the trainer remembers reading or writing. That it remembers the right thing is only tested, and a change in the instant before the save can be missed.
-- Each reply that changes your progress flags it for saving. The step that saves it either succeeds or sets a warning. That this step runs after each reply is only tested.
+- Each change to your progress flags it for saving. The step that saves it either succeeds or sets a warning. That this step runs after each change is only tested.
 
 ## What's checked as it runs
 - A progress file is refused unless it has the saved form, and each confusion in it is still open.
 
 ## What's only tested
 - Reading a deck, and evening out case, spacing and apostrophes, in replies and in saved history.
-- The order of a sitting, the exact gaps, the count of a pair's mix-ups, and, outside a round's own pair, which card is linked when several have the same answer. Generated decks and sittings, with restarts, edits to the deck and dates that jump either way, are compared with a plain model at every step.
+- The order of a sitting, the exact gaps, the count of a pair's mix-ups, and, outside a round's own pair, which card is linked when several have the same answer. Generated decks and sittings, with restarts, changes of pace, cards set aside and brought back, edits to the deck and dates that jump either way, are compared with a plain model at every step.
+- That introductions come five at a time, before their questions, and only for new cards. What joins a sitting when a card is set aside or brought back, which new cards then wait, and that "to go" is exact.
+- That an older file's cards with a review or a confusion open as met, on no date.
 - The summary's clusters and tomorrow's rounds, which are checked on generated histories.
 - That accepted answers always finish a sitting, and which reason is given when one earns no day.
 - The highlighting, the screens and the keys, and what's shown in windows of generated sizes.
 - That progress reads back as it was saved. That's tried with kills, power cuts, a full or failing disk, a damaged or replaced file and two trainers at once.
-- The built program is run on a terminal over three days, and with a deck of 100,000 cards.
+- The built program is run on a terminal over three days, and with decks of 100,000 cards that are all due, all new or all set aside.
