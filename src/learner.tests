@@ -183,14 +183,9 @@ pub fn Learner.set_aside(edit self, card: Flashcard, shown: Step) {
   @aside.add(card)
   before = copy @steps
   @steps.retain(step => not step.is_about(card))
-  @join(
-    @new_sitting().filter(
-      review => review.round.is_empty()
-        and review.asked is not none
-        and before.any(step => step.asked == review.asked)
-        and not @steps.any(step => step.asked == review.asked)
-    )
-  )
+  lost_turns =
+    before.filter_map(step => step.asked).filter(each => not @steps.any(step => step.asked == each))
+  @join(@new_sitting().filter(step => lost_turns.any(each => step.asked == each)))
   if not @met_on.has(card) { @take_new_card(shown) }
 }
 

@@ -166,6 +166,14 @@ test "setting a card aside at its mix-up leaves the other card a review" {
   expect desk.prompts() == "eight two"
 }
 
+test "a card keeps its turn in one round when another that stood in for it has to wait" {
+  var desk = with_limit(4)
+
+  // In its round with two, one is mixed up with three and then missed. Three is set aside.
+  expect desk.press("dos\r\r\rtres\r\r\r\r\rtres\rs").contains("3 to go")
+  expect desk.prompts() == "two one four"
+}
+
 test "s does nothing at a look-alike or a comparison" {
   var desk = Desk("dog = perro\nbut = pero")
   before = desk.press(each("pero\r", "pero\rm\r"))

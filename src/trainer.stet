@@ -378,7 +378,7 @@ pub fn Trainer.set_aside(edit self, today: Date) {
 }
 
 // Sets a card aside, and takes it and its rounds out of the sitting. Those may have stood in for
-// other cards' reviews.
+// other cards' reviews, or for their turns in other rounds.
 fn Trainer.withdraw(edit self, card: CardId, today: Date) {
   proved require @stage is :introducing(_) | :answered(_, _)
   claim @progress.aside.has(card) and only_moves(old @progress, @progress, card)
@@ -389,8 +389,8 @@ fn Trainer.withdraw(edit self, card: CardId, today: Date) {
   @change_count += 1
 
   dropped = were_asked.difference(asked_cards(@queue))
-  reviews = plan_reviews(@deck, @progress, today).filter(stage => stage.is_review_in(dropped))
-  @add_after_rounds(reviews)
+  due = plan_reviews(@deck, @progress, today)
+  @add_after_rounds(due.filter(stage => stage.asked() is some(id) and dropped.has(id)))
 }
 
 // What's on the screen stays there. If the sitting had ended, `advance` starts it again.
