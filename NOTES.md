@@ -1,8 +1,7 @@
 # Notes
 
 ## Open questions about the spec
-- **Is a new card asked again after a typo, if a mix-up has since used up the limit?** Here it waits for another day, though its verdict said that it would be asked again. A typo doesn't meet it, and rule 7 comes first.
-- **What if the date changes to one whose limit is used up, while a new card is on the screen?** Here that card has been brought in already, so it can still be met, and counts toward that date. No other follows it. Only travel or a changed clock can do this.
+- **Is a reply a mix-up if it's one slip from the answer as typed, but two without the marks?** `3,` for `3,5` lacks one digit, but without its comma it's the answer on a card for `3`. Here the trainer asks whether it was a typo or a mix-up, since rule 2 comes first. If it's on no card, it's a miss.
 
 ## Rules that must always hold
 1. A right answer is never marked wrong, even if it's on another card with the same prompt. I can always finish a sitting by giving accepted answers, whether or not they earn a day.
@@ -14,10 +13,17 @@
 7. Once the daily limit's number of the deck's cards have been met on a date, only a mix-up brings in another, however often I quit and start again.
 8. The limit never holds back a review or a contrast round.
 9. A card is never asked while it's set aside, and setting it aside or bringing it back changes no spacing, link or earned day.
+10. A reply that matches an accepted answer with its punctuation is correct, as is one that matches once `.` `,` `?` `!` `¿` `¡` are dropped from both.
+11. A blank reply is always a miss.
+12. My saved progress opens with every card's history as it was.
 
 ## Other rules
-- A typo is one slip, or a reply that differs only in accents or by spelling out a letter such as ß or œ. If the answer has fewer than three characters, such a reply is a miss, unless it's another card's answer, when the trainer still asks.
-- Only an exact match with another card's answer makes a link. A misspelling of that answer is a plain miss.
+- A typo is one slip, or a reply that differs only in accents or by spelling out a letter such as ß or œ. If the answer has fewer than three characters once its marks are dropped, such a reply is a miss, unless it's another card's answer, when the trainer still asks.
+- A `.` or `,` counts between two digits of any script, going by the text before any mark is dropped. So `3,,5` is `35`. Marks that only look like the six, such as `…` and `？`, count.
+- An answer that's nothing but marks keeps them for a typo too, so `..` is a typo for `...`.
+- Answers that differ only in the dropped marks are the same answer, though their cards stay apart. Either earns a day for either card, and typing the marks doesn't choose which is linked.
+- The verdict on a typo or a look-alike doesn't highlight the marks and spaces that don't count. A comparison of two cards highlights every difference.
+- Only a match with another card's answer, apart from the dropped marks, makes a link. A misspelling of that answer is a plain miss.
 - If several other cards have the reply as their answer, one is linked: the other card of the contrast round, or else one that's linked already, or else one that has been answered before, or else the first in the deck.
 - A mix-up is a miss for the card that was asked. The other card's spacing isn't reset, and it's linked even if it has never been asked.
 - Quitting at "typo or mix-up?" is neither a miss nor a mix-up, and meets neither card. It uses up the day's first reply.
@@ -28,6 +34,8 @@
 - A sitting has the contrast rounds, then the reviews with the most overdue first, and then today's new cards in the deck's order. Rounds go in the order of their latest mix-ups, and reviews that tie in the deck's order. A miss or a typo is asked again three steps later, and an introduction is a step.
 - A card that's met but not yet answered has been due since the day that it was met, or since today if an older file doesn't say.
 - When there are more new cards in a sitting than the limit has room for, the last in the deck wait. That can follow a mix-up, or bringing back a new card, which takes its place in the deck's order. The card on the screen keeps its turn.
+- A typo doesn't meet a new card. So the card waits for another day if a mix-up then uses up the limit, though its verdict said that it would be asked again.
+- If the date changes to one whose limit is used up, a new card that's on the screen can still be met, and counts toward that date. No other follows it.
 - A card counts toward the date on which it's met, even if the sitting began the day before.
 - `s` at a mix-up's verdict sets aside the card that was asked. It does nothing at a comparison.
 - A review or round that joins a sitting, because a card was set aside or brought back, comes straight after any rounds that are next. A round stands in for its cards' reviews, and for their retries. If the sitting had ended, the summary says that more is due, and Enter or Tab starts it.
