@@ -23,6 +23,35 @@ pub fn with_plain_apostrophes(text: Str) -> Text {
   plain
 }
 
+// Returns the form of a key in which replies and answers are compared. Cards are still known by
+// their keys, so that dropping marks never joins two cards or parts one from its history.
+pub fn without_marks(spelled: Str) -> Text {
+  // Nothing comes to look like a blank reply.
+  claim result.is_empty() == spelled.is_empty()
+
+  if spelled.is_empty() or not spelled.chars.any(char => is_mark(char)) { return spelled }
+
+  chars = spelled.char_list()
+  var kept = ""
+  for at, char in chars {
+    if not is_dropped(chars, at) { kept.push_char(char) }
+  }
+
+  evened = key(kept)
+  if evened.is_empty() { spelled } else { evened }
+}
+
+fn is_mark(char: Char) -> Bool { char is '.' | ',' | '?' | '!' | '¿' | '¡' }
+
+// A point or a comma between two digits is part of a number.
+fn is_dropped(chars: [Char], at: Int) -> Bool {
+  is_in_number = (chars[at] is '.' | ',')
+    and 0 < at < chars.size - 1
+    and unicode.is_digit(chars[at - 1])
+    and unicode.is_digit(chars[at + 1])
+  is_mark(chars[at]) and not is_in_number
+}
+
 // Whether `longer` is `shorter` with one more character, which is at `at`.
 spec fn has_extra_at(longer: [Char], shorter: [Char], at: Int) -> Bool {
   longer.size == shorter.size + 1 and every i in 0..shorter.size {

@@ -112,3 +112,47 @@ test "a character counts as the keyboard's apostrophe exactly when it's a shape 
     expect (key("l{char}eau") == "l'eau") == (text_search.fold("{char}") == "'")
   }
 }
+
+test "six marks are dropped wherever they are, and the spacing is evened out again" {
+  (written, expected) = each(
+    ("¿Cómo estás?", "cómo estás"),
+    ("¡Sí, claro!", "sí claro"),
+    ("Ça va ?", "ça va"),
+    ("¿ bueno ... no sé", "bueno no sé"),
+    ("EE.UU.", "eeuu"),
+    ("e.\u{301}", "é"),
+  )
+  expect without_marks(key(written)) == expected
+}
+
+test "a point or a comma counts directly between two digits" {
+  for number in ["3,5", "1.000,25", "٣,٥"] { expect without_marks("{number}.") == number }
+  expect without_marks(each("3,,5", "3?5", ",35", "3.!5")) == "35"
+  expect without_marks(each("3, 5", "3 .5")) == "3 5"
+}
+
+test "nothing but marks and spaces keeps them" {
+  spelled = each("?", "...", "¿ ?", "")
+  expect without_marks(spelled) == spelled
+}
+
+test "no other character is dropped" {
+  for number in 0..=0xffff {
+    char = Char.of(u32(number)) else continue
+    spelled = key("a{char}b")
+    expect without_marks("{spelled}!") == if ".,?!¿¡".contains("{char}") { "ab" } else { spelled }
+  }
+}
+
+// Here a, b and c stand for a digit, a comma, and any one other character.
+test "every short text loses just the marks that replacing them does" {
+  other = each("x", " ", "¿")
+  for word in words_up_to(6) {
+    spelled = key(word.replace("a", "1").replace("b", ",").replace("c", other))
+
+    // The numbers' commas are hidden twice over, since those in 1,1,1 overlap.
+    hidden = spelled.replace("1,1", "1#1").replace("1,1", "1#1")
+    rest = hidden.replace(",", "").replace("¿", "").replace("#", ",").words().list().join(" ")
+    expect without_marks(spelled) == if rest.is_empty() { spelled } else { rest }
+  }
+}
