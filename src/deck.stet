@@ -14,6 +14,9 @@ pub fn CardId.updated(self) -> CardId {
   }
 }
 
+// The answer as replies are compared with it.
+pub fn CardId.bare_answer(self) -> Text { spelling.without_marks(@answer) }
+
 // `prompt` and `answer` are as the deck's author wrote them.
 pub data Card { id: CardId, prompt: Text, answer: Text }
 

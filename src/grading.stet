@@ -12,55 +12,61 @@ pub type Verdict =
 // One slip in a shorter answer leaves too little to show that the learner knew it.
 const shortest_with_typo = 3
 
-// `reply` is a spelling key.
+// `reply` is a spelling key. The marks that don't count are dropped from it and the answers.
 pub fn judge(deck: Deck, asked: CardId, reply: Str) -> Verdict {
+  spec typed = spelling.without_marks(reply)
+
   // A reply is right exactly when it's the answer on a card with this prompt.
   claim (result is :right)
-    == any id, _ in deck.cards { id.prompt == asked.prompt and id.answer == reply }
+    == any id, _ in deck.cards { id.prompt == asked.prompt and id.bare_answer() == typed }
 
   // It's a mix-up exactly when it's on another card, and can't be a right answer or a typo of one.
   claim (result is :mix_up)
-    == ((any id, _ in deck.cards { id.answer == reply }) and every id, _ in deck.cards {
+    == ((any id, _ in deck.cards { id.bare_answer() == typed }) and every id, _ in deck.cards {
       if id.prompt == asked.prompt {
-        id.answer != reply and not spelling.could_be_typo(reply, id.answer)
+        id.bare_answer() != typed and not spelling.could_be_typo(typed, id.bare_answer())
       }
     })
 
   // The learner is asked exactly when it's both another card's answer and a possible typo.
   claim (result is :look_alike)
     == (result is not :right
-      and (any id, _ in deck.cards { id.answer == reply })
+      and (any id, _ in deck.cards { id.bare_answer() == typed })
       and any id, _ in deck.cards {
-        id.prompt == asked.prompt and spelling.could_be_typo(reply, id.answer)
+        id.prompt == asked.prompt and spelling.could_be_typo(typed, id.bare_answer())
       })
 
   // It's forgiven unasked exactly when it's on no card, and is a typo of an accepted answer of
   // three or more characters. Whatever is left is wrong.
   claim (result is :typo)
-    == ((every id, _ in deck.cards { id.answer != reply }) and any id, _ in deck.cards {
+    == ((every id, _ in deck.cards { id.bare_answer() != typed }) and any id, _ in deck.cards {
       id.prompt == asked.prompt
-        and id.answer.char_count() >= 3
-        and spelling.could_be_typo(reply, id.answer)
+        and id.bare_answer().char_count() >= 3
+        and spelling.could_be_typo(typed, id.bare_answer())
     })
 
   // Another card's answer never goes unnoticed.
   claim if result is :typo | :wrong {
-    every id, _ in deck.cards { id.answer != reply }
+    every id, _ in deck.cards { id.bare_answer() != typed }
   }
 
-  if deck.cards.any((id, _) => id.prompt == asked.prompt and id.answer == reply) { return :right }
-  if deck.cards.any((id, _) => id.answer == reply) {
-    is_close = deck.cards.any((id, _) => is_close_to(id, asked, reply))
+  bare = spelling.without_marks(reply)
+  if deck.cards.any((id, _) => id.prompt == asked.prompt and id.bare_answer() == bare) {
+    return :right
+  }
+
+  if deck.cards.any((id, _) => id.bare_answer() == bare) {
+    is_close = deck.cards.any((id, _) => is_close_to(id, asked, bare))
     return if is_close { :look_alike } else { :mix_up }
   }
 
   is_typo = deck.cards.any(
-    (id, _) => is_close_to(id, asked, reply) and id.answer.char_count() >= shortest_with_typo
+    (id, _) => is_close_to(id, asked, bare) and id.bare_answer().char_count() >= shortest_with_typo
   )
   if is_typo { :typo } else { :wrong }
 }
 
-// Whether `reply` could be a typo of this card's answer, and that answer would have been accepted.
-fn is_close_to(card: CardId, asked: CardId, reply: Str) -> Bool {
-  card.prompt == asked.prompt and spelling.could_be_typo(reply, card.answer)
+// Whether `bare` could be a typo of this card's answer, and that answer would have been accepted.
+fn is_close_to(card: CardId, asked: CardId, bare: Str) -> Bool {
+  card.prompt == asked.prompt and spelling.could_be_typo(bare, card.bare_answer())
 }

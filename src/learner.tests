@@ -13,9 +13,23 @@ pub table Word | text: Str {
   de           | "de"
   se           | "se"
   gato         | "gato"
+  shouted      | "¡perro!"
+  trailing     | "pero ..."
+  queried      | "¿se?"
+  only_a_mark  | "?"
 }
 
-// Worked out by hand.
+// The word that's left once the marks are dropped.
+table bare(word: Word) -> Word {
+  :shouted  => :perro
+  :trailing => :pero
+  :queried  => :se
+  else      => word
+}
+
+fn Flashcard.has_answer(self, reply: Word) -> Bool { bare(@answer) == bare(reply) }
+
+// Worked out by hand, for bare words.
 table is_near(one: Word, another: Word) -> Bool {
   :perro or :pero or :prero | :perro or :pero or :prero => true
   :eleve or :accented       | :eleve or :accented       => true
@@ -213,11 +227,11 @@ pub fn Learner.bring_back(edit self, card: Flashcard) {
 }
 
 pub fn Learner.kind_of(self, asked: Flashcard, reply: Word) -> Kind {
-  accepted = @deck.filter(card => card.prompt == asked.prompt).map(card => card.answer)
-  if accepted.has(reply) { return :right }
+  accepted = @deck.filter(card => card.prompt == asked.prompt).map(card => bare(card.answer))
+  if accepted.has(bare(reply)) { return :right }
 
-  near = accepted.filter(answer => is_near(reply, answer))
-  if @deck.any(card => card.answer == reply) {
+  near = accepted.filter(answer => is_near(bare(reply), answer))
+  if @deck.any(card => card.has_answer(reply)) {
     return if near.is_empty() { :mix_up } else { :doubt }
   }
 
@@ -230,7 +244,7 @@ pub fn Learner.lose_chance(edit self, card: Flashcard) {
 }
 
 pub fn Learner.earns_day(self, asked: Flashcard, reply: Word) -> Bool {
-  reply == asked.answer
+  asked.has_answer(reply)
     and not @chances_gone.has((asked, @today))
     and @spacing.get(asked)?.reviewed != @today
 }
@@ -280,11 +294,11 @@ fn is_same_pair(one: [Flashcard], another: [Flashcard]) -> Bool { Set.of(one) ==
 
 // `beside` has the cards of the round in which it was asked, if any.
 pub fn Learner.mix_up(edit self, asked: Flashcard, beside: [Flashcard], reply: Word) {
-  sources = @deck.filter(card => card.answer == reply)
+  sources = @deck.filter(card => card.has_answer(reply))
   linked = sources.filter(card => @links.any(link => is_same_pair(link.cards, [asked, card])))
   familiar =
     card_with_history(self, linked) else linked.first() else card_with_history(self, sources)
-  on_screen = beside.first_where(card => card.answer == reply)
+  on_screen = beside.first_where(card => card.has_answer(reply))
   cards: List<Flashcard> = [asked, on_screen else familiar else sources[0]]
 
   earlier_times = @links.filter(link => is_same_pair(link.cards, cards)).sum(link => link.times)

@@ -1,0 +1,128 @@
+// Which marks count in a reply, as the screens show it.
+import ./deck { Card }
+import ./desk { Desk }
+import ./fixtures { day }
+import ./schedule { Schedule }
+
+const phrases = """
+  How are you? = ¿Cómo estás?
+  Where are you? = ¿Dónde estás?
+  Of course. = Sí, claro.
+  dog = perro
+  but = pero
+  """
+
+// Starts on day 1 with no progress, and gets the cards before this one right.
+fn asking(prompt: Str, cards: Str = phrases) -> Desk {
+  var desk = Desk(cards)
+  while copy desk.app.trainer.stage is :asking(question) and question.card.prompt != prompt {
+    _ = desk.press("{question.card.answer}\r\r")
+  }
+
+  desk
+}
+
+fn Desk.schedule(self, prompt: Str, answer: Str) -> Schedule? {
+  @app.trainer.progress.schedules.get(Card(prompt, answer).id)
+}
+
+fn Desk.link_count(self) -> Int { @app.trainer.progress.confusions.size }
+
+const correct = "✓ Correct"
+const typo = "Just a typo"
+const miss = "Not this time"
+const doubt = "Was it a typo or a mix-up?"
+
+fn expect_unlinked(cards: Str, prompt: Str, reply: Str, verdict: Str) {
+  var desk = asking(prompt, cards)
+  expect desk.press("{reply}\r").contains(verdict) and desk.link_count() == 0
+}
+
+test "a reply is correct whatever its marks, and both sides are shown as they were written" {
+  (prompt, reply, answer) = each(
+    ("How are you?", "cómo estás", "¿Cómo estás?"),
+    ("How are you?", "Cómo estás?", "¿Cómo estás?"),
+    ("How are you?", "¡cómo estás!", "¿Cómo estás?"),
+    ("Of course.", "sí claro", "Sí, claro."),
+    ("dog", "perro.", "perro"),
+  )
+  var desk = asking(prompt)
+  expect desk.press("{reply}\r").contains("{correct} You typed {reply} Answer {answer}")
+  expect desk.schedule(prompt, answer) == Schedule { reviewed: day(1), gap: 1 }
+}
+
+test "typos and look-alikes are noticed without the marks" {
+  expect_unlinked(phrases, "How are you?", each("como estas", "cómo está"), typo)
+  expect_unlinked(phrases, "Of course.", "sí,claro", typo)
+  expect_unlinked(phrases, "dog", "pero!", doubt)
+}
+
+test "a pair is mixed up and untangled without its marks" {
+  var desk = Desk(phrases)
+  expect desk.press("dónde estás\r")
+    .contains("now linked. You typed dónde estás That's for Where are you?")
+  comparison = desk.press("\r")
+  expect comparison.contains("¿Cómo estás?") and comparison.contains("¿Dónde estás?")
+  expect desk.press("\rcómo estás\r\rdónde estás\r\rsí claro\r\rperro\r\rpero\r\r")
+    .contains("Nothing more is due")
+
+  desk.start(2)
+  _ = desk.press("cómo estás\r\rdónde estás\r\r\rsí claro\r\rperro\r\rpero\r\r")
+  desk.expect_shown(["Nothing more is due", "●○ ¿Cómo estás?", "●○ ¿Dónde estás?"])
+
+  desk.start(3)
+  expect desk.press("cómo estás\r\rdónde estás\r")
+    .contains("Untangled: ¿Cómo estás? and ¿Dónde estás?")
+  expect desk.link_count() == 0
+}
+
+// As it was saved when the marks counted. How are you? is due on day 5.
+const older_file = """
+  \{"schedules":[
+    [\{"prompt":"how are you?","answer":"¿cómo estás?"},\{"reviewed":"2027-01-08","gap":3}],
+    [\{"prompt":"yes","answer":"sí"},\{"reviewed":"2027-01-07","gap":1}],
+    [\{"prompt":"yes","answer":"¡sí!"},\{"reviewed":"2027-01-10","gap":7}]]}
+  """
+
+test "a review from an older file moves on without its marks" {
+  var desk = Desk("dog = perro\n{phrases}", older_file)
+  desk.start(5)
+  expect desk.press("cómo estás\r").contains(correct)
+  expect desk.schedule("How are you?", "¿Cómo estás?") == Schedule { reviewed: day(5), gap: 7 }
+}
+
+test "cards that differ only in their marks stay apart, each with its own history" {
+  var desk = Desk("yes = sí\nyes = ¡Sí!\nyes! = sí", older_file)
+  desk.start(5)
+  desk.expect_shown(["2 to go"])
+  expect desk.press("¡sí!\r").contains("{correct} You typed ¡sí! Answer sí Also right ¡Sí!")
+  expect desk.schedule("yes", "sí") == Schedule { reviewed: day(5), gap: 3 }
+  expect desk.schedule("yes", "¡Sí!") == Schedule { reviewed: day(4), gap: 7 }
+  expect desk.schedule("yes!", "sí") is none
+}
+
+test "the marks in a prompt still count" {
+  var desk = Desk("Really? = ¿De veras?\nReally. = En serio.")
+  expect desk.press("en serio\r").contains("now linked")
+}
+
+test "the marks don't make an answer long enough for a typo, and an apostrophe counts" {
+  cards = "How's it going? = Ça va ?\nYes! = ¡Sí!\nthe water = l'eau"
+  expect_unlinked(cards, "How's it going?", "ça va", correct)
+  expect_unlinked(cards, "Yes!", "sí", correct)
+  expect_unlinked(cards, "Yes!", "si", miss)
+  expect_unlinked(cards, "the water", "leau", typo)
+}
+
+test "a mark inside a number counts" {
+  (reply, verdict) = each(("3,5", correct), ("3,5.", correct), ("35", typo), ("3.5", typo))
+  expect_unlinked("three and a half = 3,5", "three and a half", reply, verdict)
+}
+
+test "a reply or an answer that's nothing but marks keeps them" {
+  cards = "question mark = ?\ndog = perro"
+  expect_unlinked(cards, "question mark", "?", correct)
+  expect_unlinked(cards, "question mark", each("!", ""), miss)
+  expect_unlinked(cards, "dog", each("...", ""), miss)
+  expect_unlinked("ellipsis = ...", "ellipsis", "..", typo)
+}
