@@ -36,6 +36,7 @@ pub type Deck { pub readonly cards: Map<CardId, Card> }
       and id.prompt == spelling.key(card.prompt)
       and id.answer == spelling.key(card.answer)
   }
+  claim every id, _ in @cards { not id.answer.is_empty() }
 
 // Returns none unless the deck has both cards.
 pub fn Deck.pair(self, first: CardId, second: CardId) -> Pair? {

@@ -37,18 +37,25 @@ pub fn judge(deck: Deck, asked: CardId, reply: Str) -> Verdict {
       })
 
   // It's forgiven unasked exactly when it's on no card, and is a typo of an accepted answer of
-  // three or more characters. Whatever is left is wrong.
+  // three or more characters, and isn't blank. Whatever is left is wrong.
   claim (result is :typo)
-    == ((every id, _ in deck.cards { id.bare_answer() != typed }) and any id, _ in deck.cards {
-      id.prompt == asked.prompt
-        and id.bare_answer().char_count() >= 3
-        and spelling.could_be_typo(typed, id.bare_answer())
-    })
+    == (not reply.is_empty()
+      and (every id, _ in deck.cards { id.bare_answer() != typed })
+      and any id, _ in deck.cards {
+        id.prompt == asked.prompt
+          and id.bare_answer().char_count() >= 3
+          and spelling.could_be_typo(typed, id.bare_answer())
+      })
 
   // Another card's answer never goes unnoticed.
   claim if result is :typo | :wrong {
     every id, _ in deck.cards { id.bare_answer() != typed }
   }
+
+  claim if reply.is_empty() { result is :wrong }
+
+  // Otherwise a blank would pass for a typo of an answer that's nothing but accents.
+  if reply.is_empty() { return :wrong }
 
   bare = spelling.without_marks(reply)
   if deck.cards.any((id, _) => id.prompt == asked.prompt and id.bare_answer() == bare) {

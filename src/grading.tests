@@ -45,3 +45,10 @@ test "three characters are enough for a typo, however many bytes they take" {
   gnus = Deck.parse("gnu = {answer}")
   expect judge(gnus, gnus.cards.keys()[0], reply) == expected
 }
+
+test "a blank reply is a miss, even if the answer is all marks or accents" {
+  odd = Deck.parse(
+    "odd = {each("?", "...", "a!", "\u{301}\u{302}\u{303}", "¡\u{301}\u{302}\u{303}!")}"
+  )
+  expect judge(odd, odd.cards.keys()[0], "") == :wrong
+}
