@@ -20,11 +20,14 @@ pub fn judge(deck: Deck, asked: CardId, reply: Str) -> Verdict {
   claim (result is :right)
     == any id, _ in deck.cards { id.prompt == asked.prompt and id.bare_answer() == typed }
 
-  // It's a mix-up exactly when it's on another card, and can't be a right answer or a typo of one.
+  // It's a mix-up exactly when it's on another card, and can't be a right answer or a typo of one,
+  // with or without the marks.
   claim (result is :mix_up)
     == ((any id, _ in deck.cards { id.bare_answer() == typed }) and every id, _ in deck.cards {
       if id.prompt == asked.prompt {
-        id.bare_answer() != typed and not spelling.could_be_typo(typed, id.bare_answer())
+        id.bare_answer() != typed
+          and not spelling.could_be_typo(typed, id.bare_answer())
+          and not spelling.could_be_typo(reply, id.answer)
       }
     })
 
@@ -33,7 +36,9 @@ pub fn judge(deck: Deck, asked: CardId, reply: Str) -> Verdict {
     == (result is not :right
       and (any id, _ in deck.cards { id.bare_answer() == typed })
       and any id, _ in deck.cards {
-        id.prompt == asked.prompt and spelling.could_be_typo(typed, id.bare_answer())
+        id.prompt == asked.prompt
+          and (spelling.could_be_typo(typed, id.bare_answer())
+            or spelling.could_be_typo(reply, id.answer))
       })
 
   // It's forgiven unasked exactly when it's on no card, and is a typo of an accepted answer of
@@ -63,17 +68,21 @@ pub fn judge(deck: Deck, asked: CardId, reply: Str) -> Verdict {
   }
 
   if deck.cards.any((id, _) => id.bare_answer() == bare) {
-    is_close = deck.cards.any((id, _) => is_close_to(id, asked, bare))
+    is_close = deck.cards.any((id, _) => id.prompt == asked.prompt and could_have_meant(reply, id))
     return if is_close { :look_alike } else { :mix_up }
   }
 
   is_typo = deck.cards.any(
-    (id, _) => is_close_to(id, asked, bare) and id.bare_answer().char_count() >= shortest_with_typo
+    (id, _) => id.prompt == asked.prompt
+      and spelling.could_be_typo(bare, id.bare_answer())
+      and id.bare_answer().char_count() >= shortest_with_typo
   )
   if is_typo { :typo } else { :wrong }
 }
 
-// Whether `bare` could be a typo of this card's answer, and that answer would have been accepted.
-fn is_close_to(card: CardId, asked: CardId, bare: Str) -> Bool {
-  card.prompt == asked.prompt and spelling.could_be_typo(bare, card.bare_answer())
+// Whether the key `reply` is too close to this card's answer to make a link unasked. Dropping the
+// marks can turn one slip into two, as in `3,` for `3,5`, so it's tried with them too.
+pub fn could_have_meant(reply: Str, card: CardId) -> Bool {
+  spelling.could_be_typo(spelling.without_marks(reply), card.bare_answer())
+    or spelling.could_be_typo(reply, card.answer)
 }

@@ -126,3 +126,13 @@ test "a reply or an answer that's nothing but marks keeps them" {
   expect_unlinked(cards, "dog", each("...", ""), miss)
   expect_unlinked("ellipsis = ...", "ellipsis", "..", typo)
 }
+
+test "one slip never makes a link unasked, though dropping the marks makes it two" {
+  numbers = "three and a half = 3,5\nthree = 3\nfive = 5"
+  expect_unlinked(numbers, "three and a half", each("3,", ",5"), doubt)
+  expect_unlinked("there is = il y a\nit there = il y", "there is", "il y ,", doubt)
+  expect_unlinked("three and a half = 3,5", "three and a half", "3,", miss)
+
+  var desk = Desk(numbers)
+  expect desk.press(each("3\r", "3.\r")).contains("now linked")
+}
