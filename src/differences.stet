@@ -15,6 +15,34 @@ pub fn by_word(one: Str, another: Str) -> (List<Piece>, List<Piece>) {
   (with_spaces(left), with_spaces(right))
 }
 
+// As `by_letter`, but what doesn't count in a reply is never a difference.
+pub fn slips(one: Str, another: Str) -> (List<Piece>, List<Piece>) {
+  var left = unicode.graphemes(one).map(text => Piece { text, differs: false })
+  var right = unicode.graphemes(another).map(text => Piece { text, differs: false })
+  (left_places, right_places) = (counted_places(left), counted_places(right))
+  (left_counted, right_counted) =
+    compare(left_places.map(at => left[at].text[..]), right_places.map(at => right[at].text[..]))
+  for index, at in left_places { left[at].differs = left_counted[index].differs }
+  for index, at in right_places { right[at].differs = right_counted[index].differs }
+  (left, right)
+}
+
+// Where the letters are that are left once the marks are dropped and the spacing is evened out.
+fn counted_places(letters: [Piece]) -> List<Int> {
+  chars = letters.map(letter => spelling.key(letter.text).chars.first() else ' ')
+  var places = List<Int>(), space: Int? = none
+  for at, char in chars {
+    if char == ' ' {
+      if not places.is_empty() { space = at }
+    } else if not spelling.is_dropped(chars, at) {
+      if space.take() is some(before) { places.push(before) }
+      places.push(at)
+    }
+  }
+
+  if places.is_empty() { List.filled_by(letters.size, at => at) } else { places }
+}
+
 fn compare(one: [Str], another: [Str]) -> (List<Piece>, List<Piece>) {
   var left = one.map(text => Piece { text, differs: false })
   var right = another.map(text => Piece { text, differs: false })

@@ -18,13 +18,25 @@ test "an accent is marked with its letter" {
   expect marked(by_letter("papa\u{301}", "papa")) == "pap[a\u{301}] | pap[a]"
 }
 
+test "the marks and spaces that don't count in a reply aren't slips" {
+  (reply, answer, expected) = each(
+    ("como estas", "¿Cómo estás?", "c[o]mo est[a]s | ¿C[ó]mo est[á]s?"),
+    ("sí,claro", "Sí, claro.", "sí,claro | Sí,[ ]claro."),
+    ("¡ ca  va", "Ça va ?", "¡ [c]a  va | [Ç]a va ?"),
+    ("...sa", "sé...", "...s[a] | s[é]..."),
+    ("3.5.", "3,5", "3[.]5. | 3[,]5"),
+    ("..!", "...", "..[!] | ..[.]"),
+  )
+  expect marked(slips(reply, answer)) == expected
+}
+
 test "prompts are compared a word at a time" {
   expect marked(by_word("to know a fact", "to know a person"))
     == "to know a [fact] | to know a [person]"
 }
 
 test "the pieces spell out each text" (one: Text, another: Text) {
-  (left, right) = by_letter(one, another)
+  (left, right) = if each(true, false) { by_letter(one, another) } else { slips(one, another) }
   expect left.map(piece => piece.text).join("") == one
   expect right.map(piece => piece.text).join("") == another
 }

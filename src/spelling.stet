@@ -44,7 +44,7 @@ pub fn without_marks(spelled: Str) -> Text {
 fn is_mark(char: Char) -> Bool { char is '.' | ',' | '?' | '!' | '¿' | '¡' }
 
 // A point or a comma between two digits is part of a number.
-fn is_dropped(chars: [Char], at: Int) -> Bool {
+pub fn is_dropped(chars: [Char], at: Int) -> Bool {
   is_in_number = (chars[at] is '.' | ',')
     and 0 < at < chars.size - 1
     and unicode.is_digit(chars[at - 1])

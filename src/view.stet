@@ -4,6 +4,7 @@ import extra/term_ui as ui
 import extra/tui { Color, Run, Style }
 import ./deck { Card, Deck, Pair }
 import ./differences { Piece }
+import ./grading
 import ./page { Block, Field, Page, Panel }
 import ./progress { NoDay }
 import ./spelling
@@ -274,8 +275,8 @@ fn answer_page(deck: Deck, attempt: Attempt, feedback: Feedback) -> Page {
   var answer: List<Run> = [Run { text: card.answer, style: strong }]
 
   // It may be close to one of the other answers instead.
-  if feedback.is_close and spelling.could_be_typo(spelling.key(attempt.reply), card.id.answer) {
-    (left, right) = differences.by_letter(attempt.reply, card.answer)
+  if feedback.is_close and grading.could_have_meant(spelling.key(attempt.reply), card.id) {
+    (left, right) = differences.slips(attempt.reply, card.answer)
     (typed, answer) = (highlighted(left, :yellow), highlighted(right, :green))
   }
 

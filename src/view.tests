@@ -91,6 +91,13 @@ test "a typo's slip is highlighted" {
   expect underlined(rig.frame_after("perto\r")) == ["t", "r"]
 }
 
+test "a verdict doesn't highlight punctuation, though a comparison does" {
+  var rig = Rig("What? = ¿Qué pasa?\nhouse = casa\nit happens = pasa.")
+  expect underlined(rig.frame_after("que pasa\r")) == ["e", "é"]
+  expect underlined(rig.frame_after("\rpasa\r")) == ["p", "c"]
+  expect underlined(rig.frame_after("m\r")).last() == "."
+}
+
 test "Tab shows the summary, and goes back to a reply that's half typed" {
   var rig = Rig()
   overview = rig.press("gato\r\r\rperro\r\rga\t")
