@@ -37,7 +37,7 @@ pub fn without_marks(spelled: Str) -> Text {
     if not is_dropped(chars, at) { kept.push_char(char) }
   }
 
-  evened = key(kept)
+  evened = unicode.nfc(unicode.words(kept).join(" "))
   if evened.is_empty() { spelled } else { evened }
 }
 
