@@ -57,10 +57,13 @@ pub fn judge(deck: Deck, asked: CardId, reply: Str) -> Verdict {
     every id, _ in deck.cards { id.bare_answer() != typed }
   }
 
-  claim if reply.is_empty() { result is :wrong }
+  // A reply that has an accepted answer's marks is no less right for them.
+  claim if any id, _ in deck.cards { id.prompt == asked.prompt and id.answer == reply } {
+    result is :right
+  }
 
-  // Otherwise a blank would pass for a typo of an answer that's nothing but accents.
-  if reply.is_empty() { return :wrong }
+  // A blank reply is always a miss.
+  claim if reply.is_empty() { result is :wrong }
 
   bare = spelling.without_marks(reply)
   if deck.cards.any((id, _) => id.prompt == asked.prompt and id.bare_answer() == bare) {
@@ -77,7 +80,9 @@ pub fn judge(deck: Deck, asked: CardId, reply: Str) -> Verdict {
       and spelling.could_be_typo(bare, id.bare_answer())
       and id.bare_answer().char_count() >= shortest_with_typo
   )
-  if is_typo { :typo } else { :wrong }
+
+  // A blank would pass for a typo of an answer that's nothing but accents.
+  if is_typo and not reply.is_empty() { :typo } else { :wrong }
 }
 
 // Whether the key `reply` is too close to this card's answer to make a link unasked. Dropping the

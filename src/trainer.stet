@@ -559,6 +559,9 @@ pub fn Trainer.submit(edit self, reply: Str, today: Date) {
     @stage is :answered(_, :right(_, _))
   }
 
+  // A blank reply is a plain miss.
+  claim if spelling.key(reply).is_empty() { @stage is :answered(_, :wrong) }
+
   // No card is linked to itself, or to another with the same answer.
   claim if @stage is :answered(attempt, :mix_up(other)) {
     other.id.bare_answer() != attempt.question.card.id.bare_answer()
