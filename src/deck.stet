@@ -14,14 +14,14 @@ pub fn CardId.updated(self) -> CardId {
   }
 }
 
-// The answer as replies are compared with it.
-pub fn CardId.bare_answer(self) -> Text { spelling.without_marks(@answer) }
-
-// `prompt` and `answer` are as the deck's author wrote them.
-pub data Card { id: CardId, prompt: Text, answer: Text }
+// `prompt` and `answer` are as the deck's author wrote them. Replies are compared with
+// `bare_answer`.
+pub data Card { id: CardId, prompt: Text, answer: Text, bare_answer: Text }
 
 pub fn Card.new(prompt: Str, answer: Str) -> Card {
-  Card { id: CardId { prompt: spelling.key(prompt), answer: spelling.key(answer) }, prompt, answer }
+  id = CardId { prompt: spelling.key(prompt), answer: spelling.key(answer) }
+  bare_answer = spelling.without_marks(id.answer)
+  Card { id, prompt, answer, bare_answer }
 }
 
 pub data Pair { first: Card, second: Card }
@@ -36,7 +36,8 @@ pub type Deck { pub readonly cards: Map<CardId, Card> }
       and id.prompt == spelling.key(card.prompt)
       and id.answer == spelling.key(card.answer)
   }
-  claim every id, _ in @cards { not id.answer.is_empty() }
+  claim every id, card in @cards { card.bare_answer == spelling.without_marks(id.answer) }
+  claim every _, card in @cards { not card.bare_answer.is_empty() }
 
 // Returns none unless the deck has both cards.
 pub fn Deck.pair(self, first: CardId, second: CardId) -> Pair? {

@@ -1,5 +1,5 @@
 // Decides what a reply was: right, a typo, another card's answer or just wrong.
-import ./deck { CardId, Deck }
+import ./deck { Card, CardId, Deck }
 import ./spelling
 
 pub type Verdict =
@@ -18,47 +18,49 @@ pub fn judge(deck: Deck, asked: CardId, reply: Str) -> Verdict {
 
   // A reply is right exactly when it's the answer on a card with this prompt.
   claim (result is :right)
-    == any id, _ in deck.cards { id.prompt == asked.prompt and id.bare_answer() == typed }
+    == any _, card in deck.cards { card.id.prompt == asked.prompt and card.bare_answer == typed }
 
   // It's a mix-up exactly when it's on another card, and can't be a right answer or a typo of one,
   // with or without the marks.
   claim (result is :mix_up)
-    == ((any id, _ in deck.cards { id.bare_answer() == typed }) and every id, _ in deck.cards {
-      if id.prompt == asked.prompt {
-        id.bare_answer() != typed
-          and not spelling.could_be_typo(typed, id.bare_answer())
-          and not spelling.could_be_typo(reply, id.answer)
+    == ((any _, card in deck.cards { card.bare_answer == typed }) and every _, card in deck.cards {
+      if card.id.prompt == asked.prompt {
+        card.bare_answer != typed
+          and not spelling.could_be_typo(typed, card.bare_answer)
+          and not spelling.could_be_typo(reply, card.id.answer)
       }
     })
 
   // The learner is asked exactly when it's both another card's answer and a possible typo.
   claim (result is :look_alike)
     == (result is not :right
-      and (any id, _ in deck.cards { id.bare_answer() == typed })
-      and any id, _ in deck.cards {
-        id.prompt == asked.prompt
-          and (spelling.could_be_typo(typed, id.bare_answer())
-            or spelling.could_be_typo(reply, id.answer))
+      and (any _, card in deck.cards { card.bare_answer == typed })
+      and any _, card in deck.cards {
+        card.id.prompt == asked.prompt
+          and (spelling.could_be_typo(typed, card.bare_answer)
+            or spelling.could_be_typo(reply, card.id.answer))
       })
 
   // It's forgiven unasked exactly when it's on no card, and is a typo of an accepted answer of
   // three or more characters, and isn't blank. Whatever is left is wrong.
   claim (result is :typo)
     == (not reply.is_empty()
-      and (every id, _ in deck.cards { id.bare_answer() != typed })
-      and any id, _ in deck.cards {
-        id.prompt == asked.prompt
-          and id.bare_answer().char_count() >= 3
-          and spelling.could_be_typo(typed, id.bare_answer())
+      and (every _, card in deck.cards { card.bare_answer != typed })
+      and any _, card in deck.cards {
+        card.id.prompt == asked.prompt
+          and card.bare_answer.char_count() >= 3
+          and spelling.could_be_typo(typed, card.bare_answer)
       })
 
   // Another card's answer never goes unnoticed.
   claim if result is :typo | :wrong {
-    every id, _ in deck.cards { id.bare_answer() != typed }
+    every _, card in deck.cards { card.bare_answer != typed }
   }
 
   // A reply that has an accepted answer's marks is no less right for them.
-  claim if any id, _ in deck.cards { id.prompt == asked.prompt and id.answer == reply } {
+  claim if any _, card in deck.cards {
+    card.id.prompt == asked.prompt and card.id.answer == reply
+  } {
     result is :right
   }
 
@@ -66,19 +68,20 @@ pub fn judge(deck: Deck, asked: CardId, reply: Str) -> Verdict {
   claim if reply.is_empty() { result is :wrong }
 
   bare = spelling.without_marks(reply)
-  if deck.cards.any((id, _) => id.prompt == asked.prompt and id.bare_answer() == bare) {
+  if deck.cards.any((_, card) => card.id.prompt == asked.prompt and card.bare_answer == bare) {
     return :right
   }
 
-  if deck.cards.any((id, _) => id.bare_answer() == bare) {
-    is_close = deck.cards.any((id, _) => id.prompt == asked.prompt and could_have_meant(reply, id))
+  if deck.cards.any((_, card) => card.bare_answer == bare) {
+    is_close =
+      deck.cards.any((_, card) => card.id.prompt == asked.prompt and could_have_meant(reply, card))
     return if is_close { :look_alike } else { :mix_up }
   }
 
   is_typo = deck.cards.any(
-    (id, _) => id.prompt == asked.prompt
-      and spelling.could_be_typo(bare, id.bare_answer())
-      and id.bare_answer().char_count() >= shortest_with_typo
+    (_, card) => card.id.prompt == asked.prompt
+      and spelling.could_be_typo(bare, card.bare_answer)
+      and card.bare_answer.char_count() >= shortest_with_typo
   )
 
   // A blank would pass for a typo of an answer that's nothing but accents.
@@ -87,7 +90,7 @@ pub fn judge(deck: Deck, asked: CardId, reply: Str) -> Verdict {
 
 // Whether the key `reply` is too close to this card's answer to make a link unasked. Dropping the
 // marks can turn one slip into two, as in `3,` for `3,5`, so it's tried with them too.
-pub fn could_have_meant(reply: Str, card: CardId) -> Bool {
-  spelling.could_be_typo(spelling.without_marks(reply), card.bare_answer())
-    or spelling.could_be_typo(reply, card.answer)
+pub fn could_have_meant(reply: Str, card: Card) -> Bool {
+  spelling.could_be_typo(spelling.without_marks(reply), card.bare_answer)
+    or spelling.could_be_typo(reply, card.id.answer)
 }

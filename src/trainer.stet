@@ -471,24 +471,24 @@ fn Trainer.show_next(edit self, today: Date) {
 }
 
 spec fn has_answer(pair: Pair, answer: Str) -> Bool {
-  pair.first.id.bare_answer() == answer or pair.second.id.bare_answer() == answer
+  pair.first.bare_answer == answer or pair.second.bare_answer == answer
 }
 
 // Picks one of the cards whose bare answer is `reply`, so that a common answer doesn't link them
 // all. It prefers the round's other card, then one that's already linked to the card that was
 // asked, and then one that the learner has answered.
 fn Trainer.likeliest_source(self, question: Question, reply: Str) -> Card {
-  proved require question.fits(@deck) and any id, _ in @deck.cards { id.bare_answer() == reply }
-  claim result.id.bare_answer() == reply and is_from(@deck, result)
+  proved require question.fits(@deck) and any _, card in @deck.cards { card.bare_answer == reply }
+  claim result.bare_answer == reply and is_from(@deck, result)
   claim if question.round is some(pair) and has_answer(pair, reply) { pair.has(result.id) }
 
   if question.round is some(pair) {
-    if pair.first.id.bare_answer() == reply { return pair.first }
-    if pair.second.id.bare_answer() == reply { return pair.second }
+    if pair.first.bare_answer == reply { return pair.first }
+    if pair.second.bare_answer == reply { return pair.second }
   }
 
   asked = question.card.id
-  candidates = @deck.cards.values().filter(card => card.id.bare_answer() == reply)
+  candidates = @deck.cards.values().filter(card => card.bare_answer == reply)
   candidates.min_by(
     card => (not @progress.are_linked(asked, card.id), not @progress.schedules.has(card.id))
   ) else panic("the verdict says that a card has this answer")
@@ -532,23 +532,16 @@ pub fn Trainer.submit(edit self, reply: Str, today: Date) {
   claim if old @stage is :asking(Question { card, .. }) {
     match judge(old @deck, card.id, spelling.key(reply)) {
       :right => @stage is :answered(_, :right(_, no_day))
-        and no_day
-          == (old @progress).why_no_day(card.id, today, bare_reply != card.id.bare_answer())
-        and is_success(
-          old @progress,
-          @progress,
-          card.id,
-          today,
-          bare_reply != card.id.bare_answer(),
-        )
+        and no_day == (old @progress).why_no_day(card.id, today, bare_reply != card.bare_answer)
+        and is_success(old @progress, @progress, card.id, today, bare_reply != card.bare_answer)
       :typo => @stage is :answered(_, :typo) and identical(@progress, old @progress)
       :look_alike => @stage is :in_doubt(attempt, other, used)
         and attempt.question.card == card
-        and other.id.bare_answer() == bare_reply
+        and other.bare_answer == bare_reply
         and is_doubt(old @progress, @progress, card.id, today, used)
       :wrong => @stage is :answered(_, :wrong) and is_miss(old @progress, @progress, card.id, today)
       :mix_up => @stage is :answered(_, :mix_up(other))
-        and other.id.bare_answer() == bare_reply
+        and other.bare_answer == bare_reply
         and is_mix_up(old @progress, @progress, card.id, other.id, today)
         and @has_just_linked(card, other)
     }
@@ -564,7 +557,7 @@ pub fn Trainer.submit(edit self, reply: Str, today: Date) {
 
   // No card is linked to itself, or to another with the same answer.
   claim if @stage is :answered(attempt, :mix_up(other)) {
-    other.id.bare_answer() != attempt.question.card.id.bare_answer()
+    other.bare_answer != attempt.question.card.bare_answer
   }
 
   // In a contrast round, the other card's answer is never put down to a third card, which would
@@ -590,8 +583,15 @@ pub fn Trainer.submit(edit self, reply: Str, today: Date) {
   typed = spelling.key(reply)
   bare = spelling.without_marks(typed)
   attempt = Attempt { question, reply }
-  match judge(@deck, question.card.id, typed) {
-    :right => @accept(attempt, today, is_other_answer: bare != question.card.id.bare_answer())
+  verdict = judge(@deck, question.card.id, typed)
+  prove @deck.cards.has(question.card.id)
+  prove verdict is :right or bare != question.card.bare_answer
+  prove if verdict is :look_alike | :mix_up {
+    any _, card in @deck.cards { card.bare_answer == bare }
+  }
+
+  match verdict {
+    :right => @accept(attempt, today, is_other_answer: bare != question.card.bare_answer)
     :typo => @forgive(attempt)
     :look_alike => @doubt(attempt, @likeliest_source(question, bare), today)
     :mix_up => @link(attempt, @likeliest_source(question, bare), today)
@@ -670,6 +670,7 @@ fn Trainer.link(edit self, attempt: Attempt, other: Card, today: Date) {
   proved require attempt.question.fits(@deck) and attempt.question.avoids(@progress.aside)
   proved require is_from(@deck, other) and other.id != attempt.question.card.id
   claim is_mix_up(old @progress, @progress, attempt.question.card.id, other.id, today)
+  claim @stage == :answered(attempt, :mix_up(other))
   claim @has_just_linked(attempt.question.card, other)
   claim keeps_met_cards(old @queue, @queue, @progress)
 

@@ -275,7 +275,7 @@ fn answer_page(deck: Deck, attempt: Attempt, feedback: Feedback) -> Page {
   var answer: List<Run> = [Run { text: card.answer, style: strong }]
 
   // It may be close to one of the other answers instead.
-  if feedback.is_close and grading.could_have_meant(spelling.key(attempt.reply), card.id) {
+  if feedback.is_close and grading.could_have_meant(spelling.key(attempt.reply), card) {
     (left, right) = differences.slips(attempt.reply, card.answer)
     (typed, answer) = (highlighted(left, :yellow), highlighted(right, :green))
   }
