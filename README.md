@@ -49,6 +49,11 @@ A deck is a UTF-8 text file with a card on each line: a prompt, then ` = ` or a 
 
 Case, extra spaces and the shape of an apostrophe don't count in a reply, but accents do.
 
+Six marks don't count either: `.` `,` `?` `!` `¿` `¡`. They're dropped from your reply and from the answer, so `cómo estás` is correct for `¿Cómo estás?`. Typos, look-alikes and mix-ups are noticed without them too.
+- A `.` or `,` directly between two digits still counts, as in `3,5`. So do apostrophes, hyphens and all other marks.
+- A reply or an answer that has nothing but those six marks and spaces keeps them.
+- They still count in a prompt, and still tell two cards apart.
+
 A deck has these limits:
 - Case and invisible marks never tell cards apart, so `Sie` and `sie` are one prompt.
 - Turkish İ and ı aren't taken for i and I, so `iyi` isn't accepted for `İyi`.
@@ -63,12 +68,13 @@ It's saved after every reply, and whenever a card is met, set aside or brought b
 If something else changes that file while the trainer is open, such as a restored backup or a sync from another machine, the trainer leaves it alone and warns you that it isn't saving. Quit and start again to go on from that file.
 
 ## What's proved
-These hold for every deck, history and date. They're about texts once their case and spacing have been evened out, and they stop at the screen: which reply and date it passes on, and what it then draws, are only tested. They don't rule out a crash.
+These hold for every deck, history and date. They're about texts once their case and spacing have been evened out and the six marks dropped from replies and answers, and they stop at the screen: which reply and date it passes on, and what it then draws, are only tested. They don't rule out a crash.
 
 **Replies**
-- A reply is accepted exactly when it's the answer on some card with that prompt. So the answer that's printed on a card always is.
+- A reply is accepted exactly when it's the answer on some card with that prompt. So the answer that's printed on a card always is, as is any reply that matches an accepted answer with its marks.
+- A blank reply is always a miss.
 - A reply is close to an answer exactly when it's one slip from it (a wrong, extra or missing character, or two neighbors swapped), or is the same without accents. What counts as an accent comes from a library, and is only tested.
-- Any reply that isn't accepted is treated as this table says.
+- Any other reply that isn't accepted is treated as this table says. Another card's answer also counts as close if it's close with the marks left in, as `3,` is to `3,5`, so that one slip never makes a link unasked.
 
 | The reply | It's another card's answer | It's on no card |
 |-|-|-|
@@ -108,6 +114,7 @@ These hold for every deck, history and date. They're about texts once their case
 
 ## What's only tested
 - Reading a deck, and evening out case, spacing and apostrophes, in replies and in saved history.
+- Which marks are dropped, and that progress saved when they counted opens with the same history.
 - The order of a sitting, the exact gaps, the count of a pair's mix-ups, and, outside a round's own pair, which card is linked when several have the same answer. Generated decks and sittings, with restarts, changes of pace, cards set aside and brought back, edits to the deck and dates that jump either way, are compared with a plain model at every step.
 - That introductions come five at a time, before their questions, and only for new cards. What joins a sitting when a card is set aside or brought back, which new cards then wait, and that "to go" is exact.
 - That an older file's cards with a review or a confusion open as met, on no date.
@@ -115,4 +122,4 @@ These hold for every deck, history and date. They're about texts once their case
 - That accepted answers always finish a sitting, and which reason is given when one earns no day.
 - The highlighting, the screens and the keys, and what's shown in windows of generated sizes.
 - That progress reads back as it was saved. That's tried with kills, power cuts, a full or failing disk, a damaged or replaced file and two trainers at once.
-- The built program is run on a terminal over three days, and with decks of 100,000 cards that are all due, all new or all set aside.
+- The built program is run on a terminal over three days, and with decks of 100,000 cards that are all due, all new, all set aside or all punctuated.
