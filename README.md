@@ -68,29 +68,35 @@ It's saved after every reply, and whenever a card is met, set aside or brought b
 If something else changes that file while the trainer is open, such as a restored backup or a sync from another machine, the trainer leaves it alone and warns you that it isn't saving. Quit and start again to go on from that file.
 
 ## What's proved
-These hold for every deck, history and date. They're about texts once their case and spacing have been evened out and the six marks dropped from replies and answers, and they stop at the screen: which reply and date it passes on, and what it then draws, are only tested. They don't rule out a crash.
+These rules hold for every deck, history and date, with three gaps:
+- They compare replies and answers after case and spacing are evened out and the six marks are dropped. That tidying is only tested.
+- Reading your keys, your options and the date is only tested, and so is drawing the screen.
+- They don't rule out a crash.
 
 **Replies**
 - A reply is accepted exactly when it's the answer on some card with that prompt. So the answer that's printed on a card always is, as is any reply that matches an accepted answer with its marks.
 - A blank reply is always a miss.
 - A reply is close to an answer exactly when it's one slip from it (a wrong, extra or missing character, or two neighbors swapped), or is the same without accents. What counts as an accent comes from a library, and is only tested.
-- Any other reply that isn't accepted is treated as this table says. Another card's answer also counts as close if it's close with the marks left in, as `3,` is to `3,5`, so that one slip never makes a link unasked.
+- A reply that's neither accepted nor blank is treated as this table says. If it's another card's answer, it also counts as close when it's close with all the marks left in, as `3,` is to `3,5`.
 
 | The reply | It's another card's answer | It's on no card |
 |-|-|-|
 | is close to an accepted answer | You're asked whether it was a typo or a mix-up | A typo, if that answer has three or more characters, and otherwise a miss |
 | isn't close | A mix-up | A miss |
 
+A typo is meant never to link two cards, but that's proved only for a reply that's close in this sense. Tidying can turn one slip into two. If you miss the first key of `a casa`, what's left is `casa`, which is linked without asking if it's another card's answer. So is `son 3,` for `Son 3,5.`.
+
 **What a reply does to your progress**
-- A right answer is recorded for the card that was asked, on that day. It earns the day exactly when it's the card's own answer, and no reply or mix-up is on record for that card and day. It closes a confusion exactly when each of its cards has then earned two different days, and the others stay open.
-- Every reply to a tangled card goes on that record, apart from a typo, and a mix-up does for both its cards. Only a look-alike that you call a typo is taken off it.
+- A right answer is recorded for the card that was asked, on that day. It earns the day exactly when it's the card's own answer, and the card's chance for that day hasn't been used up.
+- Any reply to a tangled card, apart from a typo, uses up that chance. A mix-up uses it up for both its cards. Only calling a look-alike a typo gives it back.
+- A confusion closes exactly when each of its cards has earned two different days.
 - No reply takes an earned day from an open confusion, unless it mixes up that same pair.
-- A typo changes nothing. A look-alike that you haven't called a mix-up changes nothing but that record.
+- A typo changes nothing. A look-alike that you haven't called a mix-up can use up the day's chance, but changes nothing else.
 - A miss starts the card's spacing again, so that it's due that day unless you set it aside, and leaves every confusion as it was.
 - A mix-up is a miss that also links the card to one with the answer that you gave, clears that pair's days, and puts its contrast round next. Nothing else makes a link.
 - In a contrast round, giving the other card's answer is never put down to a third card.
 - No reply changes another card's spacing.
-- A review that was due and succeeds gets a longer gap, unless a wrong clock had dated it in the future, when its gap is no shorter. Early practice leaves the gap alone.
+- Getting a due review right lengthens its gap. If a wrong clock had dated it in the future, the gap at least gets no shorter. Early practice leaves the gap alone.
 
 **New cards and cards set aside**
 - An accepted reply, a miss or an introduction meets a new card on that date, and a mix-up meets both of its cards. None of them changes the date of a card that's been met. An introduction changes no spacing or confusion, and isn't a reply.
@@ -100,9 +106,10 @@ These hold for every deck, history and date. They're about texts once their case
 - A mix-up brings back the card that it links. No other reply changes which cards are set aside.
 
 **Sittings and the summary**
-- A sitting starts with every review and contrast round that's due, the deck's first new cards as far as the limit allows, and nothing else. It doesn't end while one of those is left. An open confusion between two of the deck's cards, with neither set aside, is due exactly when a card that still needs days hasn't had an accepted reply that day, since the mix-up. So a new mix-up's round is due whenever the next sitting is.
+- The plan for a sitting has every review and contrast round that's due, the deck's first new cards as far as the limit allows, and nothing else. That the sitting follows its plan is only tested, but it's proved not to end while any of those is left.
+- A pair's round is due each day until each card that still needs days has had an accepted reply that day. Replies from before the mix-up don't count, so quitting doesn't skip the round. It waits while either card is set aside or out of the deck.
 - A card that you didn't get right is put back in that sitting, and a reply never costs another card its turn. But a card that's still new may have to wait for the limit.
-- The summary's week lists each card on the day that it falls due, and counts today's rounds. It counts today's new cards, those that wait and the cards that are set aside, and leaves the last out of those other counts. It says that there's work today exactly when a new sitting would have some.
+- The summary's week lists each card on the day that it falls due, and counts today's rounds. It counts today's new cards and those that wait. Cards that are set aside are counted apart from all of these. It says that there's work today exactly when a new sitting would have some.
 
 **Saving**
 - Nothing is saved unless the earlier progress was read or there was no such file, and the program writes nothing else.
