@@ -35,3 +35,36 @@ I ran the built program on a terminal, and found no other bug.
 - A mix-up followed into the next day, midnight with the summary open, setting cards aside and bringing them back, pastes, Ctrl-Z and Ctrl-C, wide characters at 80 by 12, and scrolling a cluster that's taller than the window.
 - 54,000 random replies, keys and resizes down to 1 by 1, in 450 sittings with the dates moved either way. None panicked or failed to save.
 - 100,000 cards with three answers among them and 5,000 confusions, with one prompt, and all new with `--teach`. No reply took a second.
+
+## 2027-01-07, second review, at f445a79
+The code is the same as in the review above, so its two bugs are still open.
+
+### Bugs
+Both are small, and only in a low window. SPEC.md says that the summary shows the reviews due in the coming week.
+
+1. **When nothing is tangled, a window of 16 rows or fewer loses the end of the week.**
+   - Input: the deck is `dog = perro`, and the card was answered today with a gap of 3 days, as after right answers on two days running. Start the trainer in a window of 80 by 12.
+   - Right answer: the week as one row of counts, with a 1 for the third day on, as it is in that window once a pair is tangled. NOTES.md says that the week is one row where there's no room for a tangled pair above it, and there's none here.
+   - What it did: it showed only today and the next two days, each with 0, so the one review wasn't shown. The only sign is a `…` in the bottom border. It didn't say "Window too small", and the arrows, Page Down and End showed no more. At 16 rows one day is lost, and at 8 rows all are.
+2. **The week's one row of counts loses its last day once the counts are large.**
+   - Input: a window of 80 columns and 12 or 18 rows, a tangled pair, and 2,600 cards that were learned at the default 20 a day, with no misses. The next seven days have 122, 100, 100, 80, 80, 80 and 80 reviews.
+   - Right answer: all eight counts, or else "Window too small".
+   - What it did: `Today 0 · Tomorrow 122 · Sat 100 · Sun 100 · Mon 80 · Tue 80 · Wed 80 · Thu…`. At 60 columns the last two days are lost even when each count has one digit.
+
+### For the owner to decide
+These follow the written rules, and I saw each of them.
+- **In Korean, one missed key can make a link.** A slip is counted in whole syllables. `다리` (leg) without its last key is `달` (moon), which is two slips. So the cards were linked without asking, and a gap of 15 days started again.
+- **Two tangled cards with one prompt look the same in their rounds.** With `car = coche` and `car = carro` both linked to `dog = perro`, each round asks "car", not to be confused with "dog". I gave `carro` and then `coche`, which was the wrong order, so neither earned its day. Nothing on the screen says which is wanted.
+- **A wrong digit or ending is a typo.** `1918` for `1914` showed the answer, and copying it took the gap from 15 days to 31. `habla` for `hablo` and `la chat` for `le chat` are typos too, unless they're on a card.
+- **Spelling out an umlaut is a miss.** `Muenchen` for `München` and `schoen` for `schön` are misses, though `strasse` for `Straße` is a typo.
+- **Characters that come with pasted text have to be typed as they are.** `"hi"` for `“hi”`, `well-known` for `well–known` and `i think...` for `I think…` are typos, so the card keeps coming back. `fin` for `ﬁn`, with a ligature, is a miss.
+- **A prompt with ` = ` in it is split there without a word,** unless its line has a tab. `energy` is a miss for the line `E = mc² = energy`.
+
+### What I tried
+I ran the built program in tmux, and found no lost data, panic or slowness.
+- Progress that was saved by builds of four earlier commits (3764e34, 631166c, 664b9bf and 1f48c99), with links, curly apostrophes and marks. Each opened with its history.
+- Cards with every assigned Unicode character between them, which were met, set aside, saved and read back.
+- 27 key sequences, such as both Backspaces, the keypad's Enter, Alt and function keys, mouse and focus reports, a byte that isn't UTF-8 and a paste at a verdict.
+- 23 command lines and environments, closing the terminal, and a progress file that's private, reformatted, hard-linked, linked within its folder or a dangling link.
+- The summary from 80 by 5 to 20 by 24, emptying the list of cards set aside, about 40 more replies, and the highlighting of 11 pairs without color.
+- Answers of 30,000 characters in a comparison and a typo, and a paste of 2 MB. Each was on the screen in under a second.
