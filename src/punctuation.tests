@@ -136,3 +136,23 @@ test "one slip never makes a link unasked, though dropping the marks makes it tw
   var desk = Desk(numbers)
   expect desk.press(each("3\r", "3.\r")).contains("now linked")
 }
+
+const far = """
+  Is it far? = ¿Está lejos?
+  It's far. = Está lejos.
+  Where is it? = ¿Dónde está?
+  """
+
+test "a mix-up is with the card whose answer was typed exactly, if there's one" {
+  (reply, source) =
+    each(("Está lejos.", "It's far."), ("¿Está lejos?", "Is it far?"), ("está lejos", "Is it far?"))
+  var desk = asking("Where is it?", far)
+  expect desk.press("{reply}\r").contains("now linked. You typed {reply} That's for {source}")
+}
+
+test "an exact answer outranks the other card of a contrast round" {
+  (reply, source) = each(("¿Está lejos?", "Is it far?"), ("está lejos", "It's far."))
+  var desk = asking("Where is it?", far)
+  expect desk.press("Está lejos.\r\r\r").contains("Where is it? │ │ It's far.")
+  expect desk.press("{reply}\r").contains("now linked. You typed {reply} That's for {source}")
+}
