@@ -560,6 +560,12 @@ pub fn Trainer.submit(edit self, reply: Str, today: Date) {
     other.bare_answer != attempt.question.card.bare_answer
   }
 
+  // A reply that's exactly some card's answer is never put down to a card that it only resembles.
+  claim if (@stage is :answered(_, :mix_up(other)) | :in_doubt(_, other, _))
+      and (any _, card in @deck.cards { card.id.answer == spelling.key(reply) }) {
+    other.id.answer == spelling.key(reply)
+  }
+
   // In a contrast round, the other card's answer is never put down to a third card, which would
   // leave the pair that was just mixed up free to close.
   claim if old @stage is :asking(Question { round: some(pair), .. })
