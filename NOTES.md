@@ -21,10 +21,10 @@
 - A typo is one slip, or a reply that differs only in accents or by spelling out a letter such as ß or œ. If the answer has fewer than three characters once its marks are dropped, such a reply is a miss, unless it's another card's answer, when the trainer still asks.
 - A `.` or `,` counts between two digits of any script, going by the text before any mark is dropped. So `3,,5` is `35`. Marks that only look like the six, such as `…` and `？`, count.
 - An answer that's nothing but marks keeps them for a typo too, so `..` is a typo for `...`.
-- Answers that differ only in the dropped marks are the same answer, though their cards stay apart. Either earns a day for either card, and typing the marks doesn't choose which is linked.
+- Answers that differ only in the dropped marks are the same answer, though their cards stay apart. Either earns a day for either card.
 - The verdict on a typo or a look-alike doesn't highlight the marks and spaces that don't count. A comparison of two cards highlights every difference.
 - Only a match with another card's answer, apart from the dropped marks, makes a link. A misspelling of that answer is a plain miss.
-- If several other cards have the reply as their answer, one is linked: the other card of the contrast round, or else one that's linked already, or else one that has been answered before, or else the first in the deck.
+- If several other cards have the reply as their answer, one is linked. If it's exactly the answer of any, only those count. It's the other card of the contrast round, or else one that's linked already, or else one that has been answered before, or else the first in the deck.
 - A mix-up is a miss for the card that was asked. The other card's spacing isn't reset, and it's linked even if it has never been asked.
 - Quitting at "typo or mix-up?" is neither a miss nor a mix-up, and meets neither card. It uses up the day's first reply.
 - A card's first reply of the day can earn it in a review as well as in a round. Another answer to a shared prompt uses up the first reply of the card that was asked, and moves that card's review on. It does nothing for the card that it belongs to.

@@ -94,7 +94,8 @@ A typo is meant never to link two cards, but that's proved only for a reply that
 - A typo changes nothing. A look-alike that you haven't called a mix-up can use up the day's chance, but changes nothing else.
 - A miss starts the card's spacing again, so that it's due that day unless you set it aside, and leaves every confusion as it was.
 - A mix-up is a miss that also links the card to one with the answer that you gave, clears that pair's days, and puts its contrast round next. Nothing else makes a link.
-- In a contrast round, giving the other card's answer is never put down to a third card.
+- If your reply is exactly the answer of any other cards, marks and all, the card that's linked is one of those.
+- In a contrast round, giving the other card's answer is never put down to a third card, unless you typed the third's exactly and the other's marks differ.
 - No reply changes another card's spacing.
 - Getting a due review right lengthens its gap. If a wrong clock had dated it in the future, the gap at least gets no shorter. Early practice leaves the gap alone.
 

@@ -295,7 +295,8 @@ fn is_same_pair(one: [Flashcard], another: [Flashcard]) -> Bool { Set.of(one) ==
 // `beside` has the cards of the round in which it was asked, if any.
 pub fn Learner.mix_up(edit self, asked: Flashcard, beside: [Flashcard], reply: Word) {
   is_exact = @deck.any(card => card.answer == reply)
-  sources = @deck.filter(card => if is_exact { card.answer == reply } else { card.has_answer(reply) })
+  sources =
+    @deck.filter(card => if is_exact { card.answer == reply } else { card.has_answer(reply) })
   linked = sources.filter(card => @links.any(link => is_same_pair(link.cards, [asked, card])))
   familiar =
     card_with_history(self, linked) else linked.first() else card_with_history(self, sources)

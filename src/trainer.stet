@@ -470,25 +470,36 @@ fn Trainer.show_next(edit self, today: Date) {
   @stage = if @queue.is_empty() { :finished } else { @queue.remove(0) }
 }
 
-spec fn has_answer(pair: Pair, answer: Str) -> Bool {
-  pair.first.bare_answer == answer or pair.second.bare_answer == answer
+// Whether the key `reply` is this card's answer: exactly, or else without the marks if it's exactly
+// no card's.
+spec fn is_source(deck: Deck, card: Card, reply: Str) -> Bool {
+  card.bare_answer == spelling.without_marks(reply)
+    and (card.id.answer == reply or every _, other in deck.cards { other.id.answer != reply })
 }
 
-// Picks one of the cards whose bare answer is `reply`, so that a common answer doesn't link them
+spec fn has_source(deck: Deck, pair: Pair, reply: Str) -> Bool {
+  is_source(deck, pair.first, reply) or is_source(deck, pair.second, reply)
+}
+
+// Picks one of the cards whose answer is the key `reply`, so that a common answer doesn't link them
 // all. It prefers the round's other card, then one that's already linked to the card that was
 // asked, and then one that the learner has answered.
 fn Trainer.likeliest_source(self, question: Question, reply: Str) -> Card {
-  proved require question.fits(@deck) and any _, card in @deck.cards { card.bare_answer == reply }
-  claim result.bare_answer == reply and is_from(@deck, result)
-  claim if question.round is some(pair) and has_answer(pair, reply) { pair.has(result.id) }
+  proved require question.fits(@deck)
+  proved require any _, card in @deck.cards { card.bare_answer == spelling.without_marks(reply) }
+  claim is_source(@deck, result, reply) and is_from(@deck, result)
+  claim if question.round is some(pair) and has_source(@deck, pair, reply) { pair.has(result.id) }
 
+  bare = spelling.without_marks(reply)
+  alike = @deck.cards.values().filter(card => card.bare_answer == bare)
+  exact = alike.filter(card => card.id.answer == reply)
+  candidates = if exact.is_empty() { alike } else { exact }
   if question.round is some(pair) {
-    if pair.first.bare_answer == reply { return pair.first }
-    if pair.second.bare_answer == reply { return pair.second }
+    if candidates.has(pair.first) { return pair.first }
+    if candidates.has(pair.second) { return pair.second }
   }
 
   asked = question.card.id
-  candidates = @deck.cards.values().filter(card => card.bare_answer == reply)
   candidates.min_by(
     card => (not @progress.are_linked(asked, card.id), not @progress.schedules.has(card.id))
   ) else panic("the verdict says that a card has this answer")
@@ -567,10 +578,10 @@ pub fn Trainer.submit(edit self, reply: Str, today: Date) {
   }
 
   // In a contrast round, the other card's answer is never put down to a third card, which would
-  // leave the pair that was just mixed up free to close.
+  // leave the pair that was just mixed up free to close, unless only the third has it exactly.
   claim if old @stage is :asking(Question { round: some(pair), .. })
       and (@stage is :answered(_, :mix_up(other)) | :in_doubt(_, other, _))
-      and has_answer(pair, bare_reply) {
+      and has_source(@deck, pair, spelling.key(reply)) {
     pair.has(other.id)
   }
 
@@ -599,8 +610,8 @@ pub fn Trainer.submit(edit self, reply: Str, today: Date) {
   match verdict {
     :right => @accept(attempt, today, is_other_answer: bare != question.card.bare_answer)
     :typo => @forgive(attempt)
-    :look_alike => @doubt(attempt, @likeliest_source(question, bare), today)
-    :mix_up => @link(attempt, @likeliest_source(question, bare), today)
+    :look_alike => @doubt(attempt, @likeliest_source(question, typed), today)
+    :mix_up => @link(attempt, @likeliest_source(question, typed), today)
     :wrong => @reject(attempt, today)
   }
 }
