@@ -156,3 +156,53 @@ test "an exact answer outranks the other card of a contrast round" {
   expect desk.press("Está lejos.\r\r\r").contains("Where is it? │ │ It's far.")
   expect desk.press("{reply}\r").contains("now linked. You typed {reply} That's for {source}")
 }
+
+test "another card's exact answer is a look-alike, even if only its marks differ" {
+  (prompt, reply, other, own) = each(
+    ("Is it far?", "Está lejos.", "It's far.", "¿Está lejos?"),
+    ("It's far.", "¿está lejos?", "Is it far?", "Está lejos."),
+  )
+  var desk = asking(prompt, far)
+  expect desk.press("{reply}\r").contains("{doubt} You typed {reply} That's for {other}")
+  if each(true, false) {
+    expect desk.press("t").contains(typo) and desk.link_count() == 0
+    expect desk.finish().last() is some(verdict) and verdict.contains("Answer {own}")
+  } else {
+    expect desk.press("m").contains("now linked") and desk.link_count() == 1
+    comparison = desk.press("\r")
+    expect ["how they differ", prompt, other].all(part => comparison.contains(part))
+  }
+}
+
+test "a reply that's exactly no other card's answer is correct whatever its marks" {
+  (prompt, own) = each(("Is it far?", "¿Está lejos?"), ("It's far.", "Está lejos."))
+  expect_unlinked(far, prompt, each("está lejos", "está lejos?", own), correct)
+}
+
+test "an answer with no marks can be a look-alike too, but not if the prompt is shared" {
+  (prompt, reply, verdict) = each(
+    ("Yes!", "sí", doubt),
+    ("Yes!", "sí!", correct),
+    ("yes", "¡Sí!", doubt),
+    ("yes", "sí.", correct),
+  )
+  expect_unlinked("Yes! = ¡Sí!\nyes = sí", prompt, reply, verdict)
+
+  var desk = Desk("yes = ¡Sí!\nyes = sí")
+  expect desk.press("{reply}\r").contains(correct) and desk.press("\r{reply}\r").contains(correct)
+}
+
+test "a pair that differs only in its marks earns no day by each other's answers" {
+  var desk = Desk(far)
+  expect desk.press("Está lejos.\rm").contains("now linked")
+  _ = desk.finish()
+  desk.start(2)
+  expect desk.press("Está lejos.\r").contains(doubt)
+  desk.start(2)
+  _ = desk.finish()
+  desk.expect_shown(["○○ ¿Está lejos?", "●○ Está lejos."])
+
+  desk.start(3)
+  _ = desk.press("está lejos\r\restá lejos\r\t")
+  desk.expect_shown(["●○ ¿Está lejos?", "●● Está lejos."])
+}

@@ -98,6 +98,12 @@ test "a verdict doesn't highlight punctuation, though a comparison does" {
   expect underlined(rig.frame_after("m\r")).last() == "."
 }
 
+test "a look-alike that differs only in its marks has those highlighted" {
+  var rig = Rig("Is it far? = ¿Está lejos?\nIt's far. = Está lejos.")
+  expect underlined(rig.frame_after("está  lejos.\r")) == [".", "¿", "?"]
+  expect underlined(rig.frame_after("t")) == [".", "¿", "?"]
+}
+
 test "Tab shows the summary, and goes back to a reply that's half typed" {
   var rig = Rig()
   overview = rig.press("gato\r\r\rperro\r\rga\t")
