@@ -64,6 +64,11 @@ pub fn judge(deck: Deck, asked: CardId, reply: Str) -> Verdict {
     result is :right
   }
 
+  // Another card's exact answer is never right, unless it's exactly an accepted answer too.
+  claim if result is :right and (any _, card in deck.cards { card.id.answer == reply }) {
+    any _, card in deck.cards { card.id.prompt == asked.prompt and card.id.answer == reply }
+  }
+
   // A blank reply is always a miss.
   claim if reply.is_empty() { result is :wrong }
 

@@ -228,7 +228,10 @@ pub fn Learner.bring_back(edit self, card: Flashcard) {
 
 pub fn Learner.kind_of(self, asked: Flashcard, reply: Word) -> Kind {
   accepted = @deck.filter(card => card.prompt == asked.prompt).map(card => bare(card.answer))
-  if accepted.has(bare(reply)) { return :right }
+  if accepted.has(bare(reply)) {
+    owners = @deck.filter(card => card.answer == reply).map(card => card.prompt)
+    return if owners.is_empty() or owners.has(asked.prompt) { :right } else { :doubt }
+  }
 
   near = accepted.filter(answer => is_near(bare(reply), answer))
   if @deck.any(card => card.has_answer(reply)) {
