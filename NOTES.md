@@ -13,16 +13,17 @@
 7. Once the daily limit's number of the deck's cards have been met on a date, only a mix-up brings in another, however often I quit and start again.
 8. The limit never holds back a review or a contrast round.
 9. A card is never asked while it's set aside, and setting it aside or bringing it back changes no spacing, link or earned day.
-10. A reply that matches an accepted answer with its punctuation is correct, as is one that matches once `.` `,` `?` `!` `¿` `¡` are dropped from both.
+10. An accepted answer that I type exactly, with its punctuation, is always correct. So is a reply that matches one once `.` `,` `?` `!` `¿` `¡` are dropped from both, unless rule 13 forbids it.
 11. A blank reply is always a miss.
 12. My saved progress opens with every card's history as it was.
+13. Another card's exact answer is never correct, unless it's also exactly an accepted answer.
 
 ## Other rules
 - A typo is one slip, or a reply that differs only in accents or by spelling out a letter such as ß or œ. If the answer has fewer than three characters once its marks are dropped, such a reply is a miss, unless it's another card's answer, when the trainer still asks.
 - A `.` or `,` counts between two digits of any script, going by the text before any mark is dropped. So `3,,5` is `35`. Marks that only look like the six, such as `…` and `？`, count.
 - An answer that's nothing but marks keeps them for a typo too, so `..` is a typo for `...`.
-- Answers that differ only in the dropped marks are the same answer, though their cards stay apart. Either earns a day for either card.
-- The verdict on a typo or a look-alike doesn't highlight the marks and spaces that don't count. A comparison of two cards highlights every difference.
+- If cards share a prompt and their answers differ only in the dropped marks, either answer earns a day for either card.
+- The verdict on a typo or a look-alike doesn't highlight the marks and spaces that don't count, unless the reply is an accepted answer apart from them. Then it highlights the marks that differ, or the spaces if no mark does, and lists that answer first if it's under "Also right". A comparison of two cards highlights every difference.
 - Only a match with another card's answer, apart from the dropped marks, makes a link. A misspelling of that answer is a plain miss.
 - If several other cards have the reply as their answer, one is linked. If it's exactly the answer of any, only those count. It's the other card of the contrast round, or else one that's linked already, or else one that has been answered before, or else the first in the deck.
 - A mix-up is a miss for the card that was asked. The other card's spacing isn't reset, and it's linked even if it has never been asked.

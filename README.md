@@ -53,8 +53,10 @@ Six marks don't count either: `.` `,` `?` `!` `¿` `¡`. They're dropped from yo
 - A `.` or `,` directly between two digits still counts, as in `3,5`. So do apostrophes, hyphens and all other marks.
 - A reply or an answer that has nothing but those six marks and spaces keeps them.
 - They still count in a prompt, and still tell two cards apart.
+- If a reply matches only without them, and is exactly the answer of a card with another prompt, you're asked whether it was a typo or a mix-up. So with cards for `¿Está lejos?` and `Está lejos.`, neither answer passes for the other. "Exactly" means with the marks, once case, spacing and apostrophes are evened out.
 
 A deck has these limits:
+- Cards whose answers differ only in those marks can be passed without telling them apart. `está lejos` and `está lejos?` are exactly neither answer above, so they're correct for both cards, and can earn a day.
 - Case and invisible marks never tell cards apart, so `Sie` and `sie` are one prompt.
 - Turkish İ and ı aren't taken for i and I, so `iyi` isn't accepted for `İyi`.
 - A prompt can't begin with `#`, since that line is a comment.
@@ -74,7 +76,8 @@ These rules hold for every deck, history and date, with three gaps:
 - They don't rule out a crash.
 
 **Replies**
-- A reply is accepted exactly when it's the answer on some card with that prompt. So the answer that's printed on a card always is, as is any reply that matches an accepted answer with its marks.
+- A reply is accepted exactly when it's the answer on some card with that prompt, and the next rule allows it. The answer that's printed on a card always is, as is any reply that matches an accepted answer with its marks.
+- Another card's exact answer is never accepted, unless it's exactly an accepted answer too. If only its marks differ from one, it counts as close.
 - A blank reply is always a miss.
 - A reply is close to an answer exactly when it's one slip from it (a wrong, extra or missing character, or two neighbors swapped), or is the same without accents. What counts as an accent comes from a library, and is only tested.
 - A reply that's neither accepted nor blank is treated as this table says. If it's another card's answer, it also counts as close when it's close with all the marks left in, as `3,` is to `3,5`.

@@ -53,6 +53,18 @@ pub fn Deck.other_answers(self, asked: CardId) -> List<Text> {
   })
 }
 
+// A card with this card's prompt whose answer is `bare` without its marks: this one, if it will do.
+pub fn Deck.card_accepting(self, asked: Card, bare: Str) -> Card? {
+  if asked.bare_answer == bare { return asked }
+  @cards
+    .filter_map((id, card) => if id.prompt == asked.id.prompt and card.bare_answer == bare {
+      card
+    } else {
+      none
+    })
+    .first()
+}
+
 pub table Problem | message: LogLine {
   no_separator    | "expected a prompt and an answer, with a tab or ` = ` between them"
   extra_column    | "there's more than one tab"

@@ -27,6 +27,44 @@ pub fn slips(one: Str, another: Str) -> (List<Piece>, List<Piece>) {
   (left, right)
 }
 
+// For texts that are the same without the marks that don't count. It's those marks that differ, or
+// else the spaces beside them.
+pub fn marks(one: Str, another: Str) -> (List<Piece>, List<Piece>) {
+  var left = unicode.graphemes(one).map(text => Piece { text, differs: false })
+  var right = unicode.graphemes(another).map(text => Piece { text, differs: false })
+  (left_marks, right_marks) = (dropped_marks(left), dropped_marks(right))
+  changes = diff.items(left_marks.values(), right_marks.values())
+  if changes.all(change => change is :same(_, _)) { return by_letter(one, another) }
+
+  (left_places, right_places) = (left_marks.keys(), right_marks.keys())
+  for change in changes {
+    match change {
+      :same(_, _) => {}
+      :removed(at) => left[left_places[at]].differs = true
+      :added(at) => right[right_places[at]].differs = true
+    }
+  }
+
+  (left, right)
+}
+
+// Maps the place of each mark that's dropped to the number of counted letters before it, and its
+// key. So a mark is only ever matched with one in the same part of the other text.
+fn dropped_marks(letters: [Piece]) -> Map<Int, (Int, Text)> {
+  counted = Set.of(counted_places(letters))
+  var found = Map<Int, (Int, Text)>(), before = 0
+  for at, letter in letters {
+    spelled = spelling.key(letter.text)
+    if counted.has(at) {
+      before += 1
+    } else if not spelled.is_empty() {
+      found[at] = (before, spelled)
+    }
+  }
+
+  found
+}
+
 // Where the letters are that are left once the marks are dropped and the spacing is evened out.
 fn counted_places(letters: [Piece]) -> List<Int> {
   chars = letters.map(letter => spelling.key(letter.text).chars.first() else ' ')

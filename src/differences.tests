@@ -30,13 +30,26 @@ test "the marks and spaces that don't count in a reply aren't slips" {
   expect marked(slips(reply, answer)) == expected
 }
 
+test "texts that are the same without their marks differ in just those, or else in a space" {
+  (reply, answer, expected) = each(
+    (" ESTÁ  lejos.", "¿Está lejos?", " ESTÁ  lejos[.] | [¿]Está lejos[?]"),
+    ("sí, claro!", "Sí, claro.", "sí, claro[!] | Sí, claro[.]"),
+    ("sí", "¡Sí!", "sí | [¡]Sí[!]"),
+    ("a...", "...a", "a[.][.][.] | [.][.][.]a"),
+    ("no, sé bien", "No sé, bien", "no[,] sé bien | No sé[,] bien"),
+    ("3,5.", "3,5 !", "3,5[.] | 3,5 [!]"),
+    ("ça va?", "Ça va ?", "ça va? | Ça va[ ]?"),
+  )
+  expect marked(marks(reply, answer)) == expected
+}
+
 test "prompts are compared a word at a time" {
   expect marked(by_word("to know a fact", "to know a person"))
     == "to know a [fact] | to know a [person]"
 }
 
 test "the pieces spell out each text" (one: Text, another: Text) {
-  (left, right) = if each(true, false) { by_letter(one, another) } else { slips(one, another) }
+  (left, right) = each(by_letter(one, another), slips(one, another), marks(one, another))
   expect left.map(piece => piece.text).join("") == one
   expect right.map(piece => piece.text).join("") == another
 }

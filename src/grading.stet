@@ -16,9 +16,13 @@ const shortest_with_typo = 3
 pub fn judge(deck: Deck, asked: CardId, reply: Str) -> Verdict {
   spec typed = spelling.without_marks(reply)
 
-  // A reply is right exactly when it's the answer on a card with this prompt.
-  claim (result is :right)
-    == any _, card in deck.cards { card.id.prompt == asked.prompt and card.bare_answer == typed }
+  // A reply is right exactly when it's the answer on a card with this prompt. Its marks have to
+  // match only if it's exactly some card's answer.
+  claim (result is :right) == any _, card in deck.cards {
+    card.id.prompt == asked.prompt
+      and card.bare_answer == typed
+      and (card.id.answer == reply or every _, other in deck.cards { other.id.answer != reply })
+  }
 
   // It's a mix-up exactly when it's on another card, and can't be a right answer or a typo of one,
   // with or without the marks.
@@ -72,11 +76,9 @@ pub fn judge(deck: Deck, asked: CardId, reply: Str) -> Verdict {
   // A blank reply is always a miss.
   claim if reply.is_empty() { result is :wrong }
 
-  bare = spelling.without_marks(reply)
-  if deck.cards.any((_, card) => card.id.prompt == asked.prompt and card.bare_answer == bare) {
-    return :right
-  }
+  if is_accepted(deck, asked, reply) { return :right }
 
+  bare = spelling.without_marks(reply)
   if deck.cards.any((_, card) => card.bare_answer == bare) {
     is_close =
       deck.cards.any((_, card) => card.id.prompt == asked.prompt and could_have_meant(reply, card))
@@ -91,6 +93,16 @@ pub fn judge(deck: Deck, asked: CardId, reply: Str) -> Verdict {
 
   // A blank would pass for a typo of an answer that's nothing but accents.
   if is_typo and not reply.is_empty() { :typo } else { :wrong }
+}
+
+// The marks in the key `reply` count only when they make it exactly some card's answer.
+fn is_accepted(deck: Deck, asked: CardId, reply: Str) -> Bool {
+  if deck.cards.any((id, _) => id.answer == reply) {
+    return deck.cards.any((id, _) => id.prompt == asked.prompt and id.answer == reply)
+  }
+
+  bare = spelling.without_marks(reply)
+  deck.cards.any((id, card) => id.prompt == asked.prompt and card.bare_answer == bare)
 }
 
 // Whether the key `reply` is too close to this card's answer to make a link unasked. Dropping the

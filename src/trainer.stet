@@ -566,9 +566,9 @@ pub fn Trainer.submit(edit self, reply: Str, today: Date) {
   // A blank reply is a plain miss.
   claim if spelling.key(reply).is_empty() { @stage is :answered(_, :wrong) }
 
-  // No card is linked to itself, or to another with the same answer.
+  // No card is linked to itself, or to another with exactly the same answer.
   claim if @stage is :answered(attempt, :mix_up(other)) {
-    other.bare_answer != attempt.question.card.bare_answer
+    other.id.answer != attempt.question.card.id.answer
   }
 
   // A reply that's exactly some card's answer is never put down to a card that it only resembles.
@@ -602,7 +602,7 @@ pub fn Trainer.submit(edit self, reply: Str, today: Date) {
   attempt = Attempt { question, reply }
   verdict = judge(@deck, question.card.id, typed)
   prove @deck.cards.has(question.card.id)
-  prove verdict is :right or bare != question.card.bare_answer
+  prove verdict is :right or not is_source(@deck, question.card, typed)
   prove if verdict is :look_alike | :mix_up {
     any _, card in @deck.cards { card.bare_answer == bare }
   }

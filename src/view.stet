@@ -273,9 +273,21 @@ fn answer_page(deck: Deck, attempt: Attempt, feedback: Feedback) -> Page {
   card = attempt.question.card
   var typed: List<Run> = [Run { text: attempt.reply }]
   var answer: List<Run> = [Run { text: card.answer, style: strong }]
+  others = deck.other_answers(card.id)
+  var also: List<Run> = [Run { text: others.join(", ") }]
 
-  // It may be close to one of the other answers instead.
-  if feedback.is_close and grading.could_have_meant(spelling.key(attempt.reply), card) {
+  // It may be close to one of the other answers instead, which is highlighted only for its marks.
+  reply = spelling.key(attempt.reply)
+  if feedback.is_close and deck.card_accepting(card, spelling.without_marks(reply)) is some(meant) {
+    (left, right) = differences.marks(attempt.reply, meant.answer)
+    typed = highlighted(left, :yellow)
+    if meant == card {
+      answer = highlighted(right, :green)
+    } else {
+      rest = others.filter(text => text != meant.answer).map(text => ", {text}")
+      also = highlighted(right, :green) + [Run { text: rest.join("") }]
+    }
+  } else if feedback.is_close and grading.could_have_meant(reply, card) {
     (left, right) = differences.slips(attempt.reply, card.answer)
     (typed, answer) = (highlighted(left, :yellow), highlighted(right, :green))
   }
@@ -287,10 +299,7 @@ fn answer_page(deck: Deck, attempt: Attempt, feedback: Feedback) -> Page {
   }
 
   own = Field { name: "Answer", value: answer }
-  others = deck.other_answers(card.id)
-  if not others.is_empty() {
-    below.push(Field { name: "Also right", value: [Run { text: others.join(", ") }] })
-  }
+  if not others.is_empty() { below.push(Field { name: "Also right", value: also }) }
 
   Page {
     roomy: prompt_blocks(attempt.question)

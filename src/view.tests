@@ -104,6 +104,12 @@ test "a look-alike that differs only in its marks has those highlighted" {
   expect underlined(rig.frame_after("t")) == [".", "¿", "?"]
 }
 
+test "so does one that's another answer to a shared prompt without its marks" {
+  var rig = Rig("Far? = Lejano\nFar? = Remoto\nFar? = ¿Está lejos?\nIt's far. = Está lejos.")
+  expect underlined(rig.frame_after("está lejos.\r")) == [".", "¿", "?"]
+  expect rig.press("").contains("Answer Lejano Also right ¿Está lejos?, Remoto")
+}
+
 test "Tab shows the summary, and goes back to a reply that's half typed" {
   var rig = Rig()
   overview = rig.press("gato\r\r\rperro\r\rga\t")
