@@ -206,3 +206,29 @@ test "a pair that differs only in its marks earns no day by each other's answers
   _ = desk.press("está lejos\r\restá lejos\r\t")
   desk.expect_shown(["●○ ¿Está lejos?", "●● Está lejos."])
 }
+
+const little_words = "home = a casa\nhouse = casa\nI'm going to = voy a\nI go = voy"
+
+test "missing the key for a word of one letter is a look-alike, if its space was typed" {
+  expect_unlinked(little_words, "home", " casa", doubt)
+  expect_unlinked(little_words, "house", " casa", correct)
+  expect_unlinked(little_words, "I'm going to", "voy ", doubt)
+
+  (prompt, reply) = each(("home", "casa"), ("I'm going to", "voy"))
+  var desk = asking(prompt, little_words)
+  expect desk.press("{reply}\r").contains("now linked")
+}
+
+test "a slip in a number is a look-alike, though the answer's last mark was left out too" {
+  cards = "It's 3.5. = Son 3,5.\nIt's 3. = Son 3."
+  expect_unlinked(cards, "It's 3.5.", "son 3,", doubt)
+  expect_unlinked("It's 3.5. = Son 3,5.", "It's 3.5.", "son 3,", miss)
+
+  var desk = Desk(cards)
+  expect desk.press(each("son 3\r", "Son 3.\r")).contains("now linked")
+}
+
+test "slips are counted in characters, and not in keys" {
+  var desk = Desk("leg = 다리\nmoon = 달")
+  expect desk.press("달\r").contains("now linked")
+}
