@@ -17,6 +17,7 @@ pub table Word | text: Str {
   trailing     | "pero ..."
   queried      | "¿se?"
   only_a_mark  | "?"
+  a_gato       | "a gato"
 }
 
 // The word that's left once the marks are dropped.
@@ -235,7 +236,9 @@ pub fn Learner.kind_of(self, asked: Flashcard, reply: Word) -> Kind {
 
   near = accepted.filter(answer => is_near(bare(reply), answer))
   if @deck.any(card => card.has_answer(reply)) {
-    return if near.is_empty() { :mix_up } else { :doubt }
+    // A space and then gato is correct, and this has one more character. The reverse takes two.
+    is_one_slip = reply is :a_gato and accepted.has(:gato)
+    return if near.is_empty() and not is_one_slip { :mix_up } else { :doubt }
   }
 
   if near.any(answer => answer is not :de | :se) { :typo } else { :wrong }
