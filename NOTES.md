@@ -1,11 +1,11 @@
 # Notes
 
 ## Open questions about the spec
-- **Is a reply a mix-up if it's one slip from the answer as typed, but two without the marks?** `3,` for `3,5` lacks one digit, but without its comma it's the answer on a card for `3`. Here the trainer asks whether it was a typo or a mix-up, since rule 2 comes first. If it's on no card, it's a miss.
+None.
 
 ## Rules that must always hold
 1. A right answer is never marked wrong, even if it's on another card with the same prompt. I can always finish a sitting by giving accepted answers, whether or not they earn a day.
-2. A plain typo never links two cards.
+2. A plain typo never links two cards: one slip in a correct reply never does, unless I call it a mix-up.
 3. When I give another card's answer, the two are linked, and I get a contrast round for them, even if I quit first. The round waits while either is set aside.
 4. A confusion stays open until each of its cards has earned two different days, and then it closes.
 5. Each review that I get right puts the next one further off, and a card that I miss comes back today, unless I set it aside.
@@ -20,6 +20,8 @@
 
 ## Other rules
 - A typo is one slip, or a reply that differs only in accents or by spelling out a letter such as ß or œ. If the answer has fewer than three characters once its marks are dropped, such a reply is a miss, unless it's another card's answer, when the trainer still asks.
+- A correct reply may have spare spaces and marks, so a slip may be in place of one. `a casa` for `casa` is one slip from a space and `casa`, so it asks if it's another card's answer, though `casa` for `a casa` is a mix-up.
+- A reply that's on no card is a typo only if it's close once it's tidied. So `3,` for `3,5` asks if a card has `3`, and is otherwise a miss.
 - A `.` or `,` counts between two digits of any script, going by the text before any mark is dropped. So `3,,5` is `35`. Marks that only look like the six, such as `…` and `？`, count.
 - An answer that's nothing but marks keeps them for a typo too, so `..` is a typo for `...`.
 - If cards share a prompt and their answers differ only in the dropped marks, either answer earns a day for either card.

@@ -56,6 +56,7 @@ Six marks don't count either: `.` `,` `?` `!` `¿` `¡`. They're dropped from yo
 - If a reply matches only without them, and is exactly the answer of a card with another prompt, you're asked whether it was a typo or a mix-up. So with cards for `¿Está lejos?` and `Está lejos.`, neither answer passes for the other. "Exactly" means with the marks, once case, spacing and apostrophes are evened out.
 
 A deck has these limits:
+- Slips are counted in characters, not keys. Korean `달` lacks one key of `다리`, but is two slips from it, so it makes a link if it's another card's answer.
 - Cards whose answers differ only in those marks can be passed without telling them apart. `está lejos` and `está lejos?` are exactly neither answer above, so they're correct for both cards, and can earn a day.
 - Case and invisible marks never tell cards apart, so `Sie` and `sie` are one prompt.
 - Turkish İ and ı aren't taken for i and I, so `iyi` isn't accepted for `İyi`.
@@ -80,14 +81,14 @@ These rules hold for every deck, history and date, with three gaps:
 - Another card's exact answer is never accepted, unless it's exactly an accepted answer too. If only its marks differ from one, it counts as close.
 - A blank reply is always a miss.
 - A reply is close to an answer exactly when it's one slip from it (a wrong, extra or missing character, or two neighbors swapped), or is the same without accents. What counts as an accent comes from a library, and is only tested.
-- A reply that's neither accepted nor blank is treated as this table says. If it's another card's answer, it also counts as close when it's close with all the marks left in, as `3,` is to `3,5`.
+- A reply that's neither accepted nor blank is treated as this table says. If it's another card's answer, it also counts as close when it's close with all the marks left in, as `3,` is to `3,5`, or when the trainer finds a correct reply that's one slip from it as you typed it.
 
 | The reply | It's another card's answer | It's on no card |
 |-|-|-|
 | is close to an accepted answer | You're asked whether it was a typo or a mix-up | A typo, if that answer has three or more characters, and otherwise a miss |
 | isn't close | A mix-up | A miss |
 
-A typo is meant never to link two cards, but that's proved only for a reply that's close in this sense. Tidying can turn one slip into two. If you miss the first key of `a casa`, what's left is `casa`, which is linked without asking if it's another card's answer. So is `son 3,` for `Son 3,5.`.
+Tidying can turn one slip into two, as when you miss the first key of `a casa` and are left with a space and `casa`. That the trainer finds every such slip, and nothing else, is only tested.
 
 **What a reply does to your progress**
 - A right answer is recorded for the card that was asked, on that day. It earns the day exactly when it's the card's own answer, and the card's chance for that day hasn't been used up.
@@ -126,6 +127,7 @@ A typo is meant never to link two cards, but that's proved only for a reply that
 ## What's only tested
 - Reading a deck, and evening out case, spacing and apostrophes, in replies and in saved history.
 - Which marks are dropped, and that progress saved when they counted opens with the same history.
+- That one slip in a correct reply, as it's typed, never makes a link unasked. Every slip is tried in generated replies with spaces, marks, digits and accents.
 - The order of a sitting, the exact gaps, the count of a pair's mix-ups, and, outside a round's own pair, which card is linked when several have the same answer. Generated decks and sittings, with restarts, changes of pace, cards set aside and brought back, edits to the deck and dates that jump either way, are compared with a plain model at every step.
 - That introductions come five at a time, before their questions, and only for new cards. What joins a sitting when a card is set aside or brought back, which new cards then wait, and that "to go" is exact.
 - That an older file's cards with a review or a confusion open as met, on no date.
@@ -133,4 +135,4 @@ A typo is meant never to link two cards, but that's proved only for a reply that
 - That accepted answers always finish a sitting, and which reason is given when one earns no day.
 - The highlighting, the screens and the keys, and what's shown in windows of generated sizes.
 - That progress reads back as it was saved. That's tried with kills, power cuts, a full or failing disk, a damaged or replaced file and two trainers at once.
-- The built program is run on a terminal over three days, and with decks of 100,000 cards that are all due, all new, all set aside or all punctuated.
+- The built program is run on a terminal over three days, and with decks of 100,000 cards that are all due, all new, all set aside, all punctuated or all with one prompt, and with replies of 30,000 characters.

@@ -1,5 +1,6 @@
 // Decides what a reply was: right, a typo, another card's answer or just wrong.
 import ./deck { Card, CardId, Deck }
+import ./mending
 import ./spelling
 
 pub type Verdict =
@@ -12,26 +13,29 @@ pub type Verdict =
 // One slip in a shorter answer leaves too little to show that the learner knew it.
 const shortest_with_typo = 3
 
-// `reply` is a spelling key. The marks that don't count are dropped from it and the answers.
-pub fn judge(deck: Deck, asked: CardId, reply: Str) -> Verdict {
-  spec typed = spelling.without_marks(reply)
+// `as_typed` is the reply before any tidying. The marks that don't count are dropped from it and
+// the answers.
+pub fn judge(deck: Deck, asked: CardId, as_typed: Str) -> Verdict {
+  spec spelled = spelling.key(as_typed)
+  spec typed = spelling.without_marks(spelled)
 
   // A reply is right exactly when it's the answer on a card with this prompt. Its marks have to
   // match only if it's exactly some card's answer.
   claim (result is :right) == any _, card in deck.cards {
     card.id.prompt == asked.prompt
       and card.bare_answer == typed
-      and (card.id.answer == reply or every _, other in deck.cards { other.id.answer != reply })
+      and (card.id.answer == spelled or every _, other in deck.cards { other.id.answer != spelled })
   }
 
   // It's a mix-up exactly when it's on another card, and can't be a right answer or a typo of one,
-  // with or without the marks.
+  // with or without the marks, or as it was typed.
   claim (result is :mix_up)
     == ((any _, card in deck.cards { card.bare_answer == typed }) and every _, card in deck.cards {
       if card.id.prompt == asked.prompt {
         card.bare_answer != typed
           and not spelling.could_be_typo(typed, card.bare_answer)
-          and not spelling.could_be_typo(reply, card.id.answer)
+          and not spelling.could_be_typo(spelled, card.id.answer)
+          and not is_slip_in_right_reply(deck, card, as_typed, typed)
       }
     })
 
@@ -42,13 +46,14 @@ pub fn judge(deck: Deck, asked: CardId, reply: Str) -> Verdict {
       and any _, card in deck.cards {
         card.id.prompt == asked.prompt
           and (spelling.could_be_typo(typed, card.bare_answer)
-            or spelling.could_be_typo(reply, card.id.answer))
+            or spelling.could_be_typo(spelled, card.id.answer)
+            or is_slip_in_right_reply(deck, card, as_typed, typed))
       })
 
   // It's forgiven unasked exactly when it's on no card, and is a typo of an accepted answer of
   // three or more characters, and isn't blank. Whatever is left is wrong.
   claim (result is :typo)
-    == (not reply.is_empty()
+    == (not spelled.is_empty()
       and (every _, card in deck.cards { card.bare_answer != typed })
       and any _, card in deck.cards {
         card.id.prompt == asked.prompt
@@ -63,25 +68,27 @@ pub fn judge(deck: Deck, asked: CardId, reply: Str) -> Verdict {
 
   // A reply that has an accepted answer's marks is no less right for them.
   claim if any _, card in deck.cards {
-    card.id.prompt == asked.prompt and card.id.answer == reply
+    card.id.prompt == asked.prompt and card.id.answer == spelled
   } {
     result is :right
   }
 
   // Another card's exact answer is never right, unless it's exactly an accepted answer too.
-  claim if result is :right and (any _, card in deck.cards { card.id.answer == reply }) {
-    any _, card in deck.cards { card.id.prompt == asked.prompt and card.id.answer == reply }
+  claim if result is :right and (any _, card in deck.cards { card.id.answer == spelled }) {
+    any _, card in deck.cards { card.id.prompt == asked.prompt and card.id.answer == spelled }
   }
 
   // A blank reply is always a miss.
-  claim if reply.is_empty() { result is :wrong }
+  claim if spelled.is_empty() { result is :wrong }
 
+  reply = spelling.key(as_typed)
   if is_accepted(deck, asked, reply) { return :right }
 
   bare = spelling.without_marks(reply)
   if deck.cards.any((_, card) => card.bare_answer == bare) {
-    is_close =
-      deck.cards.any((_, card) => card.id.prompt == asked.prompt and could_have_meant(reply, card))
+    is_close = deck.cards.any(
+      (_, card) => card.id.prompt == asked.prompt and could_have_meant(deck, card, as_typed)
+    )
     return if is_close { :look_alike } else { :mix_up }
   }
 
@@ -105,9 +112,17 @@ fn is_accepted(deck: Deck, asked: CardId, reply: Str) -> Bool {
   deck.cards.any((id, card) => id.prompt == asked.prompt and card.bare_answer == bare)
 }
 
-// Whether the key `reply` is too close to this card's answer to make a link unasked. Dropping the
-// marks can turn one slip into two, as in `3,` for `3,5`, so it's tried with them too.
-pub fn could_have_meant(reply: Str, card: Card) -> Bool {
-  spelling.could_be_typo(spelling.without_marks(reply), card.bare_answer)
+// Whether the reply is too close to this card's answer to make a link unasked. Tidying can turn one
+// slip into two, as in `3,` for `3,5`, so it's tried with its marks and as it was typed too.
+pub fn could_have_meant(deck: Deck, card: Card, as_typed: Str) -> Bool {
+  reply = spelling.key(as_typed)
+  bare = spelling.without_marks(reply)
+  spelling.could_be_typo(bare, card.bare_answer)
     or spelling.could_be_typo(reply, card.id.answer)
+    or is_slip_in_right_reply(deck, card, as_typed, bare)
+}
+
+fn is_slip_in_right_reply(deck: Deck, card: Card, as_typed: Str, bare: Str) -> Bool {
+  mending.mended_keys(as_typed, bare, card.bare_answer)
+    .any(meant => is_accepted(deck, card.id, meant))
 }

@@ -52,3 +52,25 @@ test "a blank reply is a miss, even if the answer is all marks or accents" {
   )
   expect judge(odd, odd.cards.keys()[0], "") == :wrong
 }
+
+test "a slip is counted in the reply as it was typed, whatever tidying makes of it" {
+  (answer, other, reply) = each(
+    ("casa", "a casa", "a casa"),  // A space and then casa is correct.
+    ("voy a casa", "voy casa", "Voy  casa."),
+    ("1,2,3", "123", "1,,23"),
+    ("a", "...", "..."),
+    ("việt", "vịt", "vi\u{323}t"),  // A Vietnamese keyboard types the dot by itself.
+    ("{"a ".repeat(40)}a", "a ".repeat(40), "{"a..... .....".repeat(20)} {"a ".repeat(20)}"),
+  )
+  both = Deck.parse("asked = {answer}\nother = {other}")
+  expect judge(both, both.cards.keys()[0], reply) == :look_alike
+}
+
+test "the slip may be in any correct reply, but not in one that's another card's exact answer" {
+  (more, expected) = each(
+    ("asked = Son 3,5.", Verdict.look_alike),
+    ("asked = Son 3,5.\nthird = son 3,5", Verdict.mix_up),
+  )
+  all = Deck.parse("asked = tres y medio\nother = Son 3.\n{more}")
+  expect judge(all, all.cards.keys()[0], "son 3,") == expected
+}

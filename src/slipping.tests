@@ -104,3 +104,13 @@ test "another card's answer makes a link unless it's close, or one slip from a c
     expect trainer.progress.confusions.is_empty() == is_close
   }
 }
+
+type Pattern = List<Keystroke> where 1 <= it.size <= 3
+
+test "nor does a slip in a reply that repeats itself" (
+  start: Pattern,
+  middle: Pattern,
+  end: Pattern,
+) {
+  expect_no_slip_links(start + middle + middle + middle + middle + middle + middle + end, few_keys)
+}

@@ -41,7 +41,7 @@ pub fn without_marks(spelled: Str) -> Text {
   if evened.is_empty() { spelled } else { evened }
 }
 
-fn is_mark(char: Char) -> Bool { char is '.' | ',' | '?' | '!' | '¿' | '¡' }
+pub fn is_mark(char: Char) -> Bool { char is '.' | ',' | '?' | '!' | '¿' | '¡' }
 
 // A point or a comma between two digits is part of a number.
 pub fn is_dropped(chars: [Char], at: Int) -> Bool {

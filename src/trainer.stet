@@ -541,7 +541,7 @@ pub fn Trainer.submit(edit self, reply: Str, today: Date) {
   require @stage is :asking(_)
   spec bare_reply = spelling.without_marks(spelling.key(reply))
   claim if old @stage is :asking(Question { card, .. }) {
-    match judge(old @deck, card.id, spelling.key(reply)) {
+    match judge(old @deck, card.id, reply) {
       :right => @stage is :answered(_, :right(_, no_day))
         and no_day == (old @progress).why_no_day(card.id, today, bare_reply != card.bare_answer)
         and is_success(old @progress, @progress, card.id, today, bare_reply != card.bare_answer)
@@ -600,7 +600,7 @@ pub fn Trainer.submit(edit self, reply: Str, today: Date) {
   typed = spelling.key(reply)
   bare = spelling.without_marks(typed)
   attempt = Attempt { question, reply }
-  verdict = judge(@deck, question.card.id, typed)
+  verdict = judge(@deck, question.card.id, reply)
   prove @deck.cards.has(question.card.id)
   prove verdict is :right or not is_source(@deck, question.card, typed)
   prove if verdict is :look_alike | :mix_up {

@@ -277,8 +277,8 @@ fn answer_page(deck: Deck, attempt: Attempt, feedback: Feedback) -> Page {
   var also: List<Run> = [Run { text: others.join(", ") }]
 
   // It may be close to one of the other answers instead, which is highlighted only for its marks.
-  reply = spelling.key(attempt.reply)
-  if feedback.is_close and deck.card_accepting(card, spelling.without_marks(reply)) is some(meant) {
+  bare = spelling.without_marks(spelling.key(attempt.reply))
+  if feedback.is_close and deck.card_accepting(card, bare) is some(meant) {
     (left, right) = differences.marks(attempt.reply, meant.answer)
     typed = highlighted(left, :yellow)
     if meant == card {
@@ -287,7 +287,7 @@ fn answer_page(deck: Deck, attempt: Attempt, feedback: Feedback) -> Page {
       rest = others.filter(text => text != meant.answer).map(text => ", {text}")
       also = highlighted(right, :green) + [Run { text: rest.join("") }]
     }
-  } else if feedback.is_close and grading.could_have_meant(reply, card) {
+  } else if feedback.is_close and grading.could_have_meant(deck, card, attempt.reply) {
     (left, right) = differences.slips(attempt.reply, card.answer)
     (typed, answer) = (highlighted(left, :yellow), highlighted(right, :green))
   }
