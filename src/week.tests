@@ -1,0 +1,65 @@
+// The summary's counts for the coming week, in low and narrow windows.
+import ./desk { Desk }
+
+// Both cards have earned day 1, and aren't due again for a month.
+const tangled_pair = """
+  \{"first":\{"card":\{"prompt":"dog","answer":"perro"},"right_on":["2027-01-07"]},
+  "second":\{"card":\{"prompt":"cat","answer":"gato"},"right_on":["2027-01-07"]},
+  "mixed_up_on":"2027-01-06"}
+  """
+
+// Opens the summary on day 1, with this many reviews on each day.
+fn with_week(counts: [Int], is_tangled: Bool) -> Desk {
+  var cards: List<(Text, Text, Int)> = [("dog", "perro", 31), ("cat", "gato", 31)]
+  for ahead, count in counts {
+    for number in 0..count { cards.push(("p{ahead}x{number}", "a", ahead)) }
+  }
+
+  schedules = cards.map(((prompt, answer, gap)) => """
+    [\{"prompt":"{prompt}","answer":"{answer}"},\{"reviewed":"2027-01-07","gap":{gap}}]
+    """)
+  confusions: Str = if is_tangled { tangled_pair } else { "" }
+  saved = """
+    \{"schedules":[{schedules.join(",")}],"confusions":[{confusions}]}
+    """
+  var desk = Desk(cards.map(((prompt, answer, _)) => "{prompt} = {answer}").join("\n"), saved)
+  _ = desk.press("\t")
+  desk
+}
+
+fn Desk.resized(edit self, columns: Int, rows: Int) -> Text {
+  @session.resize((columns, rows))
+  @press("")
+}
+
+// The whole number that follows each day's name or date.
+fn counts_on(screen: Str) -> List<Int> {
+  names = ["Today", "Tomorrow", "Mon", "Tue", "Wed", "Thu", "Fri", "Sat", "Sun"]
+  words = screen.words().list()
+  var counts = List<Int>()
+  for at, word in words {
+    if not names.has(word) { continue }
+    count = words.get(if words.get(at + 2) == "Jan" { at + 3 } else { at + 1 })
+    if count?.replace(",", "").to_int() is some(number) { counts.push(number) }
+  }
+
+  counts
+}
+
+test "a low window shows the whole week when nothing is tangled" {
+  counts = [0, 0, 0, 1, 0, 0, 0, 0]
+  var desk = with_week(counts, is_tangled: false)
+  screen = desk.resized(80, each(12, 16))
+  expect counts_on(screen) == counts and not screen.contains("Window too small")
+
+  lower = desk.resized(80, 8)
+  expect counts_on(lower) == counts or lower.contains("Window too small")
+}
+
+test "a low window shows a tangled pair and a week with large counts" {
+  counts = [0, 122, 100, 100, 80, 80, 80, 80]
+  var desk = with_week(counts, is_tangled: true)
+  screen = desk.resized(80, each(12, 18))
+  expect counts_on(screen) == counts and not screen.contains("Window too small")
+  expect screen.contains("●○ gato cat") and screen.contains("●○ perro dog")
+}
