@@ -63,3 +63,34 @@ test "a low window shows a tangled pair and a week with large counts" {
   expect counts_on(screen) == counts and not screen.contains("Window too small")
   expect screen.contains("●○ gato cat") and screen.contains("●○ perro dog")
 }
+
+type Count = Int where 0 <= it <= 130
+type Columns = Int where 16 <= it <= 100  // Fewer can't hold "Window too small" on one row.
+type Rows = Int where 1 <= it <= 30
+
+fn Desk.expect_whole_week(edit self, counts: [Int], columns: Int, rows: Int) {
+  screen = @resized(columns, rows)
+  if screen.contains("Window too small") {
+    expect columns < 80 or rows < 12 or counts.any(count => count > 999)
+  } else {
+    expect counts_on(screen) == counts
+  }
+}
+
+test "the week's eight counts are never cut off without a word" (
+  counts: [Count; 8],
+  is_tangled: Bool,
+  columns: Columns,
+  rows: Rows,
+) {
+  var desk = with_week(counts, is_tangled)
+  desk.expect_whole_week(counts, columns, rows)
+}
+
+test "nor are long ones, and those of three digits fit in 80 by 12" {
+  counts = each([101, 102, 103, 104, 105, 106, 107, 108], [0, 1, 0, 1, 0, 1, 0, 1000])
+  var desk = with_week(counts, is_tangled: each(false, true))
+  for columns in [16, 19, 20, 21, 22, 40, 79, 80] {
+    for rows in [8, 11, 12, 13, 16, 17, 19, 30] { desk.expect_whole_week(counts, columns, rows) }
+  }
+}
