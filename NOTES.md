@@ -53,7 +53,7 @@ None.
 - A deck with a bad line or no cards is refused, and so is a progress file that can't be read, which is left as it is. After a failed save, practice goes on with a warning while the save is retried.
 - Once something else has changed the progress file, saves fail until it's put back, so the sitting's later answers are lost, with a warning. The two aren't merged. A file that was only removed is written again.
 - A screen that doesn't fit the window drops its spacing and the prompt's border, and puts the prompt, reply box, verdict and answer first. The rest, such as what was typed, gets any rows that are left. If those four don't fit, or there are fewer than 20 columns, "Window too small" covers the title. The keys still work.
-- Where the summary has no room for a tangled pair above the week, the week is one row of counts. If there's still none, it says "Window too small". Only its clusters scroll. It also says so if its counts of new cards and those set aside don't fit, as does the list of those cards if it has no room for one.
+- Where the summary has no room for a row for each day, below a tangled pair or "Nothing is tangled", the week is just its eight counts. If they're too long for one row, they're set closer, with tomorrow named by its weekday, on as many rows as it takes. If there's still no room, it says "Window too small". Only its clusters scroll. It also says so if its counts of new cards and those set aside don't fit, as does the list of those cards if it has no room for one.
 - The cards that are set aside are listed in the deck's order, with their answers. A long prompt or answer in the summary's lists ends in an ellipsis.
 - A progress file that's a link out of its folder is refused. The folder itself may be a link.
 - The exit code is 0 after Esc, 130 after Ctrl-C, 2 for a wrong command line and 1 for any other failure, including answers that were never saved.

@@ -17,7 +17,7 @@ To see a mix-up, answer the first card with `estar`.
 
 A card that you get right comes back after 1 day, then 3, 7, 15 and so on. A miss starts that again. A typo costs nothing, and the card is asked again.
 
-A window of 80 by 12 is enough to practice cards whose sides have up to 20 characters. If a prompt, reply box, verdict or answer doesn't fit as you practice, the top row says "Window too small".
+A window of 80 by 12 is enough to practice cards whose sides have up to 20 characters. If a prompt, reply box, verdict or answer doesn't fit as you practice, the top row says "Window too small". The summary shows all eight of the week's counts, or else says so too. At 80 by 12 it has room for counts of up to three digits and a tangled pair, unless it's warning of a failed save.
 
 ## Your own pace
     tmp/main decks/spanish.txt --new 10 --teach
