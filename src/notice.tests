@@ -1,6 +1,8 @@
 // The notice that a card has been set aside.
+import ./deck { CardId }
 import ./desk { Desk }
 import ./pace { Pace }
+import ./storage
 
 const cards = "dog = perro\nto be = ser\ncat = gato"
 
@@ -46,4 +48,54 @@ test "a long prompt in the notice ends in an ellipsis" {
   var desk = in_low_window("{"dog ".repeat(40)}= perro\ncat = gato")
   screen = desk.press("\rs")
   expect screen.contains("Set aside: dog dog") and screen.contains("… ╭ Prompt")
+}
+
+type Move = right | mix_up | look_alike | enter | s | t | m | bring_back | next_day
+type Moves = List<Move> where it.size <= 40
+
+fn Desk.keys_for(self, move: Move) -> Text {
+  stage = @app.trainer.stage
+  if stage is :asking(question) {
+    if move is :right { return "{question.card.answer}\r" }
+    if move is :mix_up { return "gato\r" }
+    if move is :look_alike { return "pero\r" }
+  }
+
+  match move {
+    :s if stage is not :finished => "s"
+    :t | :m => move.name
+    :bring_back if stage is not :finished => "\ts\r\t\t"
+    else => "\r"
+  }
+}
+
+// It watches the saved progress, so it doesn't matter which key set the card aside.
+test "every practice screen names the card that was just set aside, and no other" (
+  moves: Moves,
+  teaches: Bool,
+  has_warning: Bool,
+) {
+  var desk = in_low_window("{cards}\nbut = pero\nsun = sol\nsea = mar", teaches)
+  if has_warning {
+    desk.app.warning = "Your progress isn't saved: {storage.ChangedElsewhere {}}"
+  }
+
+  var named: CardId? = none
+  for move in moves {
+    if move is :next_day { desk.today += 1 }
+    (before, keys) = (copy desk.app.trainer, desk.keys_for(move))
+    screen = desk.press(keys)
+    aside = desk.app.trainer.progress.aside
+    if keys == "\r" and before.stage is :answered(_, _) | :introducing(_) { named = none }
+    if named is some(card) and not aside.has(card) { named = none }
+    for card in aside.difference(before.progress.aside) { named = card }
+
+    if desk.app.trainer.stage is :finished { continue }
+    expect not screen.contains("Window too small")
+    if named is some(card) {
+      expect screen.contains("Set aside: {card.prompt}")
+    } else {
+      expect not screen.contains("Set aside:")
+    }
+  }
 }
