@@ -41,6 +41,7 @@ None.
 - If the date changes to one whose limit is used up, a new card that's on the screen can still be met, and counts toward that date. No other follows it.
 - A card counts toward the date on which it's met, even if the sitting began the day before.
 - `s` at a mix-up's verdict sets aside the card that was asked. It does nothing at a comparison.
+- The notice of a card that's set aside replaces the line below the title, and a long prompt in it ends in an ellipsis. It names only the latest card. It outlasts a comparison and the summary, but not quitting.
 - A review or round that joins a sitting, because a card was set aside or brought back, comes straight after any rounds that are next. A round stands in for its cards' reviews, and for their retries. If the sitting had ended, the summary says that more is due, and Enter or Tab starts it.
 - What's due is settled when a sitting begins. So a round is still asked if earlier ones have just closed its confusion, and what falls due at midnight waits until the rest is done.
 - There's no undo. A card whose accents can't be typed on this keyboard is asked until the learner sets it aside or quits.

@@ -28,6 +28,8 @@ A card is met by an accepted reply, a miss, a mix-up or its introduction, but no
 
 With `--teach`, new cards come five at a time. You're shown each with its answer, and Enter meets it. Then they're asked.
 
+When `s` sets a card aside, the practice screens say `Set aside:` and its prompt, until you go on from the next verdict or introduction, or the card is back.
+
 A card that you set aside isn't asked until it's back, and its contrast rounds wait too. If it was still new, the next new card takes its place. To bring one back with its old spacing, press `s` in the summary, choose it with the arrows and press Enter. Tab leaves the list. A mix-up with it also brings it back.
 
 ## Untangling a pair

@@ -19,13 +19,15 @@ const date_check_interval = 1m
 // A sitting that has ended shows the summary in place of `practice`.
 type Screen = practice | summary | set_aside
 
-// `selected` is a position in the list of cards that are set aside.
+// `selected` is a position in the list of cards that are set aside. `just_set_aside` lasts until
+// the learner goes on from the next verdict or introduction.
 pub type App {
   pub readonly trainer: Trainer,
   pub warning: Text? = none,
   typed: Text = "",
   screen: Screen = :practice,
   selected: Size = 0,
+  just_set_aside: Card? = none,
 }
 
 pub fn App.new(take trainer: Trainer) -> App { App { trainer } }
@@ -95,7 +97,7 @@ fn show_stage(edit app: App, today: Date) {
     :finished => panic("a finished sitting shows the summary")
   }
 
-  ui.separator()
+  show_notice(app)
   screen.show(() => read_reply(edit app, today))
   if stage is :in_doubt(_, _, _) {
     if is_letter_pressed('t', help: "typo") {
@@ -108,18 +110,34 @@ fn show_stage(edit app: App, today: Date) {
   }
 
   if stage is :introducing(_) and ui.is_pressed(:enter, help: "continue") {
+    app.just_set_aside = none
     app.trainer.meet(today)
   }
 
   if (stage is :answered(_, _) | :comparing(_)) and ui.is_pressed(:enter, help: "continue") {
+    if stage is :answered(_, _) { app.just_set_aside = none }
     app.trainer.advance(today)
   }
 
-  if (stage is :introducing(_) | :answered(_, _)) and is_letter_pressed('s', help: "set aside") {
+  if (stage is :introducing(card) | :answered(Attempt { question: Question { card, .. }, .. }, _))
+      and is_letter_pressed('s', help: "set aside") {
+    app.just_set_aside = card
     app.trainer.set_aside(today)
   }
 
   if ui.is_pressed(:tab, help: "summary") { app.screen = :summary }
+}
+
+// The notice takes the place of the line below the title, so that it costs a low window no row.
+fn show_notice(app: App) {
+  if app.just_set_aside is some(card) and app.trainer.progress.aside.has(card.id) {
+    ui.row(
+      padding: (1, 0),
+      () => ui.label("Set aside: {card.prompt}", style: doubtful, width: :fill),
+    )
+  } else {
+    ui.separator()
+  }
 }
 
 fn read_reply(edit app: App, today: Date) {
