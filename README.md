@@ -17,6 +17,8 @@ To see a mix-up, answer the first card with `estar`.
 
 A card that you get right comes back after 1 day, then 3, 7, 15 and so on. A miss starts that again. A typo costs nothing, and the card is asked again.
 
+If your reply is another card's answer, but as you typed it is one slip from a correct reply, you're asked whether it was a typo or a mix-up. Slips are counted in characters, not keys. Korean `달` lacks one key of `다리`, but is two slips from it, so it makes a link if it's another card's answer.
+
 A window of 80 by 12 is enough to practice cards whose sides have up to 20 characters. If a prompt, reply box, verdict or answer doesn't fit as you practice, the top row says "Window too small". The summary shows all eight of the week's counts, or else says so too. At 80 by 12 it has room for counts of up to three digits and a tangled pair, unless it's warning of a failed save.
 
 ## Your own pace
@@ -58,7 +60,6 @@ Six marks don't count either: `.` `,` `?` `!` `¿` `¡`. They're dropped from yo
 - If a reply matches only without them, and is exactly the answer of a card with another prompt, you're asked whether it was a typo or a mix-up. So with cards for `¿Está lejos?` and `Está lejos.`, neither answer passes for the other. "Exactly" means with the marks, once case, spacing and apostrophes are evened out.
 
 A deck has these limits:
-- Slips are counted in characters, not keys. Korean `달` lacks one key of `다리`, but is two slips from it, so it makes a link if it's another card's answer.
 - Cards whose answers differ only in those marks can be passed without telling them apart. `está lejos` and `está lejos?` are exactly neither answer above, so they're correct for both cards, and can earn a day.
 - Case and invisible marks never tell cards apart, so `Sie` and `sie` are one prompt.
 - Turkish İ and ı aren't taken for i and I, so `iyi` isn't accepted for `İyi`.
