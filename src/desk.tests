@@ -1,12 +1,18 @@
 // Follows a learner over several days, by the keys that they press and the screens that they see.
 import json
 import extra/term_ui as ui
+import extra/tui
 import ./deck { Deck }
 import ./fixtures { day }
 import ./pace { Pace }
 import ./progress { Progress }
+import ./storage
 import ./trainer { Trainer }
 import ./view { App }
+
+// Sizes of window to generate. With fewer columns, "Window too small" wouldn't fit on one row.
+pub type Columns = Int where 16 <= it <= 100
+pub type Rows = Int where 1 <= it <= 30
 
 pub data Desk { app: App, session: ui.Session, today: Int, pace: Pace }
 
@@ -22,34 +28,54 @@ pub fn Desk.start(edit self, today: Int) {
   @today = today
 }
 
-// Returns the screen's words after these keys, with one space between them.
-pub fn Desk.press(edit self, keys: Str) -> Text {
-  @session.send_keys(keys)
-  frame = @session.render((edit provider) => with ui.View = edit provider {
-    view.show(edit @app, day(@today))
-  })
-
-  frame.text().words().list().join(" ")
+pub fn Desk.warn_of_failed_save(edit self) {
+  @app.warning = "Your progress isn't saved: {storage.ChangedElsewhere {}}"
 }
 
-// Gets the rest of the sitting right, and returns the screen after each reply.
-pub fn Desk.finish(edit self, for_car: Str = "carro") -> List<Text> {
-  var verdicts = List<Text>()
-  loop {
-    match copy @app.trainer.stage {
-      :asking(question) => {
-        reply = if question.card.prompt == "car" { for_car } else { question.card.answer[..] }
-        verdict = @press("{reply}\r")
-        expect verdict.contains("✓ Correct")
-        verdicts.push(verdict)
-      }
-      :introducing(_) | :answered(_, _) | :comparing(_) => _ = @press("\r")
-      :in_doubt(_, _, _) => panic("a look-alike is still on the screen")
-      :finished => return verdicts
-    }
-  }
+pub fn Desk.frame_after(edit self, keys: Str) -> tui.Frame {
+  @session.send_keys(keys)
+  @session.render((edit provider) => with ui.View = edit provider {
+    view.show(edit @app, day(@today))
+  })
+}
+
+// Returns the screen's words after these keys, with one space between them.
+pub fn Desk.press(edit self, keys: Str) -> Text {
+  @frame_after(keys).text().words().list().join(" ")
 }
 
 pub fn Desk.expect_shown(edit self, rows: [Str]) {
   for row in rows { expect @press("").contains(row) }
+}
+
+// `steps` has the prompts in order, with a comparison in brackets and a plus before an
+// introduction. `verdicts` has the screen after each reply.
+pub data Transcript { steps: Text, verdicts: List<Text> }
+
+// Gets the rest of the sitting right. A prompt that's in `replies` gets the reply beside it, and
+// any other gets its card's own answer.
+pub fn Desk.finish(edit self, replies: [(Str, Str)] = []) -> Transcript {
+  var steps = List<Text>(), verdicts = List<Text>()
+  loop {
+    match copy @app.trainer.stage {
+      :asking(question) => {
+        card = question.card
+        reply = replies.first_where(((prompt, _)) => prompt == card.prompt)?.1 else card.answer[..]
+        verdict = @press("{reply}\r")
+        expect verdict.contains("✓ Correct")
+        steps.push(card.prompt)
+        verdicts.push(verdict)
+      }
+      :comparing(pair) => steps.push("[{pair.first.prompt} {pair.second.prompt}]")
+      :introducing(card) => {
+        @expect_shown(["New card", card.prompt, "Answer {card.answer}"])
+        steps.push("+{card.prompt}")
+      }
+      :answered(_, _) => {}
+      :in_doubt(_, _, _) => panic("a look-alike is still on the screen")
+      :finished => return Transcript { steps: steps.join(" "), verdicts }
+    }
+
+    _ = @press("\r")
+  }
 }

@@ -2,7 +2,6 @@
 import ./deck { CardId }
 import ./desk { Desk }
 import ./pace { Pace }
-import ./storage
 
 const cards = "dog = perro\nto be = ser\ncat = gato"
 
@@ -76,9 +75,7 @@ test "every practice screen names the card that was just set aside, and no other
   has_warning: Bool,
 ) {
   var desk = in_low_window("{cards}\nbut = pero\nsun = sol\nsea = mar", teaches)
-  if has_warning {
-    desk.app.warning = "Your progress isn't saved: {storage.ChangedElsewhere {}}"
-  }
+  if has_warning { desk.warn_of_failed_save() }
 
   var named: CardId? = none
   for move in moves {

@@ -19,37 +19,13 @@ const numbers = """
 
 fn with_limit(daily_limit: Size) -> Desk { Desk(numbers, pace: Pace { daily_limit }) }
 
-// Gets the rest of the sitting right, and returns its prompts. A comparison is in brackets, and an
-// introduction has a plus.
-fn Desk.prompts(edit self) -> Text {
-  var seen = List<Text>()
-  loop {
-    match copy @app.trainer.stage {
-      :asking(question) => {
-        expect @press("{question.card.answer}\r").contains("✓ Correct")
-        seen.push(question.card.prompt)
-      }
-      :comparing(pair) => seen.push("[{pair.first.prompt} {pair.second.prompt}]")
-      :introducing(card) => {
-        @expect_shown(["New card", card.prompt, "Answer {card.answer}"])
-        seen.push("+{card.prompt}")
-      }
-      :answered(_, _) => {}
-      :in_doubt(_, _, _) => panic("a look-alike is still on the screen")
-      :finished => return seen.join(" ")
-    }
-
-    _ = @press("\r")
-  }
-}
-
 test "the limit counts a date's earlier sittings, and holds back no review" {
   var desk = with_limit(3)
   desk.expect_shown(["3 to go"])
-  expect desk.prompts() == "one two three"
+  expect desk.finish().steps == "one two three"
   desk.expect_shown(["Nothing more is due", "0 new cards left today", "5 new cards waiting"])
   desk.start(1)
-  expect desk.prompts() == ""
+  expect desk.finish().steps == ""
 
   for (today, limit, expected) in [
     (1, 4, "four"),
@@ -58,14 +34,14 @@ test "the limit counts a date's earlier sittings, and holds back no review" {
   ] {
     desk.pace.daily_limit = limit
     desk.start(today)
-    expect desk.prompts() == expected
+    expect desk.finish().steps == expected
   }
 }
 
 test "both cards of a mix-up count toward the limit" {
   var desk = with_limit(3)
   expect desk.press("ocho\r").contains("3 to go")
-  expect desk.prompts() == "[one eight] one eight two"
+  expect desk.finish().steps == "[one eight] one eight two"
   desk.expect_shown(["5 new cards waiting"])
 }
 
@@ -73,33 +49,33 @@ test "a mix-up gets its round past the limit, and takes nothing from the next da
   var desk = with_limit(3)
   _ = desk.press("uno\r\rdos\r\rocho\r")
   if each(false, true) { desk.start(1) }
-  expect desk.prompts() == "[three eight] three eight"
+  expect desk.finish().steps == "[three eight] three eight"
   desk.expect_shown(["4 new cards waiting"])
   desk.start(2)
-  expect desk.prompts() == "three eight [three eight] one two four five six"
+  expect desk.finish().steps == "three eight [three eight] one two four five six"
 }
 
 test "a miss meets a card, but a typo doesn't, so a mix-up can take its place" {
   (reply, expected) = each(("", "[two eight] two eight one"), ("unoo", "[two eight] two eight"))
   var desk = with_limit(2)
   _ = desk.press("{reply}\r\rocho\r")
-  expect desk.prompts() == expected
+  expect desk.finish().steps == expected
 }
 
 test "cards that were met in another deck don't count" {
   var other = Desk("dog = perro\none = uno")
-  _ = other.prompts()
+  _ = other.finish()
   var desk = Desk(numbers, json.encode(other.app.trainer.progress), pace: Pace { daily_limit: 3 })
-  expect desk.prompts() == "two three"
+  expect desk.finish().steps == "two three"
 }
 
 test "a sitting brings in no more cards once the date goes back to one that's full" {
   var desk = with_limit(2)
-  _ = desk.prompts()
+  _ = desk.finish()
   desk.start(2)
   _ = desk.press("uno\r\rdos\r")
   desk.today = 1
-  expect desk.prompts() == ""
+  expect desk.finish().steps == ""
 }
 
 test "the summary counts new cards during a sitting, and says as soon as nothing more is due" {
@@ -115,7 +91,7 @@ fn taught(daily_limit: Size) -> Desk { Desk(numbers, pace: Pace { daily_limit, t
 test "new cards are introduced and then asked, five at a time" {
   var desk = taught(7)
   desk.expect_shown(["7 to go", "enter continue"])
-  expect desk.prompts()
+  expect desk.finish().steps
     == "+one +two +three +four +five one two three four five +six +seven six seven"
   desk.expect_shown(["Tomorrow 7", "1 new card waiting"])
 }
@@ -125,19 +101,19 @@ test "a card that was introduced is a review from then on" {
   _ = desk.press("\r\r")
   expect desk.app.trainer.progress.schedules.is_empty()
   desk.start(1)
-  expect desk.prompts() == "one two +three three"
+  expect desk.finish().steps == "one two +three three"
 }
 
 test "a card that a mix-up has met isn't introduced" {
   var desk = taught(7)
   _ = desk.press("\r\r\r\r\rseis\r")
-  expect desk.prompts() == "[one six] one six two three four five +seven seven"
+  expect desk.finish().steps == "[one six] one six two three four five +seven seven"
 }
 
 test "a miss at the end of a group is still asked again three steps later" {
   var desk = taught(7)
   _ = desk.press("\r\r\r\r\runo\r\rdos\r\rtres\r\rcuatro\r\r\r")
-  expect desk.prompts() == "+six +seven six five seven"
+  expect desk.finish().steps == "+six +seven six five seven"
 }
 
 test "the next new card takes the place of one that's set aside at its introduction" {
@@ -147,7 +123,7 @@ test "the next new card takes the place of one that's set aside at its introduct
   )
   var desk = taught(6)
   expect desk.press(keys).contains("6 to go")
-  expect desk.prompts() == expected
+  expect desk.finish().steps == expected
 }
 
 test "a card that's set aside at its verdict isn't asked again, and counts if it was met" {
@@ -156,14 +132,14 @@ test "a card that's set aside at its verdict isn't asked again, and counts if it
   expect desk.press("{reply}\r").contains("s set aside")
   _ = desk.press("s")
   if each(false, true) { desk.start(1) }
-  expect desk.prompts() == expected
+  expect desk.finish().steps == expected
   desk.expect_shown(["Nothing more is due", "1 card set aside", "Today 0"])
 }
 
 test "setting a card aside at its mix-up leaves the other card a review" {
   var desk = with_limit(3)
   expect desk.press("ocho\rs").contains("2 to go")
-  expect desk.prompts() == "eight two"
+  expect desk.finish().steps == "eight two"
 }
 
 test "a card keeps its turn in one round when another that stood in for it has to wait" {
@@ -171,7 +147,7 @@ test "a card keeps its turn in one round when another that stood in for it has t
 
   // In its round with two, one is mixed up with three and then missed. Three is set aside.
   expect desk.press("dos\r\r\rtres\r\r\r\r\rtres\rs").contains("3 to go")
-  expect desk.prompts() == "two one four"
+  expect desk.finish().steps == "two one four"
 }
 
 test "s does nothing at a look-alike or a comparison" {
@@ -198,7 +174,7 @@ fn with_saber_aside() -> Desk {
 test "the other card's reviews can untangle a pair while one is set aside" {
   var desk = with_saber_aside()
   desk.start(5)
-  expect desk.finish() is [verdict]
+  expect desk.finish().verdicts is [verdict]
     and verdict.contains("Untangled")
     and not verdict.contains("Contrast round")
 }
@@ -207,14 +183,14 @@ test "a card that's set aside still has an accepted answer, and a mix-up brings 
   var desk = Desk("car = carro\ncar = coche\ndog = perro")
   expect desk.press("carro\rscarro\r").contains("✓ Correct")
   expect desk.press("\rcarro\r").contains("now linked")
-  expect desk.prompts() == "[dog car] dog car"
+  expect desk.finish().steps == "[dog car] dog car"
   desk.expect_shown(["0 cards set aside"])
 }
 
 test "a new card that's brought back waits if the limit has been reached" {
   var desk = taught(2)
   _ = desk.press("S")
-  expect desk.prompts() == "+two +three two three"
+  expect desk.finish().steps == "+two +three two three"
   if each(false, true) { desk.start(1) }
   desk.expect_shown(["1 card set aside", "5 new cards waiting", "s cards set aside"])
   _ = desk.press("S")
@@ -231,14 +207,14 @@ test "a card comes back with its days, and its round reopens a sitting that had 
   _ = desk.press("s\r\t")
   desk.expect_shown(["●● saber", "●○ conocer", "More is due now", "2 to go"])
   expect desk.press(each("\r", "\t")).contains("Contrast round")
-  expect desk.finish().map(verdict => verdict.contains("Untangled")) == [false, true]
+  expect desk.finish().verdicts.map(verdict => verdict.contains("Untangled")) == [false, true]
 }
 
 test "a round that's brought back behind a review stands in for its retry" {
   var desk = with_saber_aside()
   desk.start(5)
   expect desk.press("\ts\r\t\t\r").contains("2 to go")
-  expect desk.finish().size == 2
+  expect desk.finish().verdicts.size == 2
 }
 
 test "the arrows choose a card, and its review comes before the new cards that are left" {
@@ -246,19 +222,19 @@ test "the arrows choose a card, and its review comes before the new cards that a
   _ = desk.press("\rs\rstr\ts\x1b[B\r\t\t")
   desk.expect_shown(["3 to go"])
   expect desk.press("es\r").contains("✓ Correct")
-  expect desk.prompts() == "two four"
+  expect desk.finish().steps == "two four"
 }
 
 test "new cards that are brought back take the places of the last, but not of the one on screen" {
   var desk = taught(3)
   expect desk.press("sss\ts\x1b[F\r\r\r\t\t").contains("3 to go")
-  expect desk.prompts() == "+four +one +two four one two"
+  expect desk.finish().steps == "+four +one +two four one two"
 }
 
 test "bringing a new card back during a look-alike can't get past the limit" {
   var desk = Desk("cat = gato\ndog = perro\nbut = pero", pace: Pace { daily_limit: 1 })
   _ = desk.press("gaot\rspero\r\ts\r\t\tt")
-  expect desk.prompts() == "dog"
+  expect desk.finish().steps == "dog"
 }
 
 test "another deck's cards that are set aside aren't counted or listed" {

@@ -166,7 +166,7 @@ test "another card's exact answer is a look-alike, even if only its marks differ
   expect desk.press("{reply}\r").contains("{doubt} You typed {reply} That's for {other}")
   if each(true, false) {
     expect desk.press("t").contains(typo) and desk.link_count() == 0
-    expect desk.finish().last() is some(verdict) and verdict.contains("Answer {own}")
+    expect desk.finish().verdicts.last() is some(verdict) and verdict.contains("Answer {own}")
   } else {
     expect desk.press("m").contains("now linked") and desk.link_count() == 1
     comparison = desk.press("\r")

@@ -1,8 +1,10 @@
 // Which replies earn a day and untangle a pair, as the screens show it.
-import ./desk { Desk }
+import ./desk { Desk, Transcript }
 
 // How many pairs each reply untangled.
-fn untangled(verdicts: [Text]) -> List<Int> { verdicts.map(screen => screen.count("Untangled")) }
+fn untangled(sitting: Transcript) -> List<Int> {
+  sitting.verdicts.map(screen => screen.count("Untangled"))
+}
 
 const to_know = "to know a fact = saber\nto know a person = conocer"
 
@@ -28,7 +30,7 @@ test "a pair is untangled by two days after the day of its mix-up" {
   desk.expect_shown(["Nothing more is due today"])
 
   desk.start(2)
-  expect desk.finish().all(screen => not screen.contains("no day"))
+  expect desk.finish().verdicts.all(screen => not screen.contains("no day"))
   desk.expect_shown(["●○ saber", "●○ conocer"])
 
   desk.start(3)
@@ -40,7 +42,7 @@ test "a miss uses up the day's first reply, even after a restart" {
   desk.start(2)
   _ = desk.press("\r\rconocer\r")
   desk.start(2)
-  expect desk.finish() is [saber, conocer]
+  expect desk.finish().verdicts is [saber, conocer]
     and saber.contains("saber earned no day by this reply: it wasn't the first today.")
     and conocer.contains("conocer earned no day by this reply: it has today's already.")
   desk.expect_shown(["○○ saber", "●○ conocer"])
@@ -55,7 +57,7 @@ test "a typo doesn't use up the day's first reply" {
   var desk = after_first_day()
   desk.start(2)
   expect desk.press("sabre\r").contains("Just a typo")
-  expect desk.finish().size == 2
+  expect desk.finish().verdicts.size == 2
   desk.expect_shown(["●○ saber", "●○ conocer"])
 }
 
@@ -87,7 +89,7 @@ test "quitting at a mix-up neither skips its round nor lets it earn a day" {
   _ = desk.press("conocer\r")
   desk.start(1)
   desk.expect_shown(["see how they differ"])
-  expect desk.finish() is [saber, conocer]
+  expect desk.finish().verdicts is [saber, conocer]
     and saber.contains("saber earned no day by this reply: it was in a mix-up today.")
     and conocer.contains("conocer earned no day by this reply: it was in a mix-up today.")
   desk.expect_shown(["○○ saber", "○○ conocer"])
@@ -96,18 +98,18 @@ test "quitting at a mix-up neither skips its round nor lets it earn a day" {
 test "another answer to a shared prompt is correct, but earns no day" {
   var desk = Desk("dog = perro\ncar = carro\ncar = coche")
   _ = desk.press("carro\r")
-  _ = desk.finish(for_car: "coche")
+  _ = desk.finish([("car", "coche")])
   for today in [2, 3] {
     desk.start(today)
-    expect desk.finish(for_car: "coche")[1]
+    expect desk.finish([("car", "coche")]).verdicts[1]
       .contains("carro earned no day by this reply: only its own answer does.")
   }
 
   desk.expect_shown(["●● perro", "○○ carro"])
   desk.start(4)
-  expect untangled(desk.finish()) == [0, 0]
+  expect untangled(desk.finish([("car", "carro")])) == [0, 0]
   desk.start(5)
-  expect untangled(desk.finish()) == [0, 1, 0]
+  expect untangled(desk.finish([("car", "carro")])) == [0, 1, 0]
 }
 
 test "a mix-up costs both its cards that day in their other confusions too" {
@@ -134,7 +136,7 @@ test "a day that's been earned outlasts a miss, and a mix-up with a third card" 
   _ = desk.press(each("\r", "ser\r"))
   _ = desk.finish()
   desk.start(3)
-  expect desk.finish()[1].contains("Untangled: saber and conocer")
+  expect desk.finish().verdicts[1].contains("Untangled: saber and conocer")
 }
 
 // As it was saved when any right answer counted. Both cards have the day of their mix-up, which is

@@ -1,5 +1,5 @@
 // The summary's counts for the coming week, in low and narrow windows.
-import ./desk { Desk }
+import ./desk { Columns, Desk, Rows }
 
 // Both cards have earned day 1, and aren't due again for a month.
 const tangled_pair = """
@@ -65,8 +65,6 @@ test "a low window shows a tangled pair and a week with large counts" {
 }
 
 type Count = Int where 0 <= it <= 130
-type Columns = Int where 16 <= it <= 100  // Fewer can't hold "Window too small" on one row.
-type Rows = Int where 1 <= it <= 30
 
 fn Desk.expect_whole_week(edit self, counts: [Int], columns: Int, rows: Int) {
   screen = @resized(columns, rows)
