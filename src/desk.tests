@@ -3,7 +3,7 @@ import json
 import extra/term_ui as ui
 import extra/tui
 import ./deck { Deck }
-import ./fixtures { day }
+import ./fixtures { day, number_deck }
 import ./pace { Pace }
 import ./progress { Progress }
 import ./storage
@@ -19,6 +19,12 @@ pub data Desk { app: App, session: ui.Session, today: Int, pace: Pace }
 pub fn Desk.new(cards: Str, saved: Str = `{}`, today: Int = 1, pace: Pace = Pace {}) -> Desk {
   trainer = Trainer(Deck.parse(cards), json.decode_saved<Progress>(saved), day(today), pace)
   Desk { app: App(trainer), session: ui.Session.new((80, 24)), today, pace }
+}
+
+pub fn with_limit(daily_limit: Size) -> Desk { Desk(number_deck, pace: Pace { daily_limit }) }
+
+pub fn taught(daily_limit: Size) -> Desk {
+  Desk(number_deck, pace: Pace { daily_limit, teaches: true })
 }
 
 // Quits, and starts again from what was saved.
@@ -46,6 +52,20 @@ pub fn Desk.press(edit self, keys: Str) -> Text {
 
 pub fn Desk.expect_shown(edit self, rows: [Str]) {
   for row in rows { expect @press("").contains(row) }
+}
+
+// Each part has to be shown that many times, unless the window is said to be too small.
+pub fn Desk.expect_whole(edit self, keys: Str, parts: [(Str, Int)], must_fit: Bool) {
+  // The reply is pasted, since typing a long one key by key would be slow.
+  (reply, some(rest)) = keys.cut('\r') else panic("the keys include Enter")
+  screen = @press("\x1b[200~{reply}\x1b[201~\r{rest}")
+  if screen.contains("Window too small") {
+    expect not must_fit
+  } else {
+    for (part, times) in parts {
+      expect screen.replace(" ", "").count(part.replace(" ", "")) >= times
+    }
+  }
 }
 
 // `steps` has the prompts in order, with a comparison in brackets and a plus before an

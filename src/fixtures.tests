@@ -15,3 +15,14 @@ pub const sample_deck = """
   car = coche
   car = carro
   """
+
+pub const number_deck = """
+  one = uno
+  two = dos
+  three = tres
+  four = cuatro
+  five = cinco
+  six = seis
+  seven = siete
+  eight = ocho
+  """

@@ -1,23 +1,10 @@
-// Working through a deck at one's own pace, as the screens show it.
+// The daily limit and introductions, as the screens show them.
 import json
 import random
-import ./desk { Desk }
-import ./fixtures { day }
+import ./desk { Desk, taught, with_limit }
+import ./fixtures { day, number_deck }
 import ./pace { Pace }
 import ./trainer { Trainer }
-
-const numbers = """
-  one = uno
-  two = dos
-  three = tres
-  four = cuatro
-  five = cinco
-  six = seis
-  seven = siete
-  eight = ocho
-  """
-
-fn with_limit(daily_limit: Size) -> Desk { Desk(numbers, pace: Pace { daily_limit }) }
 
 test "the limit counts a date's earlier sittings, and holds back no review" {
   var desk = with_limit(3)
@@ -65,7 +52,8 @@ test "a miss meets a card, but a typo doesn't, so a mix-up can take its place" {
 test "cards that were met in another deck don't count" {
   var other = Desk("dog = perro\none = uno")
   _ = other.finish()
-  var desk = Desk(numbers, json.encode(other.app.trainer.progress), pace: Pace { daily_limit: 3 })
+  var desk =
+    Desk(number_deck, json.encode(other.app.trainer.progress), pace: Pace { daily_limit: 3 })
   expect desk.finish().steps == "two three"
 }
 
@@ -85,8 +73,6 @@ test "the summary counts new cards during a sitting, and says as soon as nothing
     and not midway.contains("is due")
   expect desk.press("\t\rdos\r\t").contains("Nothing more is due today. 0 new cards left today")
 }
-
-fn taught(daily_limit: Size) -> Desk { Desk(numbers, pace: Pace { daily_limit, teaches: true }) }
 
 test "new cards are introduced and then asked, five at a time" {
   var desk = taught(7)
@@ -114,133 +100,6 @@ test "a miss at the end of a group is still asked again three steps later" {
   var desk = taught(7)
   _ = desk.press("\r\r\r\r\runo\r\rdos\r\rtres\r\rcuatro\r\r\r")
   expect desk.finish().steps == "+six +seven six five seven"
-}
-
-test "the next new card takes the place of one that's set aside at its introduction" {
-  (keys, expected) = each(
-    ("\rs", "+three +four +five +six one three four five six +seven seven"),
-    ("\r\r\r\rss", "+seven one two three four seven +eight eight"),
-  )
-  var desk = taught(6)
-  expect desk.press(keys).contains("6 to go")
-  expect desk.finish().steps == expected
-}
-
-test "a card that's set aside at its verdict isn't asked again, and counts if it was met" {
-  (reply, expected) = each(("uno", "two"), ("", "two"), ("unoo", "two three"))
-  var desk = with_limit(2)
-  expect desk.press("{reply}\r").contains("s set aside")
-  _ = desk.press("s")
-  if each(false, true) { desk.start(1) }
-  expect desk.finish().steps == expected
-  desk.expect_shown(["Nothing more is due", "1 card set aside", "Today 0"])
-}
-
-test "setting a card aside at its mix-up leaves the other card a review" {
-  var desk = with_limit(3)
-  expect desk.press("ocho\rs").contains("2 to go")
-  expect desk.finish().steps == "eight two"
-}
-
-test "a card keeps its turn in one round when another that stood in for it has to wait" {
-  var desk = with_limit(4)
-
-  // In its round with two, one is mixed up with three and then missed. Three is set aside.
-  expect desk.press("dos\r\r\rtres\r\r\r\r\rtres\rs").contains("3 to go")
-  expect desk.finish().steps == "two one four"
-}
-
-test "s does nothing at a look-alike or a comparison" {
-  var desk = Desk("dog = perro\nbut = pero")
-  before = desk.press(each("pero\r", "pero\rm\r"))
-  expect desk.press("sS") == before and not before.contains("set aside")
-  expect desk.app.trainer.progress.aside.is_empty()
-}
-
-// Both cards earn day 2, and saber earns day 3.
-fn with_saber_aside() -> Desk {
-  var desk = Desk("to know a fact = saber\nto know a person = conocer")
-  _ = desk.press("conocer\r")
-  _ = desk.finish()
-  desk.start(2)
-  _ = desk.finish()
-  desk.expect_shown(["●○ saber", "●○ conocer"])
-  desk.start(3)
-  _ = desk.press("saber\rs")
-  desk.expect_shown(["Nothing more is due", "Nothing is tangled"])
-  desk
-}
-
-test "the other card's reviews can untangle a pair while one is set aside" {
-  var desk = with_saber_aside()
-  desk.start(5)
-  expect desk.finish().verdicts is [verdict]
-    and verdict.contains("Untangled")
-    and not verdict.contains("Contrast round")
-}
-
-test "a card that's set aside still has an accepted answer, and a mix-up brings it back" {
-  var desk = Desk("car = carro\ncar = coche\ndog = perro")
-  expect desk.press("carro\rscarro\r").contains("✓ Correct")
-  expect desk.press("\rcarro\r").contains("now linked")
-  expect desk.finish().steps == "[dog car] dog car"
-  desk.expect_shown(["0 cards set aside"])
-}
-
-test "a new card that's brought back waits if the limit has been reached" {
-  var desk = taught(2)
-  _ = desk.press("S")
-  expect desk.finish().steps == "+two +three two three"
-  if each(false, true) { desk.start(1) }
-  desk.expect_shown(["1 card set aside", "5 new cards waiting", "s cards set aside"])
-  _ = desk.press("S")
-  desk.expect_shown(["one uno", "↑ ↓", "enter bring back", "tab summary"])
-  expect desk.press("\r\r").contains("No card is set aside")
-  _ = desk.press("\t")
-  desk.expect_shown(["6 new cards waiting", "0 cards set aside", "Nothing more is due"])
-}
-
-test "a card comes back with its days, and its round reopens a sitting that had ended" {
-  var desk = with_saber_aside()
-  desk.start(4)
-  desk.expect_shown(["Nothing more is due"])
-  _ = desk.press("s\r\t")
-  desk.expect_shown(["●● saber", "●○ conocer", "More is due now", "2 to go"])
-  expect desk.press(each("\r", "\t")).contains("Contrast round")
-  expect desk.finish().verdicts.map(verdict => verdict.contains("Untangled")) == [false, true]
-}
-
-test "a round that's brought back behind a review stands in for its retry" {
-  var desk = with_saber_aside()
-  desk.start(5)
-  expect desk.press("\ts\r\t\t\r").contains("2 to go")
-  expect desk.finish().verdicts.size == 2
-}
-
-test "the arrows choose a card, and its review comes before the new cards that are left" {
-  var desk = with_limit(4)
-  _ = desk.press("\rs\rstr\ts\x1b[B\r\t\t")
-  desk.expect_shown(["3 to go"])
-  expect desk.press("es\r").contains("✓ Correct")
-  expect desk.finish().steps == "two four"
-}
-
-test "new cards that are brought back take the places of the last, but not of the one on screen" {
-  var desk = taught(3)
-  expect desk.press("sss\ts\x1b[F\r\r\r\t\t").contains("3 to go")
-  expect desk.finish().steps == "+four +one +two four one two"
-}
-
-test "bringing a new card back during a look-alike can't get past the limit" {
-  var desk = Desk("cat = gato\ndog = perro\nbut = pero", pace: Pace { daily_limit: 1 })
-  _ = desk.press("gaot\rspero\r\ts\r\t\tt")
-  expect desk.finish().steps == "dog"
-}
-
-test "another deck's cards that are set aside aren't counted or listed" {
-  var desk = Desk(numbers, json.encode(with_saber_aside().app.trainer.progress))
-  expect desk.press("\t").contains("0 cards set aside")
-  expect desk.press("s").contains("No card is set aside")
 }
 
 // With right answers from here on, "to go" is exact, the limit is used up, and no group has more
@@ -275,7 +134,7 @@ test "no keys get past the limit, ask a card that's set aside or miscount what's
 ) {
   var rng = random.new(seed)
   pace = Pace { daily_limit: rng.below(10), teaches: rng.below(2) == 0 }
-  var desk = Desk("{numbers}\ngod = dios", pace: pace)
+  var desk = Desk("{number_deck}\ngod = dios", pace: pace)
   for _ in 0..40 {
     before = copy desk.app.trainer
     keys: Text = match (before.stage, rng.below(12)) {
