@@ -14,6 +14,12 @@ import ./view { App }
 pub type Columns = Int where 16 <= it <= 100
 pub type Rows = Int where 1 <= it <= 30
 
+// What each verdict says.
+pub const correct = "✓ Correct"
+pub const typo = "Just a typo"
+pub const miss = "Not this time"
+pub const doubt = "Was it a typo or a mix-up?"
+
 pub data Desk { app: App, session: ui.Session, today: Int, pace: Pace }
 
 pub fn Desk.new(cards: Str, saved: Str = `{}`, today: Int = 1, pace: Pace = Pace {}) -> Desk {
@@ -25,6 +31,16 @@ pub fn with_limit(daily_limit: Size) -> Desk { Desk(number_deck, pace: Pace { da
 
 pub fn taught(daily_limit: Size) -> Desk {
   Desk(number_deck, pace: Pace { daily_limit, teaches: true })
+}
+
+// Starts on day 1 with no progress, and gets the cards before this one right.
+pub fn asking(prompt: Str, cards: Str) -> Desk {
+  var desk = Desk(cards)
+  while copy desk.app.trainer.stage is :asking(question) and question.card.prompt != prompt {
+    _ = desk.press("{question.card.answer}\r\r")
+  }
+
+  desk
 }
 
 // Quits, and starts again from what was saved.
@@ -52,6 +68,13 @@ pub fn Desk.press(edit self, keys: Str) -> Text {
 
 pub fn Desk.expect_shown(edit self, rows: [Str]) {
   for row in rows { expect @press("").contains(row) }
+}
+
+pub fn Desk.link_count(self) -> Int { @app.trainer.progress.confusions.size }
+
+pub fn expect_unlinked(cards: Str, prompt: Str, reply: Str, verdict: Str) {
+  var desk = asking(prompt, cards)
+  expect desk.press("{reply}\r").contains(verdict) and desk.link_count() == 0
 }
 
 // Each part has to be shown that many times, unless the window is said to be too small.
@@ -82,7 +105,7 @@ pub fn Desk.finish(edit self, replies: [(Str, Str)] = []) -> Transcript {
         card = question.card
         reply = replies.first_where(((prompt, _)) => prompt == card.prompt)?.1 else card.answer[..]
         verdict = @press("{reply}\r")
-        expect verdict.contains("✓ Correct")
+        expect verdict.contains(correct)
         steps.push(card.prompt)
         verdicts.push(verdict)
       }

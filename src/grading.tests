@@ -33,7 +33,7 @@ test "a typo that spells another card's answer isn't a mix-up, however short it 
   expect verdict("of", "se") == :look_alike
 }
 
-test "anything else is wrong, even a typo of another card's answer" {
+test "a reply that's on no card and isn't a typo is wrong, even if it's close to another's answer" {
   expect verdict("dog", each("", "lobo", "gaot", "cat")) == :wrong
   expect verdict("of", "da") == :wrong
 }
@@ -66,7 +66,7 @@ test "a slip is counted in the reply as it was typed, whatever tidying makes of 
   expect judge(both, both.cards.keys()[0], reply) == :look_alike
 }
 
-test "the slip may be in any correct reply, but not in one that's another card's exact answer" {
+test "a slip may be in any correct reply, but not in one that's another card's exact answer" {
   (more, expected) = each(
     ("asked = Son 3,5.", Verdict.look_alike),
     ("asked = Son 3,5.\nthird = son 3,5", Verdict.mix_up),

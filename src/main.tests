@@ -236,7 +236,8 @@ test "--new takes any whole number from 0 up" with scenarios {
   with_deck(() => press(start_command("deck.txt --new {limit}", has_terminal: true), "", expected))
 }
 
-test "any other limit is a wrong command line, and changes nothing" with scenarios {
+test "a limit that isn't a whole number from 0 up is a wrong command line, and changes nothing"
+    with scenarios {
   option = each("--new -1", "--new ten", "--new 1.5", "--new=", "--new")
   with_deck(() => {
     expect run_command("deck.txt {option}").exit_code == 2 and read_file(progress_file) is none

@@ -27,7 +27,7 @@ test "a confusion closes once each card has earned two days" {
   expect not is_open_after([(dog, 1), (dog, 2), (cat, 30), (cat, 90)])
 }
 
-test "nothing less closes it" {
+test "a confusion stays open while either card has earned fewer than two days" {
   expect is_open_after([(dog, 0), (cat, 0), (dog, 0), (cat, 0)])
   expect is_open_after([(dog, 0), (cat, 0), (dog, 1), (cat, 1)])
   expect is_open_after([(dog, 1), (cat, 1), (dog, 1), (cat, 1)])

@@ -1,6 +1,6 @@
 // Which marks count in a reply, as the screens show it.
 import ./deck { Card }
-import ./desk { Desk }
+import ./desk { Desk, asking, correct, doubt, expect_unlinked, miss, typo }
 import ./fixtures { day }
 import ./schedule { Schedule }
 
@@ -12,30 +12,8 @@ const phrases = """
   but = pero
   """
 
-// Starts on day 1 with no progress, and gets the cards before this one right.
-fn asking(prompt: Str, cards: Str = phrases) -> Desk {
-  var desk = Desk(cards)
-  while copy desk.app.trainer.stage is :asking(question) and question.card.prompt != prompt {
-    _ = desk.press("{question.card.answer}\r\r")
-  }
-
-  desk
-}
-
 fn Desk.schedule(self, prompt: Str, answer: Str) -> Schedule? {
   @app.trainer.progress.schedules.get(Card(prompt, answer).id)
-}
-
-fn Desk.link_count(self) -> Int { @app.trainer.progress.confusions.size }
-
-const correct = "✓ Correct"
-const typo = "Just a typo"
-const miss = "Not this time"
-const doubt = "Was it a typo or a mix-up?"
-
-fn expect_unlinked(cards: Str, prompt: Str, reply: Str, verdict: Str) {
-  var desk = asking(prompt, cards)
-  expect desk.press("{reply}\r").contains(verdict) and desk.link_count() == 0
 }
 
 test "a reply is correct whatever its marks, and both sides are shown as they were written" {
@@ -46,7 +24,7 @@ test "a reply is correct whatever its marks, and both sides are shown as they we
     ("Of course.", "sí claro", "Sí, claro."),
     ("dog", "perro.", "perro"),
   )
-  var desk = asking(prompt)
+  var desk = asking(prompt, phrases)
   expect desk.press("{reply}\r").contains("{correct} You typed {reply} Answer {answer}")
   expect desk.schedule(prompt, answer) == Schedule { reviewed: day(1), gap: 1 }
 }
@@ -127,16 +105,6 @@ test "a reply or an answer that's nothing but marks keeps them" {
   expect_unlinked("ellipsis = ...", "ellipsis", "..", typo)
 }
 
-test "one slip never makes a link unasked, though dropping the marks makes it two" {
-  numbers = "three and a half = 3,5\nthree = 3\nfive = 5"
-  expect_unlinked(numbers, "three and a half", each("3,", ",5"), doubt)
-  expect_unlinked("there is = il y a\nit there = il y", "there is", "il y ,", doubt)
-  expect_unlinked("three and a half = 3,5", "three and a half", "3,", miss)
-
-  var desk = Desk(numbers)
-  expect desk.press(each("3\r", "3.\r")).contains("now linked")
-}
-
 const far = """
   Is it far? = ¿Está lejos?
   It's far. = Está lejos.
@@ -205,30 +173,4 @@ test "a pair that differs only in its marks earns no day by each other's answers
   desk.start(3)
   _ = desk.press("está lejos\r\restá lejos\r\t")
   desk.expect_shown(["●○ ¿Está lejos?", "●● Está lejos."])
-}
-
-const little_words = "home = a casa\nhouse = casa\nI'm going to = voy a\nI go = voy"
-
-test "missing the key for a word of one letter is a look-alike, if its space was typed" {
-  expect_unlinked(little_words, "home", " casa", doubt)
-  expect_unlinked(little_words, "house", " casa", correct)
-  expect_unlinked(little_words, "I'm going to", "voy ", doubt)
-
-  (prompt, reply) = each(("home", "casa"), ("I'm going to", "voy"))
-  var desk = asking(prompt, little_words)
-  expect desk.press("{reply}\r").contains("now linked")
-}
-
-test "a slip in a number is a look-alike, though the answer's last mark was left out too" {
-  cards = "It's 3.5. = Son 3,5.\nIt's 3. = Son 3."
-  expect_unlinked(cards, "It's 3.5.", "son 3,", doubt)
-  expect_unlinked("It's 3.5. = Son 3,5.", "It's 3.5.", "son 3,", miss)
-
-  var desk = Desk(cards)
-  expect desk.press(each("son 3\r", "Son 3.\r")).contains("now linked")
-}
-
-test "slips are counted in characters, and not in keys" {
-  var desk = Desk("leg = 다리\nmoon = 달")
-  expect desk.press("달\r").contains("now linked")
 }

@@ -260,7 +260,7 @@ test "a sitting asks, spaces and links as a plain model does" (cards: Cards, mov
 fn pick<T: Copy>(edit rng: random.Rng, choices: [T]) -> T { choices[rng.below(choices.size)] }
 
 // Generated lists are mostly short, and some rules only show after weeks of mostly right answers.
-test "so does a long course of them" (seed: u64) {
+test "a long course of sittings asks, spaces and links as the model does" (seed: u64) {
   var rng = random.new(seed), cards = List<Flashcard>(), moves = List<Move>()
   for _ in 0..6 + rng.below(5) {
     cards.push(Flashcard {

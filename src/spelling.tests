@@ -1,3 +1,5 @@
+import ./fixtures { lists_up_to, with_one_slip }
+
 test "case, spacing and the way that a character was typed don't count" {
   expect key("  La   Casa\u{a0}") == "la casa"
   expect key("CAFE\u{301}") == key("café")
@@ -16,32 +18,13 @@ test "a typo is one slip, or any number of accents" {
   expect not could_be_typo(each("pwrrp", "per", "orrep", "perrito", ""), "perro")
 }
 
-// Every text that at most one slip makes of `word`, with the letters a to c.
-fn slips(word: [Char]) -> List<List<Char>> {
-  var found: List<List<Char>> = [copy word]
-  for at in 0..=word.size {
-    for letter in "abc".chars {
-      found.push(word[..at] + [letter] + word[at..])
-      if at < word.size { found.push(word[..at] + [letter] + word[at + 1..]) }
-    }
+const few_letters = ['a', 'b', 'c']
 
-    if at < word.size { found.push(word[..at] + word[at + 1..]) }
-    if at + 1 < word.size {
-      found.push(word[..at] + [word[at + 1], word[at]] + word[at + 2..])
-    }
-  }
-
-  found
-}
+// Every text that at most one slip makes of `word`.
+fn slips(word: [Char]) -> List<List<Char>> { with_one_slip(word, few_letters) + [copy word] }
 
 fn words_up_to(size: Int) -> List<Text> {
-  if size == 0 { return [""] }
-  var words: List<Text> = [""]
-  for rest in words_up_to(size - 1) {
-    for letter in "abc".chars { words.push("{letter}{rest}") }
-  }
-
-  words
+  lists_up_to(size, few_letters).map(word => word.map(letter => "{letter}").join(""))
 }
 
 test "every short word is a typo of just those that one slip makes of it" {
