@@ -80,6 +80,10 @@ test "tabs before an equals sign and a space only line the cards up" {
     == [("dog", "perro"), ("cat", "gato"), ("2 + 2 =", "4"), ("equals sign", "=")]
 }
 
+test "a space between the tab and the equals sign makes that a part of the answer" {
+  expect sides("dog\t = perro\n1 + 1 = ?\t\t= dos") == [("dog", "= perro"), ("1 + 1 = ?", "dos")]
+}
+
 type Tabs = Int where 1 <= it <= 6
 
 test "a card that's lined up has the sides that were written, whatever they hold" (tabs: Tabs) {

@@ -2,8 +2,8 @@
 import unix
 import extra/tui
 import server/scenarios {
-  CommandResult, HostProcess, becomes_true, holds, move_clock, power_loss, read_file, run_command,
-  set_disk_fault, start_command, write_file,
+  CommandResult, HostProcess, becomes_true, holds, move_clock, power_loss, read_file, remove_file,
+  run_command, set_disk_fault, start_command, write_file,
 }
 
 const escape = "\x1b"
@@ -227,6 +227,17 @@ test "progress that's restored during a sitting isn't overwritten" with scenario
     expect read_file(progress_file) == backup
     expect screen(app).contains("Your progress isn't saved: something else has changed")
     expect quit(app) == 1 and read_file(progress_file) == backup
+  })
+}
+
+test "progress that's removed during a sitting is written again" with scenarios {
+  with_deck(() => {
+    app = start("dog")
+    press(app, "perro\r", "Correct")
+    remove_file(progress_file)
+    press(app, "\rgato\r", "0 to go")
+    expect not screen(app).contains("isn't saved") and quit(app) == 0
+    expect holds(read_file(progress_file), "perro") and holds(read_file(progress_file), "gato")
   })
 }
 

@@ -1,10 +1,23 @@
-// The daily limit and introductions, as the screens show them.
+// The order of a sitting, the daily limit and introductions, as the screens show them.
 import json
 import random
 import ./desk { Desk, taught, with_limit }
 import ./fixtures { day, number_deck }
 import ./pace { Pace }
 import ./trainer { Trainer }
+
+test "a review that's dated in the future comes after the others, and keeps its gap" {
+  saved = """
+    \{"schedules":[
+      [\{"prompt":"dog","answer":"perro"},\{"reviewed":"2028-01-07","gap":7}],
+      [\{"prompt":"cat","answer":"gato"},\{"reviewed":"2027-01-04","gap":3}],
+      [\{"prompt":"sun","answer":"sol"},\{"reviewed":"2027-01-02","gap":1}]]}
+    """
+  var desk = Desk("dog = perro\ncat = gato\nsun = sol\nsea = mar", saved)
+  expect desk.finish().steps == "sun cat dog sea"
+  expect desk.app.trainer.progress.schedules.map((id, schedule) => "{id.prompt} {schedule.gap}")
+    == ["dog 7", "cat 7", "sun 3", "sea 1"]
+}
 
 test "the limit counts a date's earlier sittings, and holds back no review" {
   var desk = with_limit(3)

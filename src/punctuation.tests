@@ -174,3 +174,15 @@ test "a pair that differs only in its marks earns no day by each other's answers
   _ = desk.press("está lejos\r\restá lejos\r\t")
   desk.expect_shown(["●○ ¿Está lejos?", "●● Está lejos."])
 }
+
+test "answers to a shared prompt that differ only in their marks earn a day for either card" {
+  replies: List<(Str, Str)> = [("yes", "¡Sí!")]
+  var desk = Desk("dog = perro\nyes = sí\nyes = ¡Sí!")
+  expect desk.press("sí\r").contains("now linked")
+  _ = desk.finish(replies)
+  desk.start(2)
+  _ = desk.finish(replies)
+  desk.expect_shown(["●○ perro dog", "●○ sí yes"])
+  desk.start(3)
+  expect desk.finish(replies).verdicts[1].contains("Untangled: perro and sí")
+}

@@ -159,6 +159,20 @@ test "the notice outlasts a look-alike and the summary, and the next s replaces 
   expect screen.contains("Set aside: to be") and not screen.contains("dog")
 }
 
+test "the notice outlasts a comparison, but not quitting" {
+  var desk = Desk("dog = perro\ncat = gato\nsun = sol")
+  _ = desk.press("gato\r\r\rsol\r")
+  desk.start(1)
+  _ = desk.press("\rperro\r\rgato\rs")
+  desk.expect_shown(["Set aside: cat Contrast round: see how they differ", "dog", "sun"])
+  _ = desk.press("\r")
+  desk.expect_shown(["Set aside: cat", "dog │ │ sun", "Your answer"])
+
+  desk.start(1)
+  expect not desk.press("").contains("Set aside:")
+  expect desk.press("\t").contains("1 card set aside")
+}
+
 test "the notice lasts until the next introduction is over" {
   var desk = in_low_window(teaches: true)
   expect desk.press("s").contains("Set aside: dog New card")

@@ -29,6 +29,11 @@ test "missing the key for a word of one letter is a look-alike, if its space was
   expect desk.press("{reply}\r").contains("now linked")
 }
 
+test "a letter before a spare space is a look-alike, or a miss if no card has it" {
+  expect_unlinked("house = casa\nhome = a casa", "house", "a casa", doubt)
+  expect_unlinked("house = casa", "house", "a casa", miss)
+}
+
 test "a slip in a number is a look-alike, though the answer's last mark was left out too" {
   cards = "It's 3.5. = Son 3,5.\nIt's 3. = Son 3."
   expect_unlinked(cards, "It's 3.5.", "son 3,", doubt)

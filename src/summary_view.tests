@@ -146,6 +146,15 @@ test "a low window shows a tangled pair and a week with large counts" {
   expect screen.contains("●○ gato cat") and screen.contains("●○ perro dog")
 }
 
+test "a narrow window sets the week's counts closer, on as many rows as it takes" {
+  var desk = with_week([0, 122, 100, 100, 80, 80, 80, 80], is_tangled: true)
+  screen = desk.resized(40, 18)
+  expect screen.contains("│ Today 0 Fri 122 Sat 100 Sun 100 │ │ Mon 80 Tue 80 Wed 80 Thu 80 │")
+  expect screen.contains("●○ gato cat") and screen.contains("●○ perro dog")
+  expect not screen.contains("Window too small")
+  expect desk.resized(40, 12).contains("Window too small")
+}
+
 type Count = Int where 0 <= it <= 130
 
 fn Desk.expect_whole_week(edit self, counts: [Int], columns: Int, rows: Int) {

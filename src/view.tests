@@ -21,6 +21,13 @@ test "a wrong reply, a typo and a blank one each show the answer" {
   expect desk.press("\r\r").contains("asked again. Answer ser")
 }
 
+test "an equals sign that's a part of the answer has to be typed" {
+  var desk = Desk("dog\t = perro\n1 + 1 = ?\t\t= dos")
+  expect desk.press("perro\r")
+    .contains("Not this time. You'll be asked again. You typed perro Answer = perro")
+  expect desk.press("\r").contains("│ 1 + 1 = ? │") and desk.press("dos\r").contains("✓ Correct")
+}
+
 test "a shared prompt shows its other answers" {
   var desk = Desk("car = coche\ncar = carro")
   expect desk.press("carro\r").contains("Correct You typed carro Answer coche Also right carro")
@@ -71,6 +78,13 @@ test "a comparison highlights the words and letters that differ" {
 test "a typo's slip is highlighted" {
   var desk = Desk(sample_deck)
   expect underlined(desk.frame_after("perto\r")) == ["t", "r"]
+}
+
+test "a typo of another answer to a shared prompt isn't highlighted" {
+  (reply, expected): (Str, List<Text>) = each(("cochr", ["r", "e"]), ("carrp", []))
+  var desk = Desk("car = coche\ncar = carro")
+  expect underlined(desk.frame_after("{reply}\r")) == expected
+  desk.expect_shown(["Just a typo", "Answer coche Also right carro"])
 }
 
 test "a verdict doesn't highlight punctuation, though a comparison does" {
