@@ -1,32 +1,15 @@
 // A sitting: what's asked next, and what each reply does to the learner's progress. This module
 // knows nothing about the screen.
 import time { Date }
-import ./confusion { Confusion }
 import ./deck { Card, CardId, Deck, Pair }
 import ./grading { judge }
-import ./pace { Pace, is_all_done, met_count, unmet_cards }
+import ./pace { Pace, is_all_done, met_count }
+import ./planning { contrast_round, plan, plan_reviews }
 import ./progress {
-  NoDay, Progress, is_doubt, is_doubt_withdrawn, is_miss, is_mix_up, is_round_due, is_success,
-  meets, only_moves,
+  Progress, is_doubt, is_doubt_withdrawn, is_miss, is_mix_up, is_success, meets, only_moves,
 }
 import ./spelling
-
-// `round` is none for an ordinary review.
-pub data Question { card: Card, round: Pair? = none }
-
-pub data Attempt { question: Question, reply: Text }
-
-pub type Outcome = right(untangled: List<Pair>, no_day: NoDay?) | typo | wrong | mix_up(other: Card)
-
-// A reply that's `in_doubt` is `other`'s answer, but may be a typo, which would give back the day
-// that it `used`.
-pub type Stage =
-  | introducing(Card)
-  | asking(Question)
-  | in_doubt(Attempt, other: Card, used: Date?)
-  | answered(Attempt, Outcome)
-  | comparing(Pair)
-  | finished
+import ./stage { Attempt, Outcome, Question, Stage, asks, is_from }
 
 // How many other steps come before a missed question is asked again.
 const steps_before_retry = 3
@@ -54,50 +37,6 @@ pub type Trainer {
   claim every stage in @queue { stage.avoids(@progress.aside) }
   claim if @stage is :asking(_) | :in_doubt(_, _, _) { @stage.avoids(@progress.aside) }
 
-spec fn is_from(deck: Deck, card: Card) -> Bool { deck.cards.get(card.id) == card }
-
-spec fn Question.fits(self, deck: Deck) -> Bool {
-  is_from(deck, @card)
-    and if @round is some(pair) {
-      is_from(deck, pair.first)
-        and is_from(deck, pair.second)
-        and (@card.id == pair.first.id or @card.id == pair.second.id)
-    }
-}
-
-// Only the deck's cards are asked, a round only asks its own two, and a doubt is between two cards.
-spec fn Stage.fits(self, deck: Deck) -> Bool {
-  match self {
-    :introducing(card) => is_from(deck, card)
-    :asking(question) => question.fits(deck)
-    :in_doubt(attempt, other, _) =>
-      attempt.question.fits(deck) and is_from(deck, other) and other.id != attempt.question.card.id
-    :answered(_, _) | :comparing(_) | :finished => true
-  }
-}
-
-spec fn Question.avoids(self, aside: Set<CardId>) -> Bool {
-  not aside.has(@card.id)
-    and if @round is some(pair) {
-      not aside.has(pair.first.id) and not aside.has(pair.second.id)
-    }
-}
-
-spec fn Stage.avoids(self, aside: Set<CardId>) -> Bool {
-  match self {
-    :introducing(card) => not aside.has(card.id)
-    :asking(question) => question.avoids(aside)
-    :in_doubt(attempt, _, _) => attempt.question.avoids(aside)
-    :comparing(pair) => not aside.has(pair.first.id) and not aside.has(pair.second.id)
-    :answered(_, _) | :finished => true
-  }
-}
-
-// Whether this stage may be put in the queue.
-spec fn Stage.can_wait(self, deck: Deck, progress: Progress) -> Bool {
-  (self is :introducing(_) | :asking(_) | :comparing(_)) and @fits(deck) and @avoids(progress.aside)
-}
-
 pub fn Trainer.new(
   take deck: Deck,
   take progress: Progress,
@@ -118,169 +57,17 @@ pub fn Trainer.questions_left(self) -> Int {
   @queue.count(stage => stage is :asking(_)) + if @stage is :asking(_) { 1 } else { 0 }
 }
 
-// The pair whose contrast round this stage is a part of.
-fn Stage.round(self) -> Pair? {
-  match self {
-    :asking(question) => question.round
-    :comparing(pair) => pair
-    :in_doubt(attempt, _, _) | :answered(attempt, _) => attempt.question.round
-    :introducing(_) | :finished => none
-  }
-}
-
-fn Stage.is_review_of(self, card: CardId) -> Bool {
-  self is :asking(question) and question.round is none and question.card.id == card
-}
-
-fn Stage.is_review_in(self, cards: Set<CardId>) -> Bool {
-  self is :asking(question) and question.round is none and cards.has(question.card.id)
-}
-
-fn Stage.asked(self) -> CardId? {
-  if self is :asking(question) { question.card.id } else { none }
-}
-
-fn asked_cards(stages: [Stage]) -> Set<CardId> { Set.of(stages.filter_map(stage => stage.asked())) }
-
-// Whether this stage introduces or asks the card, or is a part of one of its rounds.
-fn Stage.needs(self, card: CardId) -> Bool {
-  if @round() is some(pair) { return pair.has(card) }
-  @asked() == card or (self is :introducing(shown) and shown.id == card)
-}
-
-// The card that this stage would bring in, if it hasn't been met.
-fn Stage.new_card(self, progress: Progress) -> CardId? {
-  match self {
-    :introducing(card)
-      | :asking(Question { card, round: none })
-      | :in_doubt(
-        Attempt { question: Question { card, round: none }, .. },
-        _,
-        _,
-      ) => if progress.is_new(card.id) { card.id } else { none }
-    else => none
-  }
-}
-
-// Just after a mix-up, the pair is taught and then asked. On a later day it's asked first, so that
-// the answers come from memory.
-fn contrast_round(pair: Pair, is_fresh: Bool) -> List<Stage> {
-  first = Stage.asking(Question { card: pair.first, round: pair })
-  second = Stage.asking(Question { card: pair.second, round: pair })
-  if is_fresh { [:comparing(pair), first, second] } else { [first, second, :comparing(pair)] }
-}
-
-spec fn asks(stages: [Stage], card: CardId) -> Bool {
-  any stage in stages { stage is :asking(question) and question.card.id == card }
-}
-
-spec fn is_pair_of(link: Confusion, pair: Pair) -> Bool {
-  pair.first.id == link.first.card and pair.second.id == link.second.card
-}
-
-// Whether this is the review of a card that's due, or part of a contrast round that is.
-spec fn Stage.is_due(self, deck: Deck, progress: Progress, today: Date) -> Bool {
-  match self {
-    :asking(Question { round: some(pair), .. })
-      | :comparing(pair) => any link in progress.confusions {
-        is_round_due(link, deck, progress, today) and is_pair_of(link, pair)
-      }
-    :asking(Question { card, .. }) => deck.cards.has(card.id) and progress.is_due(card.id, today)
-    :introducing(_) | :in_doubt(_, _, _) | :answered(_, _) | :finished => false
-  }
-}
-
-// Contrast rounds come first, and stand in for their cards' reviews. Then come the other reviews,
-// the most overdue first. The daily limit has no say in these.
-fn plan_reviews(deck: Deck, progress: Progress, today: Date) -> List<Stage> {
-  // All that's due is asked.
-  claim every id, _ in deck.cards {
-    if progress.is_due(id, today) { asks(result, id) }
-  }
-
-  claim every link in progress.confusions {
-    if is_round_due(link, deck, progress, today) {
-      asks(result, link.first.card)
-        and asks(result, link.second.card)
-        and any stage in result { stage is :comparing(pair) and is_pair_of(link, pair) }
-    }
-  }
-
-  // Nothing else is.
-  claim every stage in result {
-    stage.is_due(deck, progress, today) and stage.can_wait(deck, progress)
-  }
-
-  var stages = List<Stage>(), in_rounds = Set<CardId>()
-  for at, link in progress.confusions {
-    invariant every id in in_rounds { asks(stages, id) }
-    invariant every stage in stages {
-      stage.is_due(deck, progress, today) and stage.can_wait(deck, progress)
-    }
-
-    invariant every done in progress.confusions[..at] {
-      if is_round_due(done, deck, progress, today) {
-        asks(stages, done.first.card)
-          and asks(stages, done.second.card)
-          and any stage in stages { stage is :comparing(pair) and is_pair_of(done, pair) }
-      }
-    }
-
-    if link.needs_round(today)
-        and not progress.has_card_aside(link)
-        and deck.pair(link.first.card, link.second.card) is some(pair) {
-      stages.append(contrast_round(pair, is_fresh: link.mixed_up_on == today))
-      in_rounds.extend([pair.first.id, pair.second.id])
-    }
-  }
-
-  var due = deck.cards.values()
-    .filter(card => progress.is_due(card.id, today) and not in_rounds.has(card.id))
-  due.sort_by(card => progress.due_day(card.id, today))
-  prove every card in due { is_from(deck, card) and progress.is_due(card.id, today) }
-  stages + due.map(card => Stage.asking(Question { card }))
-}
-
-// The new cards aren't split into groups yet, since they can change before their turn.
-fn plan(deck: Deck, progress: Progress, today: Date, pace: Pace) -> List<Stage> {
-  // The limit holds back no review or round, and each of today's new cards is asked.
-  claim every stage in plan_reviews(deck, progress, today) { result.has(stage) }
-  claim every card in pace.todays_new_cards(deck, progress, today) { asks(result, card.id) }
-
-  // Nothing else is.
-  claim every stage in result {
-    stage.is_due(deck, progress, today)
-      or any card in pace.todays_new_cards(deck, progress, today) {
-        stage.new_card(progress) == card.id
-      }
-  }
-
-  claim every stage in result { stage.can_wait(deck, progress) }
-  claim if met_count(deck, progress, today) >= pace.daily_limit {
-    every stage in result { stage.new_card(progress) is none }
-  }
-
-  claim result.is_empty() == is_all_done(deck, progress, today, pace)
-
-  cards = pace.todays_new_cards(deck, progress, today)
-  introductions: List<Stage> = if pace.teaches {
-    cards.map(card => Stage.introducing(card))
-  } else {
-    []
-  }
-
-  plan_reviews(deck, progress, today)
-    + introductions
-    + cards.map(card => Stage.asking(Question { card }))
+fn asked_cards(stages: [Stage]) -> Set<CardId> {
+  Set.of(stages.filter_map(stage => stage.asked_card()))
 }
 
 fn Trainer.coming_new_cards(self, except: CardId?) -> Set<CardId> {
-  Set.of(@queue.filter_map(stage => stage.new_card(@progress)).filter(id => id != except))
+  Set.of(@queue.filter_map(stage => stage.unmet_card(@progress)).filter(id => id != except))
 }
 
 // No review or part of a round has been dropped.
 spec fn keeps_reviews(before: [Stage], after: [Stage], progress: Progress) -> Bool {
-  every stage in before { stage.new_card(progress) is not none or after.has(stage) }
+  every stage in before { stage.unmet_card(progress) is not none or after.has(stage) }
 }
 
 // A new card is on the screen only if fewer than the limit have been met today.
@@ -296,7 +83,7 @@ spec fn Trainer.is_within_limit(self, today: Date) -> Bool {
 fn Trainer.keep_within_limit(edit self, today: Date, on_screen: CardId? = none) {
   claim keeps_reviews(old @queue, @queue, @progress)
   claim if on_screen is none and met_count(@deck, @progress, today) >= @pace.daily_limit {
-    every stage in @queue { stage.new_card(@progress) is none }
+    every stage in @queue { stage.unmet_card(@progress) is none }
   }
 
   var room = @pace.room(@deck, @progress, today)
@@ -305,7 +92,7 @@ fn Trainer.keep_within_limit(edit self, today: Date, on_screen: CardId? = none) 
   if coming.size <= room { return }
 
   kept = Set.of(@deck.cards.keys().filter(id => coming.has(id)).first_items(room))
-  @queue.retain(stage => if stage.new_card(@progress) is some(id) {
+  @queue.retain(stage => if stage.unmet_card(@progress) is some(id) {
     kept.has(id) or id == on_screen
   } else {
     true
@@ -352,13 +139,13 @@ pub fn Trainer.meet(edit self, today: Date) {
 // Puts the questions of the cards that have been introduced before the rest of the new cards.
 fn Trainer.end_group(edit self) {
   @introduced = 0
-  @queue = @queue.filter(stage => stage.new_card(@progress) is none)
-    + @queue.filter(stage => stage.new_card(@progress) is not none)
+  @queue = @queue.filter(stage => stage.unmet_card(@progress) is none)
+    + @queue.filter(stage => stage.unmet_card(@progress) is not none)
 }
 
 // Sets aside the card whose verdict or introduction is on the screen, and goes on.
 pub fn Trainer.set_aside(edit self, today: Date) {
-  require @stage is :introducing(_) | :answered(_, _)
+  require @stage.card_to_set_aside() is not none
   claim if old @stage is :introducing(card)
       | :answered(Attempt { question: Question { card, .. }, .. }, _) {
     @progress.aside.has(card.id) and only_moves(old @progress, @progress, card.id)
@@ -366,12 +153,7 @@ pub fn Trainer.set_aside(edit self, today: Date) {
 
   claim @is_within_limit(today)
 
-  card = match copy @stage {
-    :introducing(shown) => shown.id
-    :answered(attempt, _) => attempt.question.card.id
-    else => panic("there's no card to set aside")
-  }
-
+  card = @stage.card_to_set_aside()?.id else panic("there's no card to set aside")
   @withdraw(card, today)
   if @progress.is_new(card) { @add_new_card(today) }
   @advance(today)
@@ -384,13 +166,13 @@ fn Trainer.withdraw(edit self, card: CardId, today: Date) {
   claim @progress.aside.has(card) and only_moves(old @progress, @progress, card)
 
   were_asked = asked_cards(@queue)
-  @queue.retain(stage => not stage.needs(card))
+  @queue.retain(stage => not stage.involves(card))
   @progress.set_aside(card)
   @change_count += 1
 
   dropped = were_asked.difference(asked_cards(@queue))
   due = plan_reviews(@deck, @progress, today)
-  @add_after_rounds(due.filter(stage => stage.asked() is some(id) and dropped.has(id)))
+  @add_after_rounds(due.filter(stage => stage.asked_card() is some(id) and dropped.has(id)))
 }
 
 // What's on the screen stays there. If the sitting had ended, `advance` starts it again.
@@ -405,7 +187,7 @@ pub fn Trainer.bring_back(edit self, card: CardId, today: Date) {
     @queue = plan(@deck, @progress, today, @pace)
   } else if @progress.is_new(card) {
     @add_new_card(today)
-    @keep_within_limit(today, on_screen: @stage.new_card(@progress))
+    @keep_within_limit(today, on_screen: @stage.unmet_card(@progress))
   } else {
     @resume(card, today)
   }
@@ -415,9 +197,12 @@ pub fn Trainer.bring_back(edit self, card: CardId, today: Date) {
 fn Trainer.resume(edit self, card: CardId, today: Date) {
   claim keeps_questions(old @queue, @queue, settled: none)
 
-  stages = plan_reviews(@deck, @progress, today).filter(stage => stage.needs(card))
+  stages = plan_reviews(@deck, @progress, today).filter(stage => stage.involves(card))
   covered = asked_cards(stages)
-  @queue.retain(stage => not stage.is_review_in(covered))
+  @queue.retain(
+    stage => not (stage is :asking(Question { card: reviewed, round: none })
+      and covered.has(reviewed.id))
+  )
   @add_after_rounds(stages)
 }
 
@@ -432,14 +217,15 @@ fn Trainer.add_after_rounds(edit self, take stages: List<Stage>) {
 
 // Adds the first of today's new cards that the sitting lacks, at its place in the deck's order.
 fn Trainer.add_new_card(edit self, today: Date) {
-  on_screen = @stage.new_card(@progress)
+  on_screen = @stage.unmet_card(@progress)
   coming = @coming_new_cards(on_screen)
   cards = @pace.todays_new_cards(@deck, @progress, today)
   at = cards.find_where(each => each.id != on_screen and not coming.has(each.id)) else return
 
   earlier = Set.of(cards[..at].map(each => each.id))
   later = coming.filter(id => not earlier.has(id))
-  ask_at = @queue.find_where(stage => stage.asked() is some(id) and later.has(id)) else @queue.size
+  ask_at =
+    @queue.find_where(stage => stage.asked_card() is some(id) and later.has(id)) else @queue.size
   @queue.insert(ask_at, :asking(Question { card: cards[at] }))
   if @pace.teaches {
     @queue.insert(@place_to_introduce(later) else ask_at, :introducing(cards[at]))
@@ -652,7 +438,7 @@ fn Trainer.accept(edit self, attempt: Attempt, today: Date, is_other_answer: Boo
   card = attempt.question.card.id
   no_day = @progress.why_no_day(card, today, is_other_answer)
   closed = @progress.record_success(card, today, is_other_answer)
-  @queue.retain(stage => not stage.is_review_of(card))
+  @queue.retain(stage => stage != :asking(Question { card: attempt.question.card }))
   @conclude(
     attempt,
     :right(closed.filter_map(link => @deck.pair(link.first.card, link.second.card)), no_day),
@@ -714,7 +500,7 @@ fn Trainer.start_round(edit self, pair: Pair) {
   (asked, given) = (pair.first.id, pair.second.id)
   @queue.retain(stage => {
     if stage.round() is some(earlier) { return not (earlier.has(asked) and earlier.has(given)) }
-    not stage.needs(asked) and not stage.needs(given)
+    not stage.involves(asked) and not stage.involves(given)
   })
 
   @queue = contrast_round(pair, is_fresh: true) + replace(edit @queue, [])
@@ -730,6 +516,9 @@ fn Trainer.ask_again(edit self, question: Question) {
   claim asks(@queue, question.card.id) and keeps_questions(old @queue, @queue, settled: none)
 
   // A round that was brought back during a review stands in for its retry.
-  if question.round is none and @queue.any(stage => stage.asked() == question.card.id) { return }
+  if question.round is none and @queue.any(stage => stage.asked_card() == question.card.id) {
+    return
+  }
+
   @queue.insert(min(steps_before_retry, @queue.size), :asking(question))
 }

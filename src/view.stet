@@ -8,10 +8,11 @@ import ./grading
 import ./page { Block, Field, Page, Panel }
 import ./progress { NoDay }
 import ./spelling
+import ./stage { Attempt, Outcome, Question }
 import ./styles { bad, doubtful, good, heading, muted, strong }
 import ./summary { Summary }
 import ./summary_view
-import ./trainer { Attempt, Outcome, Question, Trainer }
+import ./trainer { Trainer }
 
 // An idle screen is redrawn this often, so that it notices a new day.
 const date_check_interval = 1m
@@ -119,8 +120,7 @@ fn show_stage(edit app: App, today: Date) {
     app.trainer.advance(today)
   }
 
-  if (stage is :introducing(card) | :answered(Attempt { question: Question { card, .. }, .. }, _))
-      and is_letter_pressed('s', help: "set aside") {
+  if stage.card_to_set_aside() is some(card) and is_letter_pressed('s', help: "set aside") {
     app.just_set_aside = card
     app.trainer.set_aside(today)
   }
