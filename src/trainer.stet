@@ -195,7 +195,7 @@ pub fn Trainer.bring_back(edit self, card: CardId, today: Date) {
 
 // Adds what's due for a card that's back. Its rounds stand in for their cards' reviews.
 fn Trainer.resume(edit self, card: CardId, today: Date) {
-  claim keeps_questions(old @queue, @queue, settled: none)
+  claim keeps_questions(old @queue, @queue)
 
   stages = plan_reviews(@deck, @progress, today).filter(stage => stage.involves(card))
   covered = asked_cards(stages)
@@ -307,10 +307,10 @@ spec fn Trainer.has_round_next(self, asked: Card, other: Card) -> Bool {
     and second.card == other
 }
 
-// A card that was waiting to be asked still is, unless it's the one that was just answered right.
-spec fn keeps_questions(before: [Stage], after: [Stage], settled: CardId?) -> Bool {
+// A card that was waiting to be asked still is.
+spec fn keeps_questions(before: [Stage], after: [Stage]) -> Bool {
   every stage in before {
-    if stage is :asking(question) and question.card.id != settled { asks(after, question.card.id) }
+    if stage is :asking(question) { asks(after, question.card.id) }
   }
 }
 
@@ -374,11 +374,10 @@ pub fn Trainer.submit(edit self, reply: Str, today: Date) {
   // A card that wasn't answered right is asked again, and no other card loses its turn.
   claim if old @stage is :asking(Question { card, .. }) {
     match @stage {
-      :answered(_, :right(_, _)) => keeps_questions(old @queue, @queue, settled: card.id)
-      :in_doubt(_, _, _) => @queue == old @queue
+      :answered(_, :right(_, _)) | :in_doubt(_, _, _) => @queue == old @queue
       :answered(_, :mix_up(_)) =>
         asks(@queue, card.id) and keeps_met_cards(old @queue, @queue, @progress)
-      else => asks(@queue, card.id) and keeps_questions(old @queue, @queue, settled: none)
+      else => asks(@queue, card.id) and keeps_questions(old @queue, @queue)
     }
   }
 
@@ -419,7 +418,7 @@ pub fn Trainer.resolve_doubt(edit self, was_typo: Bool, today: Date) {
   claim if old @stage is :in_doubt(attempt, _, _) {
     asks(@queue, attempt.question.card.id)
       and if was_typo {
-        keeps_questions(old @queue, @queue, settled: none)
+        keeps_questions(old @queue, @queue)
       } else {
         keeps_met_cards(old @queue, @queue, @progress)
       }
@@ -433,12 +432,11 @@ pub fn Trainer.resolve_doubt(edit self, was_typo: Bool, today: Date) {
 
 fn Trainer.accept(edit self, attempt: Attempt, today: Date, is_other_answer: Bool) {
   claim is_success(old @progress, @progress, attempt.question.card.id, today, is_other_answer)
-  claim keeps_questions(old @queue, @queue, settled: attempt.question.card.id)
+  claim @queue == old @queue
 
   card = attempt.question.card.id
   no_day = @progress.why_no_day(card, today, is_other_answer)
   closed = @progress.record_success(card, today, is_other_answer)
-  @queue.retain(stage => stage != :asking(Question { card: attempt.question.card }))
   @conclude(
     attempt,
     :right(closed.filter_map(link => @deck.pair(link.first.card, link.second.card)), no_day),
@@ -495,7 +493,7 @@ fn Trainer.start_round(edit self, pair: Pair) {
 
   proved require pair.first.id != pair.second.id
   claim @has_round_next(pair.first, pair.second)
-  claim keeps_questions(old @queue, @queue, settled: none)
+  claim keeps_questions(old @queue, @queue)
 
   (asked, given) = (pair.first.id, pair.second.id)
   @queue.retain(stage => {
@@ -513,7 +511,7 @@ fn Trainer.conclude(edit self, attempt: Attempt, take outcome: Outcome) {
 
 fn Trainer.ask_again(edit self, question: Question) {
   proved require question.fits(@deck) and question.avoids(@progress.aside)
-  claim asks(@queue, question.card.id) and keeps_questions(old @queue, @queue, settled: none)
+  claim asks(@queue, question.card.id) and keeps_questions(old @queue, @queue)
 
   // A round that was brought back during a review stands in for its retry.
   if question.round is none and @queue.any(stage => stage.asked_card() == question.card.id) {
