@@ -4,37 +4,31 @@ import time { Date }
 import ./deck { Card, CardId, Deck, Pair }
 import ./grading { judge }
 import ./pace { Pace, is_all_done, met_count }
-import ./planning { contrast_round, plan, plan_reviews }
+import ./planning { plan, plan_reviews }
 import ./progress {
   Progress, is_doubt, is_doubt_withdrawn, is_miss, is_mix_up, is_success, meets, only_moves,
 }
+import ./queue { Queue, keeps_met_cards, keeps_questions, keeps_reviews }
 import ./spelling
 import ./stage { Attempt, Outcome, Question, Stage, asks, is_from }
 
-// How many other steps come before a missed question is asked again.
-const steps_before_retry = 3
-
-// How many new cards are introduced before they're asked.
-const group_size = 5
-
 // `queue` holds the stages that come after this one. A caller saves `progress` when `change_count`
-// has changed. `introduced` counts the cards of a group whose introductions are under way.
+// has changed.
 pub type Trainer {
   pub readonly deck: Deck,
   pub readonly progress: Progress,
   pub readonly pace: Pace,
   pub readonly stage: Stage = :finished,
   pub readonly change_count: Size = 0,
-  queue: List<Stage> = [],
-  introduced: Size = 0,
+  queue: Queue = Queue([]),
 }
   claim every method {
     identical(@progress, old @progress) or @change_count > old @change_count
   }
-  claim @stage.fits(@deck) and every stage in @queue { stage.fits(@deck) }
-  claim every stage in @queue { stage is :introducing(_) | :asking(_) | :comparing(_) }
+  claim @stage.fits(@deck) and every stage in @queue.stages { stage.fits(@deck) }
+  claim every stage in @queue.stages { stage is :introducing(_) | :asking(_) | :comparing(_) }
   // A card is never asked while it's set aside, and nor is its partner in a round.
-  claim every stage in @queue { stage.avoids(@progress.aside) }
+  claim every stage in @queue.stages { stage.avoids(@progress.aside) }
   claim if @stage is :asking(_) | :in_doubt(_, _, _) { @stage.avoids(@progress.aside) }
 
 pub fn Trainer.new(
@@ -54,20 +48,7 @@ pub fn Trainer.new(
 
 // Counts the question on the screen, if it's still to be answered.
 pub fn Trainer.questions_left(self) -> Int {
-  @queue.count(stage => stage is :asking(_)) + if @stage is :asking(_) { 1 } else { 0 }
-}
-
-fn asked_cards(stages: [Stage]) -> Set<CardId> {
-  Set.of(stages.filter_map(stage => stage.asked_card()))
-}
-
-fn Trainer.coming_new_cards(self, except: CardId?) -> Set<CardId> {
-  Set.of(@queue.filter_map(stage => stage.unmet_card(@progress)).filter(id => id != except))
-}
-
-// No review or part of a round has been dropped.
-spec fn keeps_reviews(before: [Stage], after: [Stage], progress: Progress) -> Bool {
-  every stage in before { stage.unmet_card(progress) is not none or after.has(stage) }
+  @queue.stages.count(stage => stage is :asking(_)) + if @stage is :asking(_) { 1 } else { 0 }
 }
 
 // A new card is on the screen only if fewer than the limit have been met today.
@@ -78,40 +59,33 @@ spec fn Trainer.is_within_limit(self, today: Date) -> Bool {
   }
 }
 
-// Drops the new cards that there's no longer room for, which are the last in the deck. One that's
-// staying `on_screen` keeps its place.
-fn Trainer.keep_within_limit(edit self, today: Date, on_screen: CardId? = none) {
-  claim keeps_reviews(old @queue, @queue, @progress)
-  claim if on_screen is none and met_count(@deck, @progress, today) >= @pace.daily_limit {
-    every stage in @queue { stage.unmet_card(@progress) is none }
-  }
-
-  var room = @pace.room(@deck, @progress, today)
-  if on_screen is not none and room > 0 { room -= 1 }
-  coming = @coming_new_cards(on_screen)
-  if coming.size <= room { return }
-
-  kept = Set.of(@deck.cards.keys().filter(id => coming.has(id)).first_items(room))
-  @queue.retain(stage => if stage.unmet_card(@progress) is some(id) {
-    kept.has(id) or id == on_screen
-  } else {
-    true
-  })
-}
-
 // Goes on to the next stage. The date may have changed to one with less room for new cards.
 pub fn Trainer.advance(edit self, today: Date) {
   claim identical(@progress, old @progress)
   claim @is_within_limit(today) and @stage.avoids(@progress.aside)
-  claim keeps_reviews(old @queue, [@stage] + @queue, @progress)
+  claim keeps_reviews(old @queue.stages, [@stage] + @queue.stages, @progress)
   claim if @stage is :finished { is_all_done(@deck, @progress, today, @pace) }
-  claim if (old @queue).is_empty() and is_all_done(@deck, @progress, today, @pace) {
+  claim if (old @queue.stages).is_empty() and is_all_done(@deck, @progress, today, @pace) {
     @stage is :finished
   }
 
   @keep_within_limit(today)
-  if not @queue.any(stage => stage is :introducing(_)) { @introduced = 0 }
   @show_next(today)
+}
+
+// When no stage is waiting, it looks for more, since the date may have changed.
+fn Trainer.show_next(edit self, today: Date) {
+  claim identical(@progress, old @progress)
+  claim if (old @queue.stages).first() is some(next) {
+    @stage == next and @queue.stages == (old @queue.stages)[1..]
+  }
+
+  // A sitting ends exactly when nothing is waiting, and no card or contrast round is due.
+  claim (@stage is :finished)
+    == ((old @queue.stages).is_empty() and is_all_done(@deck, @progress, today, @pace))
+
+  if @queue.stages.is_empty() { @queue = Queue(plan(@deck, @progress, today, @pace)) }
+  @stage = @queue.take_next()
 }
 
 // Meets the card that's being introduced, and goes on.
@@ -131,16 +105,8 @@ pub fn Trainer.meet(edit self, today: Date) {
   :introducing(card) = copy @stage else panic("there's no card to meet")
   @progress.meet(card.id, today)
   @change_count += 1
-  @introduced += 1
-  if @introduced == group_size { @end_group() }
+  @queue.count_introduction(@progress)
   @advance(today)
-}
-
-// Puts the questions of the cards that have been introduced before the rest of the new cards.
-fn Trainer.end_group(edit self) {
-  @introduced = 0
-  @queue = @queue.filter(stage => stage.unmet_card(@progress) is none)
-    + @queue.filter(stage => stage.unmet_card(@progress) is not none)
 }
 
 // Sets aside the card whose verdict or introduction is on the screen, and goes on.
@@ -154,25 +120,19 @@ pub fn Trainer.set_aside(edit self, today: Date) {
   claim @is_within_limit(today)
 
   card = @stage.card_to_set_aside()?.id else panic("there's no card to set aside")
-  @withdraw(card, today)
+  @take_out(card, today)
   if @progress.is_new(card) { @add_new_card(today) }
   @advance(today)
 }
 
-// Sets a card aside, and takes it and its rounds out of the sitting. Those may have stood in for
-// other cards' reviews, or for their turns in other rounds.
-fn Trainer.withdraw(edit self, card: CardId, today: Date) {
+// The card's rounds leave the sitting with it.
+fn Trainer.take_out(edit self, card: CardId, today: Date) {
   proved require @stage is :introducing(_) | :answered(_, _)
   claim @progress.aside.has(card) and only_moves(old @progress, @progress, card)
 
-  were_asked = asked_cards(@queue)
-  @queue.retain(stage => not stage.involves(card))
   @progress.set_aside(card)
   @change_count += 1
-
-  dropped = were_asked.difference(asked_cards(@queue))
-  due = plan_reviews(@deck, @progress, today)
-  @add_after_rounds(due.filter(stage => stage.asked_card() is some(id) and dropped.has(id)))
+  @queue.remove_card(card, due: plan_reviews(@deck, @progress, today))
 }
 
 // What's on the screen stays there. If the sitting had ended, `advance` starts it again.
@@ -184,76 +144,27 @@ pub fn Trainer.bring_back(edit self, card: CardId, today: Date) {
   @progress.bring_back(card)
   @change_count += 1
   if @stage is :finished {
-    @queue = plan(@deck, @progress, today, @pace)
+    @queue = Queue(plan(@deck, @progress, today, @pace))
   } else if @progress.is_new(card) {
     @add_new_card(today)
     @keep_within_limit(today, on_screen: @stage.unmet_card(@progress))
   } else {
-    @resume(card, today)
+    @queue.restore_card(card, due: plan_reviews(@deck, @progress, today))
   }
 }
 
-// Adds what's due for a card that's back. Its rounds stand in for their cards' reviews.
-fn Trainer.resume(edit self, card: CardId, today: Date) {
-  claim keeps_questions(old @queue, @queue)
-
-  stages = plan_reviews(@deck, @progress, today).filter(stage => stage.involves(card))
-  covered = asked_cards(stages)
-  @queue.retain(
-    stage => not (stage is :asking(Question { card: reviewed, round: none })
-      and covered.has(reviewed.id))
-  )
-  @add_after_rounds(stages)
-}
-
-fn Trainer.add_after_rounds(edit self, take stages: List<Stage>) {
-  proved require every stage in stages { stage.can_wait(@deck, @progress) }
-  claim every stage in old @queue + old stages { @queue.has(stage) }
-
-  rest = @queue.split_off(@queue.find_where(stage => stage.round() is none) else @queue.size)
-  @queue.append(stages)
-  @queue.append(rest)
-}
-
-// Adds the first of today's new cards that the sitting lacks, at its place in the deck's order.
 fn Trainer.add_new_card(edit self, today: Date) {
-  on_screen = @stage.unmet_card(@progress)
-  coming = @coming_new_cards(on_screen)
   cards = @pace.todays_new_cards(@deck, @progress, today)
-  at = cards.find_where(each => each.id != on_screen and not coming.has(each.id)) else return
-
-  earlier = Set.of(cards[..at].map(each => each.id))
-  later = coming.filter(id => not earlier.has(id))
-  ask_at =
-    @queue.find_where(stage => stage.asked_card() is some(id) and later.has(id)) else @queue.size
-  @queue.insert(ask_at, :asking(Question { card: cards[at] }))
-  if @pace.teaches {
-    @queue.insert(@place_to_introduce(later) else ask_at, :introducing(cards[at]))
-  }
+  @queue.add_new_card(cards, @progress, shown: @stage, teaches: @pace.teaches)
 }
 
-// A place among the other introductions, before those of the `later` cards, or none if they're
-// over.
-fn Trainer.place_to_introduce(self, later: Set<CardId>) -> Int? {
-  if @queue.find_where(stage => stage is :introducing(card) and later.has(card.id)) is some(next) {
-    return next
+fn Trainer.keep_within_limit(edit self, today: Date, on_screen: CardId? = none) {
+  claim keeps_reviews(old @queue.stages, @queue.stages, @progress)
+  claim if on_screen is none and met_count(@deck, @progress, today) >= @pace.daily_limit {
+    every stage in @queue.stages { stage.unmet_card(@progress) is none }
   }
 
-  if @queue.find_last_where(stage => stage is :introducing(_)) is some(last) { return last + 1 }
-  if @stage is :introducing(_) { 0 } else { none }
-}
-
-// When no stage is waiting, it looks for more, since the date may have changed.
-fn Trainer.show_next(edit self, today: Date) {
-  claim identical(@progress, old @progress)
-  claim if (old @queue).first() is some(next) { @stage == next and @queue == (old @queue)[1..] }
-
-  // A sitting ends exactly when nothing is waiting, and no card or contrast round is due.
-  claim (@stage is :finished)
-    == ((old @queue).is_empty() and is_all_done(@deck, @progress, today, @pace))
-
-  if @queue.is_empty() { @queue = plan(@deck, @progress, today, @pace) }
-  @stage = if @queue.is_empty() { :finished } else { @queue.remove(0) }
+  @queue.keep_within_limit(@pace.room(@deck, @progress, today), @deck, @progress, on_screen)
 }
 
 // Whether the key `reply` is this card's answer: exactly, or else without the marks if it's exactly
@@ -293,34 +204,7 @@ fn Trainer.likeliest_source(self, question: Question, reply: Str) -> Card {
 
 // The two cards are linked, and a contrast round for them comes next.
 spec fn Trainer.has_just_linked(self, asked: Card, other: Card) -> Bool {
-  @progress.are_linked(asked.id, other.id) and @has_round_next(asked, other)
-}
-
-spec fn Trainer.has_round_next(self, asked: Card, other: Card) -> Bool {
-  @queue.size >= 3
-    and @queue[0] is :comparing(pair)
-    and pair.first == asked
-    and pair.second == other
-    and @queue[1] is :asking(first)
-    and first.card == asked
-    and @queue[2] is :asking(second)
-    and second.card == other
-}
-
-// A card that was waiting to be asked still is.
-spec fn keeps_questions(before: [Stage], after: [Stage]) -> Bool {
-  every stage in before {
-    if stage is :asking(question) { asks(after, question.card.id) }
-  }
-}
-
-// The same, apart from new cards, which a mix-up can leave no room for.
-spec fn keeps_met_cards(before: [Stage], after: [Stage], progress: Progress) -> Bool {
-  every stage in before {
-    if stage is :asking(question) and not progress.is_new(question.card.id) {
-      asks(after, question.card.id)
-    }
-  }
+  @progress.are_linked(asked.id, other.id) and @queue.has_round_next(asked, other)
 }
 
 pub fn Trainer.submit(edit self, reply: Str, today: Date) {
@@ -375,9 +259,9 @@ pub fn Trainer.submit(edit self, reply: Str, today: Date) {
   claim if old @stage is :asking(Question { card, .. }) {
     match @stage {
       :answered(_, :right(_, _)) | :in_doubt(_, _, _) => @queue == old @queue
-      :answered(_, :mix_up(_)) =>
-        asks(@queue, card.id) and keeps_met_cards(old @queue, @queue, @progress)
-      else => asks(@queue, card.id) and keeps_questions(old @queue, @queue)
+      :answered(_, :mix_up(_)) => asks(@queue.stages, card.id)
+        and keeps_met_cards(old @queue.stages, @queue.stages, @progress)
+      else => asks(@queue.stages, card.id) and keeps_questions(old @queue.stages, @queue.stages)
     }
   }
 
@@ -416,11 +300,11 @@ pub fn Trainer.resolve_doubt(edit self, was_typo: Bool, today: Date) {
   }
 
   claim if old @stage is :in_doubt(attempt, _, _) {
-    asks(@queue, attempt.question.card.id)
+    asks(@queue.stages, attempt.question.card.id)
       and if was_typo {
-        keeps_questions(old @queue, @queue)
+        keeps_questions(old @queue.stages, @queue.stages)
       } else {
-        keeps_met_cards(old @queue, @queue, @progress)
+        keeps_met_cards(old @queue.stages, @queue.stages, @progress)
       }
   }
 
@@ -455,7 +339,7 @@ fn Trainer.doubt(edit self, attempt: Attempt, other: Card, today: Date) {
 fn Trainer.forgive(edit self, attempt: Attempt) {
   proved require attempt.question.fits(@deck) and attempt.question.avoids(@progress.aside)
 
-  @ask_again(attempt.question)
+  @queue.ask_again(attempt.question)
   @conclude(attempt, :typo)
 }
 
@@ -463,7 +347,7 @@ fn Trainer.reject(edit self, attempt: Attempt, today: Date) {
   proved require attempt.question.fits(@deck) and attempt.question.avoids(@progress.aside)
 
   @progress.record_miss(attempt.question.card.id, today)
-  @ask_again(attempt.question)
+  @queue.ask_again(attempt.question)
   @conclude(attempt, :wrong)
 }
 
@@ -473,50 +357,21 @@ fn Trainer.link(edit self, attempt: Attempt, other: Card, today: Date) {
   claim is_mix_up(old @progress, @progress, attempt.question.card.id, other.id, today)
   claim @stage == :answered(attempt, :mix_up(other))
   claim @has_just_linked(attempt.question.card, other)
-  claim keeps_met_cards(old @queue, @queue, @progress)
+  claim keeps_met_cards(old @queue.stages, @queue.stages, @progress)
 
   (asked, given) = (attempt.question.card.id, other.id)
   was_aside = @progress.aside.has(given)
   @progress.record_mix_up(asked, given, today)
-  if was_aside { @resume(given, today) }
-  @keep_within_limit(today)
-  @start_round(Pair { first: attempt.question.card, second: other })
-  @conclude(attempt, :mix_up(other))
-}
-
-// The round takes the place of any earlier one for this pair, and of its cards' reviews and
-// introductions.
-fn Trainer.start_round(edit self, pair: Pair) {
-  proved require every card in [pair.first, pair.second] {
-    is_from(@deck, card) and not @progress.aside.has(card.id)
+  if was_aside {
+    @queue.restore_card(given, due: plan_reviews(@deck, @progress, today))
   }
 
-  proved require pair.first.id != pair.second.id
-  claim @has_round_next(pair.first, pair.second)
-  claim keeps_questions(old @queue, @queue)
-
-  (asked, given) = (pair.first.id, pair.second.id)
-  @queue.retain(stage => {
-    if stage.round() is some(earlier) { return not (earlier.has(asked) and earlier.has(given)) }
-    not stage.involves(asked) and not stage.involves(given)
-  })
-
-  @queue = contrast_round(pair, is_fresh: true) + replace(edit @queue, [])
+  @keep_within_limit(today)
+  @queue.start_round(Pair { first: attempt.question.card, second: other })
+  @conclude(attempt, :mix_up(other))
 }
 
 fn Trainer.conclude(edit self, attempt: Attempt, take outcome: Outcome) {
   @change_count += 1
   @stage = :answered(attempt, outcome)
-}
-
-fn Trainer.ask_again(edit self, question: Question) {
-  proved require question.fits(@deck) and question.avoids(@progress.aside)
-  claim asks(@queue, question.card.id) and keeps_questions(old @queue, @queue)
-
-  // A round that was brought back during a review stands in for its retry.
-  if question.round is none and @queue.any(stage => stage.asked_card() == question.card.id) {
-    return
-  }
-
-  @queue.insert(min(steps_before_retry, @queue.size), :asking(question))
 }
