@@ -13,7 +13,7 @@ const cards = """
 fn verdict(prompt: Str, reply: Str) -> Verdict {
   all = Deck.parse(cards)
   asked = all.cards.keys().first_where(id => id.prompt == prompt) else panic("no such prompt")
-  judge(all, asked, reply)
+  judge(all, asked, Reply(reply))
 }
 
 test "either answer is accepted when two cards share a prompt" {
@@ -43,14 +43,14 @@ test "three characters are enough for a typo, however many bytes they take" {
 
   (answer, reply, expected) = each(("ñu", "nu", Verdict.wrong), ("ñus", "nus", Verdict.typo))
   gnus = Deck.parse("gnu = {answer}")
-  expect judge(gnus, gnus.cards.keys()[0], reply) == expected
+  expect judge(gnus, gnus.cards.keys()[0], Reply(reply)) == expected
 }
 
 test "a blank reply is a miss, even if the answer is all marks or accents" {
   odd = Deck.parse(
     "odd = {each("?", "...", "a!", "\u{301}\u{302}\u{303}", "¡\u{301}\u{302}\u{303}!")}"
   )
-  expect judge(odd, odd.cards.keys()[0], "") == :wrong
+  expect judge(odd, odd.cards.keys()[0], Reply("")) == :wrong
 }
 
 test "a slip is counted in the reply as it was typed, whatever tidying makes of it" {
@@ -63,7 +63,7 @@ test "a slip is counted in the reply as it was typed, whatever tidying makes of 
     ("{"a ".repeat(40)}a", "a ".repeat(40), "{"a..... .....".repeat(20)} {"a ".repeat(20)}"),
   )
   both = Deck.parse("asked = {answer}\nother = {other}")
-  expect judge(both, both.cards.keys()[0], reply) == :look_alike
+  expect judge(both, both.cards.keys()[0], Reply(reply)) == :look_alike
 }
 
 test "a slip may be in any correct reply, but not in one that's another card's exact answer" {
@@ -72,5 +72,5 @@ test "a slip may be in any correct reply, but not in one that's another card's e
     ("asked = Son 3,5.\nthird = son 3,5", Verdict.mix_up),
   )
   all = Deck.parse("asked = tres y medio\nother = Son 3.\n{more}")
-  expect judge(all, all.cards.keys()[0], "son 3,") == expected
+  expect judge(all, all.cards.keys()[0], Reply("son 3,")) == expected
 }

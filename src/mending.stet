@@ -2,6 +2,7 @@
 // into several, as when `a casa` loses its first letter and then its space. So each slip is undone
 // in the text as it was typed, and the result is tidied and compared with the answer.
 import unicode
+import ./reply { Reply }
 import ./spelling
 
 // A reply may have any of these to spare.
@@ -13,22 +14,22 @@ const reach = 4
 // Undoes a slip, by putting `inserted` in place of `removed` characters.
 data Mend { removed: Size, inserted: List<Char> }
 
-// Returns keys of texts that are one slip from `typed`, and that are `answer` without their marks.
-// `bare` is the key of `typed` without its marks.
-pub fn mended_keys(typed: Str, bare: Str, answer: Str) -> List<Text> {
-  chars = typed.char_list()
-  places = suspect_places(chars, bare, answer)
+// Returns replies that are one slip from this one as it was typed, and whose bare form is `answer`.
+// No two have the same key.
+pub fn mended_replies(reply: Reply, answer: Str) -> List<Reply> {
+  chars = reply.typed.char_list()
+  places = suspect_places(chars, reply.bare, answer)
   if places.is_empty() { return [] }
 
-  missing = chars_near_difference(bare, answer) + spare_chars.char_list()
+  missing = chars_near_difference(reply.bare, answer) + spare_chars.char_list()
   letters_short = letter_count(answer.char_list()) - letter_count(chars)
-  var found = List<Text>()
+  var found = List<Reply>()
   for at in places {
     for mend in mends_at(chars[at..], missing) {
       (gone, rest) = (chars[at..at + mend.removed], chars[at + mend.removed..])
       if letter_count(mend.inserted) - letter_count(gone) != letters_short { continue }
-      spelled = spelling.key(text_of(chars[..at] + mend.inserted + rest))
-      if spelling.without_marks(spelled) == answer { found.push_unique(spelled) }
+      mended = Reply(text_of(chars[..at] + mend.inserted + rest))
+      if mended.bare == answer and found.all(each => each.key != mended.key) { found.push(mended) }
     }
   }
 

@@ -4,6 +4,7 @@ import random
 import ./desk { Desk, taught, with_limit }
 import ./fixtures { day, number_deck }
 import ./pace { Pace }
+import ./reply { Reply }
 import ./trainer { Trainer }
 
 test "a review that's dated in the future comes after the others, and keeps its gap" {
@@ -130,7 +131,7 @@ fn expect_sound_rest(take trainer: Trainer, today: Int) {
         (left, in_a_row) = (left - 1, 0)
         expect not (trainer.pace.teaches and trainer.progress.is_new(question.card.id))
         expect not trainer.progress.aside.has(question.card.id)
-        trainer.submit(question.card.answer, day(today))
+        trainer.submit(Reply(question.card.answer), day(today))
       }
       :in_doubt(_, _, _) => return
       :answered(_, _) | :comparing(_) | :finished => trainer.advance(day(today))

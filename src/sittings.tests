@@ -6,6 +6,7 @@ import ./fixtures { day }
 import ./learner { Flashcard, Kind, Learner, Step, Word }
 import ./pace { Pace }
 import ./progress { Progress }
+import ./reply { Reply }
 import ./schedule { Schedule }
 import ./trainer { Trainer }
 
@@ -100,7 +101,7 @@ fn Both.expect_same_screen(self) {
 
 fn Both.answer(edit self, step: Step, asked: Flashcard, reply: Word, is_admitted: Bool) {
   var kind = @model.kind_of(asked, reply)
-  @trainer.submit(reply.text, day(@model.today))
+  @trainer.submit(Reply(reply.text), day(@model.today))
   expect (@trainer.stage is :in_doubt(_, _, _)) == (kind is :doubt)
   if kind is :doubt {
     @expect_same_progress()
@@ -171,7 +172,7 @@ fn Both.restart(edit self) {
 fn Both.say_and_quit(edit self, reply: Word) {
   if @model.steps.first() is some(Step { asked: some(card), .. })
       and @model.kind_of(card, reply) is :doubt {
-    @trainer.submit(reply.text, day(@model.today))
+    @trainer.submit(Reply(reply.text), day(@model.today))
     @model.lose_chance(card)
   } else {
     @take_step(reply)

@@ -4,6 +4,7 @@ import ./deck { Deck }
 import ./desk { Desk, asking, correct, doubt, expect_unlinked, miss }
 import ./fixtures { day, lists_up_to, with_one_slip }
 import ./progress { Progress }
+import ./reply { Reply }
 import ./spelling
 import ./trainer { Trainer }
 
@@ -81,7 +82,7 @@ fn bare(text: Str) -> Text { spelling.without_marks(spelling.key(text)) }
 fn after_reply(answer: Str, other_answer: Str, reply: Str) -> Trainer {
   cards = Deck.parse("asked\t{answer}\nother\t{other_answer}")
   var trainer = Trainer(cards, Progress(), day(0))
-  trainer.submit(reply, day(0))
+  trainer.submit(Reply(reply), day(0))
   trainer
 }
 

@@ -59,74 +59,74 @@ spec fn has_extra_at(longer: [Char], shorter: [Char], at: Int) -> Bool {
   }
 }
 
-spec fn differs_only_at(typed: [Char], meant: [Char], at: Int) -> Bool {
-  typed.size == meant.size and every i in 0..meant.size { i == at or typed[i] == meant[i] }
+spec fn differs_only_at(given: [Char], meant: [Char], at: Int) -> Bool {
+  given.size == meant.size and every i in 0..meant.size { i == at or given[i] == meant[i] }
 }
 
-spec fn is_swapped_at(typed: [Char], meant: [Char], at: Int) -> Bool {
-  typed.size == meant.size
+spec fn is_swapped_at(given: [Char], meant: [Char], at: Int) -> Bool {
+  given.size == meant.size
     and 0 <= at < meant.size - 1
-    and typed[at] == meant[at + 1]
-    and typed[at + 1] == meant[at]
-    and every i in 0..meant.size { i == at or i == at + 1 or typed[i] == meant[i] }
+    and given[at] == meant[at + 1]
+    and given[at + 1] == meant[at]
+    and every i in 0..meant.size { i == at or i == at + 1 or given[i] == meant[i] }
 }
 
 // A slip of the fingers is a character that's wrong, extra or missing, or two neighbors that are
 // swapped.
-spec fn has_slip_at(typed: [Char], meant: [Char], at: Int) -> Bool {
-  differs_only_at(typed, meant, at)
-    or has_extra_at(typed, meant, at)
-    or has_extra_at(meant, typed, at)
-    or is_swapped_at(typed, meant, at)
+spec fn has_slip_at(given: [Char], meant: [Char], at: Int) -> Bool {
+  differs_only_at(given, meant, at)
+    or has_extra_at(given, meant, at)
+    or has_extra_at(meant, given, at)
+    or is_swapped_at(given, meant, at)
 }
 
-// Whether `typed` is `meant` with at most one slip.
-fn is_within_one_slip(typed: [Char], meant: [Char]) -> Bool {
+// Whether `given` is `meant` with at most one slip.
+fn is_within_one_slip(given: [Char], meant: [Char]) -> Bool {
   // No slip is overlooked, wherever it is.
   claim every place: Int {
-    if differs_only_at(typed, meant, place) { result }
+    if differs_only_at(given, meant, place) { result }
   }
 
   claim every place: Int {
-    if has_extra_at(typed, meant, place) { result }
+    if has_extra_at(given, meant, place) { result }
   }
 
   claim every place: Int {
-    if has_extra_at(meant, typed, place) { result }
+    if has_extra_at(meant, given, place) { result }
   }
 
   claim every place: Int {
-    if is_swapped_at(typed, meant, place) { result }
+    if is_swapped_at(given, meant, place) { result }
   }
 
   // Nothing else passes for one.
   claim if result {
-    any place: Int { has_slip_at(typed, meant, place) }
+    any place: Int { has_slip_at(given, meant, place) }
   }
 
   var at = 0
-  while at < typed.size and at < meant.size and typed[at] == meant[at] { at += 1 }
-  if at == typed.size { return meant.size <= at + 1 }
-  if at == meant.size { return typed.size == at + 1 }
+  while at < given.size and at < meant.size and given[at] == meant[at] { at += 1 }
+  if at == given.size { return meant.size <= at + 1 }
+  if at == meant.size { return given.size == at + 1 }
 
-  is_wrong = typed[at + 1..] == meant[at + 1..]
-  is_extra = typed[at + 1..] == meant[at..]
-  is_missing = typed[at..] == meant[at + 1..]
-  is_swapped = at + 1 < typed.size
+  is_wrong = given[at + 1..] == meant[at + 1..]
+  is_extra = given[at + 1..] == meant[at..]
+  is_missing = given[at..] == meant[at + 1..]
+  is_swapped = at + 1 < given.size
     and at + 1 < meant.size
-    and typed[at] == meant[at + 1]
-    and typed[at + 1] == meant[at]
-    and typed[at + 2..] == meant[at + 2..]
+    and given[at] == meant[at + 1]
+    and given[at + 1] == meant[at]
+    and given[at + 2..] == meant[at + 2..]
   is_wrong or is_extra or is_missing or is_swapped
 }
 
-// Whether someone who meant the key `meant` could have typed the key `typed`, by one slip or by
-// getting only accents wrong.
-pub fn could_be_typo(typed: Str, meant: Str) -> Bool {
+// Whether `meant` could have come out as `given`, by one slip or by getting only accents wrong.
+// Both are keys, either with their marks or without them.
+pub fn could_be_typo(given: Str, meant: Str) -> Bool {
   claim result
-    == ((any place: Int { has_slip_at(typed.char_list(), meant.char_list(), place) })
-      or text_search.fold(typed) == text_search.fold(meant))
+    == ((any place: Int { has_slip_at(given.char_list(), meant.char_list(), place) })
+      or text_search.fold(given) == text_search.fold(meant))
 
-  is_within_one_slip(typed.char_list(), meant.char_list())
-    or text_search.fold(typed) == text_search.fold(meant)
+  is_within_one_slip(given.char_list(), meant.char_list())
+    or text_search.fold(given) == text_search.fold(meant)
 }

@@ -2,11 +2,12 @@
 import time { Date }
 import ./deck { Card, CardId, Deck, Pair }
 import ./progress { NoDay, Progress }
+import ./reply { Reply }
 
 // `round` is none for an ordinary review.
 pub data Question { card: Card, round: Pair? = none }
 
-pub data Attempt { question: Question, reply: Text }
+pub data Attempt { question: Question, reply: Reply }
 
 pub type Outcome = right(untangled: List<Pair>, no_day: NoDay?) | typo | wrong | mix_up(other: Card)
 

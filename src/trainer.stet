@@ -3,13 +3,14 @@
 import time { Date }
 import ./deck { Card, CardId, Deck, Pair }
 import ./grading { judge }
+import ./linking { has_source, is_source, likeliest_source }
 import ./pace { Pace, is_all_done, met_count }
 import ./planning { plan, plan_reviews }
 import ./progress {
   Progress, is_doubt, is_doubt_withdrawn, is_miss, is_mix_up, is_success, meets, only_moves,
 }
 import ./queue { Queue, keeps_met_cards, keeps_questions, keeps_reviews }
-import ./spelling
+import ./reply { Reply }
 import ./stage { Attempt, Outcome, Question, Stage, asks, is_from }
 
 // `queue` holds the stages that come after this one. A caller saves `progress` when `change_count`
@@ -167,74 +168,38 @@ fn Trainer.keep_within_limit(edit self, today: Date, on_screen: CardId? = none) 
   @queue.keep_within_limit(@pace.room(@deck, @progress, today), @deck, @progress, on_screen)
 }
 
-// Whether the key `reply` is this card's answer: exactly, or else without the marks if it's exactly
-// no card's.
-spec fn is_source(deck: Deck, card: Card, reply: Str) -> Bool {
-  card.bare_answer == spelling.without_marks(reply)
-    and (card.id.answer == reply or every _, other in deck.cards { other.id.answer != reply })
-}
-
-spec fn has_source(deck: Deck, pair: Pair, reply: Str) -> Bool {
-  is_source(deck, pair.first, reply) or is_source(deck, pair.second, reply)
-}
-
-// Picks one of the cards whose answer is the key `reply`, so that a common answer doesn't link them
-// all. It prefers the round's other card, then one that's already linked to the card that was
-// asked, and then one that the learner has answered.
-fn Trainer.likeliest_source(self, question: Question, reply: Str) -> Card {
-  proved require question.fits(@deck)
-  proved require any _, card in @deck.cards { card.bare_answer == spelling.without_marks(reply) }
-  claim is_source(@deck, result, reply) and is_from(@deck, result)
-  claim if question.round is some(pair) and has_source(@deck, pair, reply) { pair.has(result.id) }
-
-  bare = spelling.without_marks(reply)
-  alike = @deck.cards.values().filter(card => card.bare_answer == bare)
-  exact = alike.filter(card => card.id.answer == reply)
-  candidates = if exact.is_empty() { alike } else { exact }
-  if question.round is some(pair) {
-    if candidates.has(pair.first) { return pair.first }
-    if candidates.has(pair.second) { return pair.second }
-  }
-
-  asked = question.card.id
-  candidates.min_by(
-    card => (not @progress.are_linked(asked, card.id), not @progress.schedules.has(card.id))
-  ) else panic("the verdict says that a card has this answer")
-}
-
 // The two cards are linked, and a contrast round for them comes next.
 spec fn Trainer.has_just_linked(self, asked: Card, other: Card) -> Bool {
   @progress.are_linked(asked.id, other.id) and @queue.has_round_next(asked, other)
 }
 
-pub fn Trainer.submit(edit self, reply: Str, today: Date) {
+pub fn Trainer.submit(edit self, reply: Reply, today: Date) {
   require @stage is :asking(_)
-  spec bare_reply = spelling.without_marks(spelling.key(reply))
   claim if old @stage is :asking(Question { card, .. }) {
     match judge(old @deck, card.id, reply) {
       :right => @stage is :answered(_, :right(_, no_day))
-        and no_day == (old @progress).why_no_day(card.id, today, bare_reply != card.bare_answer)
-        and is_success(old @progress, @progress, card.id, today, bare_reply != card.bare_answer)
+        and no_day == (old @progress).why_no_day(card.id, today, reply.bare != card.bare_answer)
+        and is_success(old @progress, @progress, card.id, today, reply.bare != card.bare_answer)
       :typo => @stage is :answered(_, :typo) and identical(@progress, old @progress)
       :look_alike => @stage is :in_doubt(attempt, other, used)
         and attempt.question.card == card
-        and other.bare_answer == bare_reply
+        and other.bare_answer == reply.bare
         and is_doubt(old @progress, @progress, card.id, today, used)
       :wrong => @stage is :answered(_, :wrong) and is_miss(old @progress, @progress, card.id, today)
       :mix_up => @stage is :answered(_, :mix_up(other))
-        and other.bare_answer == bare_reply
+        and other.bare_answer == reply.bare
         and is_mix_up(old @progress, @progress, card.id, other.id, today)
         and @has_just_linked(card, other)
     }
   }
 
   // The answer that's printed on the card is always accepted.
-  claim if old @stage is :asking(Question { card, .. }) and reply == card.answer {
+  claim if old @stage is :asking(Question { card, .. }) and reply.typed == card.answer {
     @stage is :answered(_, :right(_, _))
   }
 
   // A blank reply is a plain miss.
-  claim if spelling.key(reply).is_empty() { @stage is :answered(_, :wrong) }
+  claim if reply.key.is_empty() { @stage is :answered(_, :wrong) }
 
   // No card is linked to itself, or to another with exactly the same answer.
   claim if @stage is :answered(attempt, :mix_up(other)) {
@@ -243,15 +208,15 @@ pub fn Trainer.submit(edit self, reply: Str, today: Date) {
 
   // A reply that's exactly some card's answer is never put down to a card that it only resembles.
   claim if (@stage is :answered(_, :mix_up(other)) | :in_doubt(_, other, _))
-      and (any _, card in @deck.cards { card.id.answer == spelling.key(reply) }) {
-    other.id.answer == spelling.key(reply)
+      and (any _, card in @deck.cards { card.id.answer == reply.key }) {
+    other.id.answer == reply.key
   }
 
   // In a contrast round, the other card's answer is never put down to a third card, which would
   // leave the pair that was just mixed up free to close, unless only the third has it exactly.
   claim if old @stage is :asking(Question { round: some(pair), .. })
       and (@stage is :answered(_, :mix_up(other)) | :in_doubt(_, other, _))
-      and has_source(@deck, pair, spelling.key(reply)) {
+      and has_source(@deck, pair, reply) {
     pair.has(other.id)
   }
 
@@ -266,21 +231,19 @@ pub fn Trainer.submit(edit self, reply: Str, today: Date) {
   }
 
   :asking(question) = copy @stage else panic("there's no question to answer")
-  typed = spelling.key(reply)
-  bare = spelling.without_marks(typed)
   attempt = Attempt { question, reply }
   verdict = judge(@deck, question.card.id, reply)
   prove @deck.cards.has(question.card.id)
-  prove verdict is :right or not is_source(@deck, question.card, typed)
+  prove verdict is :right or not is_source(@deck, question.card, reply)
   prove if verdict is :look_alike | :mix_up {
-    any _, card in @deck.cards { card.bare_answer == bare }
+    any _, card in @deck.cards { card.bare_answer == reply.bare }
   }
 
   match verdict {
-    :right => @accept(attempt, today, is_other_answer: bare != question.card.bare_answer)
+    :right => @accept(attempt, today, is_other_answer: reply.bare != question.card.bare_answer)
     :typo => @forgive(attempt)
-    :look_alike => @doubt(attempt, @likeliest_source(question, typed), today)
-    :mix_up => @link(attempt, @likeliest_source(question, typed), today)
+    :look_alike => @doubt(attempt, likeliest_source(@deck, @progress, question, reply), today)
+    :mix_up => @link(attempt, likeliest_source(@deck, @progress, question, reply), today)
     :wrong => @reject(attempt, today)
   }
 }

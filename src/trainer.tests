@@ -7,7 +7,7 @@ fn Trainer.on_day(self, today: Int) -> Trainer { Trainer(@deck, @progress, day(t
 
 // Submits a reply, and goes on past the feedback.
 fn Trainer.reply(edit self, reply: Str, today: Int = 0) -> Outcome {
-  @submit(reply, day(today))
+  @submit(Reply(reply), day(today))
   :answered(_, outcome) = copy @stage else panic("there's no feedback")
   @advance(day(today))
   outcome
@@ -93,7 +93,7 @@ test "another card's answer links the two cards" {
 test "a typo that spells another card's answer makes a link only if the learner says so" {
   was_typo = each(true, false)
   var trainer = sitting()
-  trainer.submit("pero", day(0))
+  trainer.submit(Reply("pero"), day(0))
   expect trainer.stage is :in_doubt(_, _, _) and trainer.progress == Progress()
 
   trainer.resolve_doubt(was_typo, day(0))
@@ -106,7 +106,7 @@ test "an answer that several cards have links just one: a linked one, or else a 
   _ = progress.record_success(Card("bank", "banco").id, day(0))
   var trainer = Trainer(cards, progress, day(0))
   question = Question { card: Card("seat", "asiento") }
-  expect trainer.likeliest_source(question, "banco").prompt == "bank"
+  expect likeliest_source(cards, progress, question, Reply("banco")).prompt == "bank"
 
   trainer.progress.record_mix_up(Card("seat", "asiento").id, Card("bench", "banco").id, day(0))
   _ = trainer.reply("banco")
@@ -208,7 +208,7 @@ fn answer_in_both(
   today: Int,
 ) {
   kind = expected_kind(card.prompt, word)
-  trainer.submit(word.name, day(today))
+  trainer.submit(Reply(word.name), day(today))
   expect (trainer.stage is :in_doubt(_, _, _)) == (kind == "doubt")
   if kind == "doubt" { trainer.resolve_doubt(not admits, day(today)) }
 

@@ -7,7 +7,7 @@ import ./differences { Piece }
 import ./grading
 import ./page { Block, Field, Page, Panel }
 import ./progress { NoDay }
-import ./spelling
+import ./reply { Reply }
 import ./stage { Attempt, Outcome, Question }
 import ./styles { bad, doubtful, good, heading, muted, strong }
 import ./summary { Summary }
@@ -146,7 +146,7 @@ fn read_reply(edit app: App, today: Date) {
     edit app.typed,
     placeholder: "Type it and press Enter, or just Enter if you don't know",
   ) {
-    app.trainer.submit(replace(edit app.typed, ""), today)
+    app.trainer.submit(Reply(replace(edit app.typed, "")), today)
   }
 }
 
@@ -289,15 +289,14 @@ table explanation(reason: NoDay) -> Str {
 
 fn answer_page(deck: Deck, attempt: Attempt, feedback: Feedback) -> Page {
   card = attempt.question.card
-  var typed: List<Run> = [Run { text: attempt.reply }]
+  var typed: List<Run> = [Run { text: attempt.reply.typed }]
   var answer: List<Run> = [Run { text: card.answer, style: strong }]
   others = deck.other_answers(card.id)
   var also: List<Run> = [Run { text: others.join(", ") }]
 
   // It may be close to one of the other answers instead, which is highlighted only for its marks.
-  bare = spelling.without_marks(spelling.key(attempt.reply))
-  if feedback.is_close and deck.card_accepting(card, bare) is some(meant) {
-    (left, right) = differences.marks(attempt.reply, meant.answer)
+  if feedback.is_close and deck.card_accepting(card, attempt.reply.bare) is some(meant) {
+    (left, right) = differences.marks(attempt.reply.typed, meant.answer)
     typed = highlighted(left, :yellow)
     if meant == card {
       answer = highlighted(right, :green)
@@ -306,12 +305,12 @@ fn answer_page(deck: Deck, attempt: Attempt, feedback: Feedback) -> Page {
       also = highlighted(right, :green) + [Run { text: rest.join("") }]
     }
   } else if feedback.is_close and grading.could_have_meant(deck, card, attempt.reply) {
-    (left, right) = differences.slips(attempt.reply, card.answer)
+    (left, right) = differences.slips(attempt.reply.typed, card.answer)
     (typed, answer) = (highlighted(left, :yellow), highlighted(right, :green))
   }
 
   var above = List<Field>(), below = List<Field>()
-  if not attempt.reply.is_blank() { above.push(Field { name: "You typed", value: typed }) }
+  if not attempt.reply.typed.is_blank() { above.push(Field { name: "You typed", value: typed }) }
   if feedback.source is some(other) {
     above.push(Field { name: "That's for", value: [Run { text: other.prompt }] })
   }
