@@ -115,7 +115,7 @@ pub fn Desk.finish(edit self, replies: [(Str, Str)] = []) -> Transcript {
         steps.push("+{card.prompt}")
       }
       :answered(_, _) => {}
-      :in_doubt(_, _, _) => panic("a look-alike is still on the screen")
+      :in_doubt(_) => panic("a look-alike is still on the screen")
       :finished => return Transcript { steps: steps.join(" "), verdicts }
     }
 

@@ -11,6 +11,12 @@ pub type Verdict =
   | mix_up      // another card's answer, and no typo
   | wrong
 
+// What a typo or a look-alike is close to.
+pub type Likeness =
+  | only_marks_differ(Card)  // this accepted card's answer, which it matches without the marks
+  | near_own_answer
+  | near_other_answer  // only that of another card with the same prompt
+
 // One slip in a shorter answer leaves too little to show that the learner knew it.
 const shortest_with_typo = 3
 
@@ -100,6 +106,12 @@ pub fn judge(deck: Deck, asked: CardId, reply: Reply) -> Verdict {
   if is_typo and not reply.key.is_empty() { :typo } else { :wrong }
 }
 
+// For a reply that was judged a typo or a look-alike.
+pub fn likeness(deck: Deck, asked: Card, reply: Reply) -> Likeness {
+  if deck.card_accepting(asked, reply.bare) is some(card) { return :only_marks_differ(card) }
+  if could_have_meant(deck, asked, reply) { :near_own_answer } else { :near_other_answer }
+}
+
 // A reply's marks count only when they make it exactly some card's answer.
 fn is_accepted(deck: Deck, asked: CardId, reply: Reply) -> Bool {
   if deck.cards.any((id, _) => id.answer == reply.key) {
@@ -111,7 +123,7 @@ fn is_accepted(deck: Deck, asked: CardId, reply: Reply) -> Bool {
 
 // Whether the reply is too close to this card's answer to make a link unasked. Tidying can turn one
 // slip into two, as in `3,` for `3,5`, so it's tried with its marks and as it was typed too.
-pub fn could_have_meant(deck: Deck, card: Card, reply: Reply) -> Bool {
+fn could_have_meant(deck: Deck, card: Card, reply: Reply) -> Bool {
   spelling.could_be_typo(reply.bare, card.bare_answer)
     or spelling.could_be_typo(reply.key, card.id.answer)
     or is_slip_in_right_reply(deck, card, reply)

@@ -133,7 +133,7 @@ fn expect_sound_rest(take trainer: Trainer, today: Int) {
         expect not trainer.progress.aside.has(question.card.id)
         trainer.submit(Reply(question.card.answer), day(today))
       }
-      :in_doubt(_, _, _) => return
+      :in_doubt(_) => return
       :answered(_, _) | :comparing(_) | :finished => trainer.advance(day(today))
     }
 
@@ -161,7 +161,7 @@ test "no keys get past the limit, ask a card that's set aside or miscount what's
       (:asking(_), 4..=5) => "{before.deck.cards.values()[rng.below(9)].answer}\r"
       (:asking(question), 6..=7) => "{question.card.answer}x\r"
       (:asking(question), _) => "{question.card.answer}\r"
-      (:in_doubt(_, _, _), choice) => if choice < 8 { "t" } else { "m" }
+      (:in_doubt(_), choice) => if choice < 8 { "t" } else { "m" }
       (:introducing(_) | :answered(_, _), 3..=5) => "s"
       else => "\r"
     }

@@ -26,7 +26,7 @@ spec fn is_due(stage: Stage, deck: Deck, progress: Progress, today: Date) -> Boo
         is_round_due(link, deck, progress, today) and is_pair_of(link, pair)
       }
     :asking(Question { card, .. }) => deck.cards.has(card.id) and progress.is_due(card.id, today)
-    :introducing(_) | :in_doubt(_, _, _) | :answered(_, _) | :finished => false
+    :introducing(_) | :in_doubt(_) | :answered(_, _) | :finished => false
   }
 }
 

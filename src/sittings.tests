@@ -102,7 +102,7 @@ fn Both.expect_same_screen(self) {
 fn Both.answer(edit self, step: Step, asked: Flashcard, reply: Word, is_admitted: Bool) {
   var kind = @model.kind_of(asked, reply)
   @trainer.submit(Reply(reply.text), day(@model.today))
-  expect (@trainer.stage is :in_doubt(_, _, _)) == (kind is :doubt)
+  expect (@trainer.stage is :in_doubt(_)) == (kind is :doubt)
   if kind is :doubt {
     @expect_same_progress()
     @trainer.resolve_doubt(not is_admitted, day(@model.today))
@@ -121,7 +121,7 @@ fn Both.answer(edit self, step: Step, asked: Flashcard, reply: Word, is_admitted
     }
     :typo => {
       @model.ask_again(step)
-      expect outcome is :typo
+      expect outcome is :typo(_)
     }
     :wrong => {
       @model.miss(asked)

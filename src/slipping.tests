@@ -120,7 +120,7 @@ test "another card's answer makes a link unless it's close, or one slip from a c
       or spelling.could_be_typo(spelling.key(reply), answer)
       or slipped_texts(keys, few_keys).any(meant => bare(meant) == answer)
     trainer = after_reply(answer, bare(reply), reply)
-    expect (reply, trainer.stage is :in_doubt(_, _, _)) == (reply, is_close)
+    expect (reply, trainer.stage is :in_doubt(_)) == (reply, is_close)
     expect trainer.progress.confusions.is_empty() == is_close
   }
 }

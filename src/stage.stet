@@ -1,6 +1,7 @@
 // The stages of a sitting. Each is one thing that's on the screen, or waiting for its turn.
 import time { Date }
 import ./deck { Card, CardId, Deck, Pair }
+import ./grading { Likeness }
 import ./progress { NoDay, Progress }
 import ./reply { Reply }
 
@@ -9,14 +10,19 @@ pub data Question { card: Card, round: Pair? = none }
 
 pub data Attempt { question: Question, reply: Reply }
 
-pub type Outcome = right(untangled: List<Pair>, no_day: NoDay?) | typo | wrong | mix_up(other: Card)
+pub type Outcome =
+  | right(untangled: List<Pair>, no_day: NoDay?)
+  | typo(Likeness)
+  | wrong
+  | mix_up(other: Card)
 
-// A reply that's `in_doubt` is `other`'s answer, but may be a typo, which would give back the day
-// that it `used`.
+// A reply that's `other`'s answer, but may be a typo, which would give back the day that it `used`.
+pub data Doubt { attempt: Attempt, other: Card, likeness: Likeness, used: Date? }
+
 pub type Stage =
   | introducing(Card)
   | asking(Question)
-  | in_doubt(Attempt, other: Card, used: Date?)
+  | in_doubt(Doubt)
   | answered(Attempt, Outcome)
   | comparing(Pair)
   | finished
@@ -26,7 +32,7 @@ pub fn Stage.round(self) -> Pair? {
   match self {
     :asking(question) => question.round
     :comparing(pair) => pair
-    :in_doubt(attempt, _, _) | :answered(attempt, _) => attempt.question.round
+    :in_doubt(Doubt { attempt, .. }) | :answered(attempt, _) => attempt.question.round
     :introducing(_) | :finished => none
   }
 }
@@ -47,7 +53,7 @@ pub fn Stage.unmet_card(self, progress: Progress) -> CardId? {
   card = match self {
     :introducing(shown) => shown
     :asking(question) if question.round is none => question.card
-    :in_doubt(attempt, _, _) if attempt.question.round is none => attempt.question.card
+    :in_doubt(Doubt { attempt, .. }) if attempt.question.round is none => attempt.question.card
     else => return none
   }
 
@@ -59,7 +65,7 @@ pub fn Stage.card_to_set_aside(self) -> Card? {
   match self {
     :introducing(card) => card
     :answered(attempt, _) => attempt.question.card
-    :asking(_) | :in_doubt(_, _, _) | :comparing(_) | :finished => none
+    :asking(_) | :in_doubt(_) | :comparing(_) | :finished => none
   }
 }
 
@@ -83,7 +89,7 @@ pub spec fn Stage.fits(self, deck: Deck) -> Bool {
   match self {
     :introducing(card) => is_from(deck, card)
     :asking(question) => question.fits(deck)
-    :in_doubt(attempt, other, _) =>
+    :in_doubt(Doubt { attempt, other, .. }) =>
       attempt.question.fits(deck) and is_from(deck, other) and other.id != attempt.question.card.id
     :answered(_, _) | :comparing(_) | :finished => true
   }
@@ -100,7 +106,7 @@ pub spec fn Stage.avoids(self, aside: Set<CardId>) -> Bool {
   match self {
     :introducing(card) => not aside.has(card.id)
     :asking(question) => question.avoids(aside)
-    :in_doubt(attempt, _, _) => attempt.question.avoids(aside)
+    :in_doubt(Doubt { attempt, .. }) => attempt.question.avoids(aside)
     :comparing(pair) => not aside.has(pair.first.id) and not aside.has(pair.second.id)
     :answered(_, _) | :finished => true
   }

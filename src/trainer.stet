@@ -2,7 +2,7 @@
 // knows nothing about the screen.
 import time { Date }
 import ./deck { Card, CardId, Deck, Pair }
-import ./grading { judge }
+import ./grading { Likeness, judge }
 import ./linking { has_source, is_source, likeliest_source }
 import ./pace { Pace, is_all_done, met_count }
 import ./planning { plan, plan_reviews }
@@ -11,7 +11,7 @@ import ./progress {
 }
 import ./queue { Queue, keeps_met_cards, keeps_questions, keeps_reviews }
 import ./reply { Reply }
-import ./stage { Attempt, Outcome, Question, Stage, asks, is_from }
+import ./stage { Attempt, Doubt, Outcome, Question, Stage, asks, is_from }
 
 // `queue` holds the stages that come after this one. A caller saves `progress` when `change_count`
 // has changed.
@@ -30,7 +30,7 @@ pub type Trainer {
   claim every stage in @queue.stages { stage is :introducing(_) | :asking(_) | :comparing(_) }
   // A card is never asked while it's set aside, and nor is its partner in a round.
   claim every stage in @queue.stages { stage.avoids(@progress.aside) }
-  claim if @stage is :asking(_) | :in_doubt(_, _, _) { @stage.avoids(@progress.aside) }
+  claim if @stage is :asking(_) | :in_doubt(_) { @stage.avoids(@progress.aside) }
 
 pub fn Trainer.new(
   take deck: Deck,
@@ -180,8 +180,8 @@ pub fn Trainer.submit(edit self, reply: Reply, today: Date) {
       :right => @stage is :answered(_, :right(_, no_day))
         and no_day == (old @progress).why_no_day(card.id, today, reply.bare != card.bare_answer)
         and is_success(old @progress, @progress, card.id, today, reply.bare != card.bare_answer)
-      :typo => @stage is :answered(_, :typo) and identical(@progress, old @progress)
-      :look_alike => @stage is :in_doubt(attempt, other, used)
+      :typo => @stage is :answered(_, :typo(_)) and identical(@progress, old @progress)
+      :look_alike => @stage is :in_doubt(Doubt { attempt, other, used, .. })
         and attempt.question.card == card
         and other.bare_answer == reply.bare
         and is_doubt(old @progress, @progress, card.id, today, used)
@@ -207,7 +207,7 @@ pub fn Trainer.submit(edit self, reply: Reply, today: Date) {
   }
 
   // A reply that's exactly some card's answer is never put down to a card that it only resembles.
-  claim if (@stage is :answered(_, :mix_up(other)) | :in_doubt(_, other, _))
+  claim if (@stage is :answered(_, :mix_up(other)) | :in_doubt(Doubt { other, .. }))
       and (any _, card in @deck.cards { card.id.answer == reply.key }) {
     other.id.answer == reply.key
   }
@@ -215,7 +215,7 @@ pub fn Trainer.submit(edit self, reply: Reply, today: Date) {
   // In a contrast round, the other card's answer is never put down to a third card, which would
   // leave the pair that was just mixed up free to close, unless only the third has it exactly.
   claim if old @stage is :asking(Question { round: some(pair), .. })
-      and (@stage is :answered(_, :mix_up(other)) | :in_doubt(_, other, _))
+      and (@stage is :answered(_, :mix_up(other)) | :in_doubt(Doubt { other, .. }))
       and has_source(@deck, pair, reply) {
     pair.has(other.id)
   }
@@ -223,7 +223,7 @@ pub fn Trainer.submit(edit self, reply: Reply, today: Date) {
   // A card that wasn't answered right is asked again, and no other card loses its turn.
   claim if old @stage is :asking(Question { card, .. }) {
     match @stage {
-      :answered(_, :right(_, _)) | :in_doubt(_, _, _) => @queue == old @queue
+      :answered(_, :right(_, _)) | :in_doubt(_) => @queue == old @queue
       :answered(_, :mix_up(_)) => asks(@queue.stages, card.id)
         and keeps_met_cards(old @queue.stages, @queue.stages, @progress)
       else => asks(@queue.stages, card.id) and keeps_questions(old @queue.stages, @queue.stages)
@@ -241,7 +241,7 @@ pub fn Trainer.submit(edit self, reply: Reply, today: Date) {
 
   match verdict {
     :right => @accept(attempt, today, is_other_answer: reply.bare != question.card.bare_answer)
-    :typo => @forgive(attempt)
+    :typo => @forgive(attempt, grading.likeness(@deck, question.card, reply))
     :look_alike => @doubt(attempt, likeliest_source(@deck, @progress, question, reply), today)
     :mix_up => @link(attempt, likeliest_source(@deck, @progress, question, reply), today)
     :wrong => @reject(attempt, today)
@@ -250,19 +250,19 @@ pub fn Trainer.submit(edit self, reply: Reply, today: Date) {
 
 // Takes the learner's word for what a look-alike was.
 pub fn Trainer.resolve_doubt(edit self, was_typo: Bool, today: Date) {
-  require @stage is :in_doubt(_, _, _)
-  claim if was_typo and old @stage is :in_doubt(attempt, _, used) {
-    @stage is :answered(_, :typo)
+  require @stage is :in_doubt(_)
+  claim if was_typo and old @stage is :in_doubt(Doubt { attempt, used, .. }) {
+    @stage is :answered(_, :typo(_))
       and is_doubt_withdrawn(old @progress, @progress, attempt.question.card.id, used)
   }
 
-  claim if not was_typo and old @stage is :in_doubt(attempt, other, _) {
+  claim if not was_typo and old @stage is :in_doubt(Doubt { attempt, other, .. }) {
     @stage == :answered(attempt, :mix_up(other))
       and is_mix_up(old @progress, @progress, attempt.question.card.id, other.id, today)
       and @has_just_linked(attempt.question.card, other)
   }
 
-  claim if old @stage is :in_doubt(attempt, _, _) {
+  claim if old @stage is :in_doubt(Doubt { attempt, .. }) {
     asks(@queue.stages, attempt.question.card.id)
       and if was_typo {
         keeps_questions(old @queue.stages, @queue.stages)
@@ -271,10 +271,10 @@ pub fn Trainer.resolve_doubt(edit self, was_typo: Bool, today: Date) {
       }
   }
 
-  :in_doubt(attempt, other, used) = copy @stage else panic("there's no doubt to resolve")
-  if not was_typo { return @link(attempt, other, today) }
-  @progress.withdraw_doubt(attempt.question.card.id, used)
-  @forgive(attempt)
+  :in_doubt(doubt) = copy @stage else panic("there's no doubt to resolve")
+  if not was_typo { return @link(doubt.attempt, doubt.other, today) }
+  @progress.withdraw_doubt(doubt.attempt.question.card.id, doubt.used)
+  @forgive(doubt.attempt, doubt.likeness)
 }
 
 fn Trainer.accept(edit self, attempt: Attempt, today: Date, is_other_answer: Bool) {
@@ -294,16 +294,22 @@ fn Trainer.doubt(edit self, attempt: Attempt, other: Card, today: Date) {
   proved require attempt.question.fits(@deck) and attempt.question.avoids(@progress.aside)
   proved require is_from(@deck, other) and other.id != attempt.question.card.id
 
-  used = @progress.record_doubt(attempt.question.card.id, today)
+  card = attempt.question.card
+  used = @progress.record_doubt(card.id, today)
   if used is not none { @change_count += 1 }
-  @stage = :in_doubt(attempt, other, used)
+  @stage = :in_doubt(Doubt {
+    attempt,
+    other,
+    likeness: grading.likeness(@deck, card, attempt.reply),
+    used,
+  })
 }
 
-fn Trainer.forgive(edit self, attempt: Attempt) {
+fn Trainer.forgive(edit self, attempt: Attempt, likeness: Likeness) {
   proved require attempt.question.fits(@deck) and attempt.question.avoids(@progress.aside)
 
   @queue.ask_again(attempt.question)
-  @conclude(attempt, :typo)
+  @conclude(attempt, :typo(likeness))
 }
 
 fn Trainer.reject(edit self, attempt: Attempt, today: Date) {

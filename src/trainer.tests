@@ -29,7 +29,7 @@ fn Trainer.finish(edit self, today: Int = 0) -> Text {
       }
       :introducing(_) => panic("it wasn't asked to teach")
       :finished => return seen.join(" ")
-      :in_doubt(_, _, _) | :answered(_, _) => panic("a reply is still on the screen")
+      :in_doubt(_) | :answered(_, _) => panic("a reply is still on the screen")
     }
   }
 }
@@ -61,7 +61,7 @@ test "a typo costs nothing, and the card is asked again" {
   _ = trainer.finish()
   trainer = trainer.on_day(1)
   before = copy trainer.progress
-  expect trainer.reply("gaot", 1) == :typo and trainer.progress == before
+  expect trainer.reply("gaot", 1) == :typo(:near_own_answer) and trainer.progress == before
   expect trainer.finish(1) == "gato"
   expect trainer.on_day(3).stage is :finished
 }
@@ -94,7 +94,7 @@ test "a typo that spells another card's answer makes a link only if the learner 
   was_typo = each(true, false)
   var trainer = sitting()
   trainer.submit(Reply("pero"), day(0))
-  expect trainer.stage is :in_doubt(_, _, _) and trainer.progress == Progress()
+  expect trainer.stage is :in_doubt(_) and trainer.progress == Progress()
 
   trainer.resolve_doubt(was_typo, day(0))
   expect trainer.links() == if was_typo { [] } else { ["dog/but"] }
@@ -209,7 +209,7 @@ fn answer_in_both(
 ) {
   kind = expected_kind(card.prompt, word)
   trainer.submit(Reply(word.name), day(today))
-  expect (trainer.stage is :in_doubt(_, _, _)) == (kind == "doubt")
+  expect (trainer.stage is :in_doubt(_)) == (kind == "doubt")
   if kind == "doubt" { trainer.resolve_doubt(not admits, day(today)) }
 
   if kind == "mix-up" or (kind == "doubt" and admits) {

@@ -4,11 +4,11 @@ import extra/term_ui as ui
 import extra/tui { Color, Run, Style }
 import ./deck { Card, Deck, Pair }
 import ./differences { Piece }
-import ./grading
+import ./grading { Likeness }
 import ./page { Block, Field, Page, Panel }
 import ./progress { NoDay }
 import ./reply { Reply }
-import ./stage { Attempt, Outcome, Question }
+import ./stage { Attempt, Doubt, Outcome, Question }
 import ./styles { bad, doubtful, good, heading, muted, strong }
 import ./summary { Summary }
 import ./summary_view
@@ -92,7 +92,7 @@ fn show_stage(edit app: App, today: Date) {
   screen = match stage {
     :introducing(card) => introduction_page(card)
     :asking(question) => question_page(question)
-    :in_doubt(attempt, other, _) => doubt_page(app.trainer.deck, attempt, other)
+    :in_doubt(doubt) => doubt_page(app.trainer.deck, doubt)
     :answered(attempt, outcome) => feedback_page(app.trainer.deck, attempt, outcome)
     :comparing(pair) => comparison_page(pair)
     :finished => panic("a finished sitting shows the summary")
@@ -100,7 +100,7 @@ fn show_stage(edit app: App, today: Date) {
 
   show_notice(app)
   screen.show(() => read_reply(edit app, today))
-  if stage is :in_doubt(_, _, _) {
+  if stage is :in_doubt(_) {
     if is_letter_pressed('t', help: "typo") {
       app.trainer.resolve_doubt(was_typo: true, today: today)
     }
@@ -233,22 +233,26 @@ fn highlighted(pieces: [Piece], color: Color) -> List<Run> {
   pieces.map(piece => Run { text: piece.text, style: if piece.differs { mark } else { Style {} } })
 }
 
-// `source` is the other card that has the reply as its answer, if there's one. If the reply
-// `is_close`, the slip is highlighted. `caveats` count as part of the verdict, and `news` doesn't.
+// `source` is the other card that has the reply as its answer, if there's one. Only a typo or a
+// look-alike has a `likeness`. `caveats` count as part of the verdict, and `news` doesn't.
 data Feedback {
   verdict: Block,
   source: Card? = none,
-  is_close: Bool = false,
+  likeness: Likeness? = none,
   caveats: List<Block> = [],
   news: List<Block> = [],
 }
 
-fn doubt_page(deck: Deck, attempt: Attempt, other: Card) -> Page {
+fn doubt_page(deck: Deck, doubt: Doubt) -> Page {
   verdict = Block.text(
     "? That's close, but it's also another card's answer. Was it a typo or a mix-up?",
     doubtful,
   )
-  answer_page(deck, attempt, Feedback { verdict, source: other, is_close: true })
+  answer_page(deck, doubt.attempt, Feedback {
+    verdict,
+    source: doubt.other,
+    likeness: doubt.likeness,
+  })
 }
 
 fn feedback_page(deck: Deck, attempt: Attempt, outcome: Outcome) -> Page {
@@ -260,9 +264,9 @@ fn feedback_page(deck: Deck, attempt: Attempt, outcome: Outcome) -> Page {
         pair => Block.text("★ Untangled: {pair.first.answer} and {pair.second.answer}", good)
       ),
     }
-    :typo => Feedback {
+    :typo(likeness) => Feedback {
       verdict: :text("~ Just a typo. It doesn't count, and you'll be asked again.", doubtful),
-      is_close: true,
+      likeness,
     }
     :wrong => Feedback { verdict: :text("✗ Not this time. You'll be asked again.", bad) }
     :mix_up(other) => Feedback {
@@ -287,27 +291,34 @@ table explanation(reason: NoDay) -> Str {
   :other_answer   => "only its own answer does"
 }
 
+// A reply as it's shown, with the card's own answer and the others that its prompt accepts.
+data Spellings { typed: List<Run>, answer: List<Run>, also: List<Run> }
+
+fn spellings(typed: Str, card: Card, others: [Text], likeness: Likeness?) -> Spellings {
+  plain = Spellings {
+    typed: [Run { text: typed }],
+    answer: [Run { text: card.answer, style: strong }],
+    also: [Run { text: others.join(", ") }],
+  }
+
+  (meant, (left, right)) = match likeness {
+    some(:only_marks_differ(accepted)) => (accepted, differences.marks(typed, accepted.answer))
+    some(:near_own_answer) => (card, differences.slips(typed, card.answer))
+    some(:near_other_answer) | none => return plain
+  }
+
+  (given, wanted) = (highlighted(left, :yellow), highlighted(right, :green))
+  if meant == card { return Spellings { ..plain, typed: given, answer: wanted } }
+
+  rest = others.filter(text => text != meant.answer).map(text => ", {text}")
+  Spellings { ..plain, typed: given, also: wanted + [Run { text: rest.join("") }] }
+}
+
 fn answer_page(deck: Deck, attempt: Attempt, feedback: Feedback) -> Page {
   card = attempt.question.card
-  var typed: List<Run> = [Run { text: attempt.reply.typed }]
-  var answer: List<Run> = [Run { text: card.answer, style: strong }]
   others = deck.other_answers(card.id)
-  var also: List<Run> = [Run { text: others.join(", ") }]
-
-  // It may be close to one of the other answers instead, which is highlighted only for its marks.
-  if feedback.is_close and deck.card_accepting(card, attempt.reply.bare) is some(meant) {
-    (left, right) = differences.marks(attempt.reply.typed, meant.answer)
-    typed = highlighted(left, :yellow)
-    if meant == card {
-      answer = highlighted(right, :green)
-    } else {
-      rest = others.filter(text => text != meant.answer).map(text => ", {text}")
-      also = highlighted(right, :green) + [Run { text: rest.join("") }]
-    }
-  } else if feedback.is_close and grading.could_have_meant(deck, card, attempt.reply) {
-    (left, right) = differences.slips(attempt.reply.typed, card.answer)
-    (typed, answer) = (highlighted(left, :yellow), highlighted(right, :green))
-  }
+  Spellings { typed, answer, also } =
+    spellings(attempt.reply.typed, card, others, feedback.likeness)
 
   var above = List<Field>(), below = List<Field>()
   if not attempt.reply.typed.is_blank() { above.push(Field { name: "You typed", value: typed }) }
