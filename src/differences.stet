@@ -5,60 +5,78 @@ import ./spelling
 
 pub data Piece { text: Text, differs: Bool }
 
+// The parts of a text that are compared: where each one is, and the key that it's compared by.
+data Compared<K> { places: List<Int>, keys: List<K> }
+
 // Each returns the pieces of `one`, and then those of `another`.
 pub fn by_letter(one: Str, another: Str) -> (List<Piece>, List<Piece>) {
-  compare(unicode.graphemes(one).list(), unicode.graphemes(another).list())
+  compare(letters_of(one), letters_of(another), every_part)
 }
 
 pub fn by_word(one: Str, another: Str) -> (List<Piece>, List<Piece>) {
-  (left, right) = compare(unicode.words(one), unicode.words(another))
+  (left, right) = compare(unicode.words(one), unicode.words(another), every_part)
   (with_spaces(left), with_spaces(right))
 }
 
 // As `by_letter`, but what doesn't count in a reply is never a difference.
 pub fn slips(one: Str, another: Str) -> (List<Piece>, List<Piece>) {
-  var left = unicode.graphemes(one).map(text => Piece { text, differs: false })
-  var right = unicode.graphemes(another).map(text => Piece { text, differs: false })
-  (left_places, right_places) = (counted_places(left), counted_places(right))
-  (left_counted, right_counted) =
-    compare(left_places.map(at => left[at].text[..]), right_places.map(at => right[at].text[..]))
-  for index, at in left_places { left[at].differs = left_counted[index].differs }
-  for index, at in right_places { right[at].differs = right_counted[index].differs }
-  (left, right)
+  compare(letters_of(one), letters_of(another), counted_letters)
 }
 
 // For texts that are the same without the marks that don't count. It's those marks that differ, or
 // else the spaces beside them.
 pub fn marks(one: Str, another: Str) -> (List<Piece>, List<Piece>) {
-  var left = unicode.graphemes(one).map(text => Piece { text, differs: false })
-  var right = unicode.graphemes(another).map(text => Piece { text, differs: false })
-  (left_marks, right_marks) = (dropped_marks(left), dropped_marks(right))
-  changes = diff.items(left_marks.values(), right_marks.values())
-  if changes.all(change => change is :same(_, _)) { return by_letter(one, another) }
+  (left, right) = compare(letters_of(one), letters_of(another), dropped_marks)
+  has_difference = left.any(piece => piece.differs) or right.any(piece => piece.differs)
+  if has_difference { (left, right) } else { by_letter(one, another) }
+}
 
-  (left_places, right_places) = (left_marks.keys(), right_marks.keys())
-  for change in changes {
+// Makes a piece of each part. Only those that `choose` picks can differ.
+fn compare<K: Key>(
+  one: [Str],
+  another: [Str],
+  choose: fn([Str]) -> Compared<K>,
+) -> (List<Piece>, List<Piece>) {
+  var left = one.map(text => Piece { text, differs: false })
+  var right = another.map(text => Piece { text, differs: false })
+  (in_left, in_right) = (choose(one), choose(another))
+  for change in diff.items(in_left.keys, in_right.keys) {
     match change {
       :same(_, _) => {}
-      :removed(at) => left[left_places[at]].differs = true
-      :added(at) => right[right_places[at]].differs = true
+      :removed(at) => left[in_left.places[at]].differs = true
+      :added(at) => right[in_right.places[at]].differs = true
     }
   }
 
   (left, right)
 }
 
-// Maps the place of each mark that's dropped to the number of counted letters before it, and its
-// key. So a mark is only ever matched with one in the same part of the other text.
-fn dropped_marks(letters: [Piece]) -> Map<Int, (Int, Text)> {
+fn letters_of(text: Str) -> List<Str> { unicode.graphemes(text).list() }
+
+fn every_part(parts: [Str]) -> Compared<Text> {
+  Compared { places: every_place(parts), keys: parts.map(part => spelling.key(part)) }
+}
+
+fn every_place(parts: [Str]) -> List<Int> { List.filled_by(parts.size, at => at) }
+
+fn counted_letters(letters: [Str]) -> Compared<Text> {
+  places = counted_places(letters)
+  keys = places.map(at => spelling.key(letters[at]))
+  Compared { places, keys }
+}
+
+// A mark's key includes the number of counted letters before it. So it's only ever matched with one
+// in the same part of the other text.
+fn dropped_marks(letters: [Str]) -> Compared<(Int, Text)> {
   counted = Set.of(counted_places(letters))
-  var found = Map<Int, (Int, Text)>(), before = 0
+  var found = Compared<(Int, Text)> { places: [], keys: [] }, before = 0
   for at, letter in letters {
-    spelled = spelling.key(letter.text)
+    key = spelling.key(letter)
     if counted.has(at) {
       before += 1
-    } else if not spelled.is_empty() {
-      found[at] = (before, spelled)
+    } else if not key.is_empty() {
+      found.places.push(at)
+      found.keys.push((before, key))
     }
   }
 
@@ -66,8 +84,8 @@ fn dropped_marks(letters: [Piece]) -> Map<Int, (Int, Text)> {
 }
 
 // Where the letters are that are left once the marks are dropped and the spacing is evened out.
-fn counted_places(letters: [Piece]) -> List<Int> {
-  chars = letters.map(letter => spelling.key(letter.text).chars.first() else ' ')
+fn counted_places(letters: [Str]) -> List<Int> {
+  chars = letters.map(letter => spelling.key(letter).chars.first() else ' ')
   var places = List<Int>(), space: Int? = none
   for at, char in chars {
     if char == ' ' {
@@ -78,24 +96,7 @@ fn counted_places(letters: [Piece]) -> List<Int> {
     }
   }
 
-  if places.is_empty() { List.filled_by(letters.size, at => at) } else { places }
-}
-
-fn compare(one: [Str], another: [Str]) -> (List<Piece>, List<Piece>) {
-  var left = one.map(text => Piece { text, differs: false })
-  var right = another.map(text => Piece { text, differs: false })
-  for change in diff.items(
-    one.map(text => spelling.key(text)),
-    another.map(text => spelling.key(text)),
-  ) {
-    match change {
-      :same(_, _) => {}
-      :removed(at) => left[at].differs = true
-      :added(at) => right[at].differs = true
-    }
-  }
-
-  (left, right)
+  if places.is_empty() { every_place(letters) } else { places }
 }
 
 fn with_spaces(words: [Piece]) -> List<Piece> {

@@ -6,7 +6,7 @@ import ./reply { Reply }
 import ./spelling
 
 // A reply may have any of these to spare.
-const spare_chars = " .,?!¿¡"
+const spare_chars: List<Char> = [' '] + spelling.marks
 
 // How many characters on each side of a slip are enough to tell its place from another.
 const reach = 4
@@ -21,7 +21,7 @@ pub fn mended_replies(reply: Reply, answer: Str) -> List<Reply> {
   places = suspect_places(chars, reply.bare, answer)
   if places.is_empty() { return [] }
 
-  missing = chars_near_difference(reply.bare, answer) + spare_chars.char_list()
+  missing = chars_near_difference(reply.bare, answer) + spare_chars
   letters_short = letter_count(answer.char_list()) - letter_count(chars)
   var found = List<Reply>()
   for at in places {

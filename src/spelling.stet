@@ -2,6 +2,9 @@
 import text_search
 import unicode
 
+// The punctuation that doesn't count in a reply.
+pub const marks: [Char; 6] = ['.', ',', '?', '!', '¿', '¡']
+
 // Returns the form in which texts are compared. It ignores case, spacing, invisible marks and the
 // shape of an apostrophe, which a learner can't always see or type. Accents count.
 pub fn key(text: Str) -> Text {
@@ -41,7 +44,7 @@ pub fn without_marks(spelled: Str) -> Text {
   if evened.is_empty() { spelled } else { evened }
 }
 
-pub fn is_mark(char: Char) -> Bool { char is '.' | ',' | '?' | '!' | '¿' | '¡' }
+pub fn is_mark(char: Char) -> Bool { marks.has(char) }
 
 // A point or a comma between two digits is part of a number.
 pub fn is_dropped(chars: [Char], at: Int) -> Bool {
