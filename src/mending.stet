@@ -8,8 +8,20 @@ import ./spelling
 // A reply may have any of these to spare.
 const spare_chars: List<Char> = [' '] + spelling.marks
 
-// How many characters on each side of a slip are enough to tell its place from another.
-const reach = 4
+// A swap is the slip that changes the most characters.
+const longest_slip = 2
+
+// How many characters on each side of a place can decide what undoing a slip there does. Beside the
+// slip's own, it can change whether the next is a mark that counts, which depends on the one after.
+const context_chars = longest_slip + 2
+
+// How far inside a stretch a place has to be for its exact position not to matter. A wrong, extra
+// or missing character has three letters at most, as a Korean syllable does, so from there it can't
+// reach the ends, where the reply stops repeating.
+const edge_letters = 4
+
+// How many of the answer's characters are tried as the one that's missing.
+const chars_at_difference = 4
 
 // Undoes a slip, by putting `inserted` in place of `removed` characters.
 data Mend { removed: Size, inserted: List<Char> }
@@ -18,11 +30,12 @@ data Mend { removed: Size, inserted: List<Char> }
 // No two have the same key.
 pub fn mended_replies(reply: Reply, answer: Str) -> List<Reply> {
   chars = reply.typed.char_list()
-  places = suspect_places(chars, reply.bare, answer)
+  letters = letter_count(chars)
+  places = suspect_places(chars, suspect_stretch(letters, reply.bare, answer))
   if places.is_empty() { return [] }
 
   missing = chars_near_difference(reply.bare, answer) + spare_chars
-  letters_short = letter_count(answer.char_list()) - letter_count(chars)
+  letters_short = letter_count(answer.char_list()) - letters
   var found = List<Reply>()
   for at in places {
     for mend in mends_at(chars[at..], missing) {
@@ -50,41 +63,68 @@ fn mends_at(rest: [Char], missing: [Char]) -> List<Mend> {
   mends
 }
 
-// Trying every place would take too long in a long reply. All the letters before a slip have to
-// match the answer's start, and all those after it the answer's end. Where that leaves a stretch
-// that repeats itself, places that look the same are tried once.
-fn suspect_places(chars: [Char], bare: Str, answer: Str) -> List<Int> {
-  (given, wanted) = (unicode.nfd(bare).char_list(), unicode.nfd(answer).char_list())
-  start = wanted[..shared_size(given, wanted)]
-  end = wanted[wanted.size - shared_size(given.reversed(), wanted.reversed())..]
+// Where a slip can be, counted in letters from the start of the reply.
+data Stretch { first: Int, last: Int }
 
-  // These are how many letters lie between a place and each end of that stretch.
-  var to_last = letter_count(start), past_first = letter_count(end) - letter_count(chars)
-  var places = List<Int>(), seen = Set<(Text, Int, Int, Bool)>(), follows_space = false
+// All the letters before a slip have to match the answer's start, and all those after it the
+// answer's end. So in a reply of this many `letters`, it can't begin after `last` or end before
+// `first`. Only a reply that repeats itself, as `a a a` does, leaves much between the two.
+fn suspect_stretch(letters: Int, bare: Str, answer: Str) -> Stretch {
+  (given, wanted) = (unicode.nfd(bare).char_list(), unicode.nfd(answer).char_list())
+  shared_start = wanted[..shared_size(given, wanted)]
+  shared_end = wanted[wanted.size - shared_size(given.reversed(), wanted.reversed())..]
+  Stretch { first: letters - letter_count(shared_end), last: letter_count(shared_start) }
+}
+
+// What tells one place in a stretch from another. `follows_space` is whether there's been a space
+// since the last letter, however many marks ago, since tidying makes one space of all that's
+// between two words.
+data Surroundings {
+  before: Text,
+  after: Text,
+  follows_space: Bool,
+  letters_from_first: Int,
+  letters_to_last: Int,
+}
+
+// Returns the places between `chars` at which to undo a slip. Trying them all would take too long
+// in a long reply. Within a stretch that repeats itself, places with the same surroundings are
+// alike, so only the first of them is tried.
+fn suspect_places(chars: [Char], stretch: Stretch) -> List<Int> {
+  var places = List<Int>(), seen = Set<Surroundings>()
+  var letters_before = 0, follows_space = false
   for at in 0..=chars.size {
-    if to_last < 0 { break }
+    if letters_before > stretch.last { break }
+
     ahead = chars[at..]
-    if past_first + letter_count(ahead.first_items(2)) >= 0 {
-      around = text_of(chars[max(at - reach, 0)..at] + ['\0'] + ahead.first_items(reach))
-      look = (around, min(to_last, reach), min(past_first, reach), follows_space)
-      if seen.add(look) { places.push(at) }
+    if letters_before + letter_count(ahead.first_items(longest_slip)) >= stretch.first {
+      surroundings = Surroundings {
+        before: text_of(chars[..at].last_items(context_chars)),
+        after: text_of(ahead.first_items(context_chars)),
+        follows_space,
+        letters_from_first: min(letters_before - stretch.first, edge_letters),
+        letters_to_last: min(stretch.last - letters_before, edge_letters),
+      }
+
+      if seen.add(surroundings) { places.push(at) }
     }
 
     letters = letter_count(ahead.first_items(1))
-    (to_last, past_first) = (to_last - letters, past_first + letters)
+    letters_before += letters
     follows_space = letters == 0 and (follows_space or ahead.first()?.is_space() == true)
   }
 
   places
 }
 
-// A character that's missing is by the first difference, or is a part of one that's there, as ê is
-// of ệ.
+// The characters that the reply may lack. One that's missing is at the first difference, or just
+// after it if tidying dropped what came before it, as in `3,` for `3,5`. It may also be a part of
+// one that's there, as ê is of ệ. One more on each side is tried, to be safe.
 fn chars_near_difference(bare: Str, answer: Str) -> List<Char> {
   wanted = answer.char_list()
   at = shared_size(bare.char_list(), wanted)
   var found = List<Char>()
-  for char in wanted[max(at - 1, 0)..].first_items(reach) {
+  for char in wanted[max(at - 1, 0)..].first_items(chars_at_difference) {
     var parts: List<Text> = [""]
     for part in unicode.nfd("{char}").chars { parts += parts.map(text => "{text}{part}") }
     for text in parts {
