@@ -23,7 +23,7 @@ pub const doubt = "Was it a typo or a mix-up?"
 pub data Desk { app: App, session: ui.Session, today: Int, pace: Pace }
 
 pub fn Desk.new(cards: Str, saved: Str = `{}`, today: Int = 1, pace: Pace = Pace {}) -> Desk {
-  trainer = Trainer(Deck.parse(cards), json.decode_saved<Progress>(saved), day(today), pace)
+  trainer = Trainer(Deck.parse(cards), Progress.from_saved(saved), day(today), pace)
   Desk { app: App(trainer), session: ui.Session.new((80, 24)), today, pace }
 }
 
@@ -45,8 +45,8 @@ pub fn asking(prompt: Str, cards: Str) -> Desk {
 
 // Quits, and starts again from what was saved.
 pub fn Desk.start(edit self, today: Int) {
-  saved = json.decode_saved<Progress>(json.encode(@app.trainer.progress))
-  @app = App(Trainer(@app.trainer.deck, saved.with_updated_ids(), day(today), @pace))
+  saved = Progress.from_saved(json.encode(@app.trainer.progress))
+  @app = App(Trainer(@app.trainer.deck, saved, day(today), @pace))
   @today = today
 }
 

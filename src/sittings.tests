@@ -51,7 +51,7 @@ fn pair_ids(pair: Pair?) -> List<CardId> {
 // The progress goes through its saved form, as it does between two runs of the program.
 fn Both.new(take model: Learner, progress: Progress) -> Both {
   cards = Deck.parse(model.deck.map(card => card.line()).join("\n"))
-  loaded = json.decode_saved<Progress>(json.encode(progress))
+  loaded = Progress.from_saved(json.encode(progress))
   model.begin_sitting()
   pace = Pace { daily_limit: model.daily_limit, teaches: model.teaches }
   Both { trainer: Trainer(cards, loaded, day(model.today), pace), model }

@@ -40,8 +40,7 @@ pub fn Storage.load(edit self) -> Progress {
   }
 
   saved = io.read(@file) catch io.Error { reason: :missing, .. } { return Progress() }
-  var progress = json.decode_saved<Progress>(saved).with_updated_ids()
-  progress.meet_tangled_cards()
+  progress = Progress.from_saved(saved)
   @known = [saved]
   progress
 }
