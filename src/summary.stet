@@ -8,8 +8,8 @@ import ./progress { Progress, is_round_due }
 
 pub const days_ahead = 7
 
-// `right_days` is the fewest days that count for the card in any of its confusions.
-pub data TangledCard { card: Card, right_days: Int }
+// `earned_days` is the fewest that the card has earned in any of its confusions.
+pub data TangledCard { card: Card, earned_days: Int }
 
 // Cards that open confusions connect, directly or through each other.
 pub data Cluster { cards: List<TangledCard> = [], mix_ups: Int = 0 }
@@ -89,12 +89,12 @@ pub fn Summary.has_work_today(self) -> Bool { @new_today > 0 or @days[0] != Day 
 
 // The cluster with the most mix-ups comes first.
 fn find_clusters(deck: Deck, links: [Confusion]) -> List<Cluster> {
-  var right_days = Map<CardId, Int>()
+  var earned_days = Map<CardId, Int>()
   var mix_ups = Map<CardId, Int>()
   var edges = List<(CardId, CardId)>()
   for link in links {
     for side in [link.first, link.second] {
-      edit fewest = right_days.get_or_insert(side.card, side.earned_on.size)
+      edit fewest = earned_days.get_or_insert(side.card, side.earned_on.size)
       fewest = min(fewest, side.earned_on.size)
     }
 
@@ -103,11 +103,11 @@ fn find_clusters(deck: Deck, links: [Confusion]) -> List<Cluster> {
     edges.extend([(link.first.card, link.second.card), (link.second.card, link.first.card)])
   }
 
-  groups = graph.strongly_connected_components(right_days.keys(), edges)
+  groups = graph.strongly_connected_components(earned_days.keys(), edges)
   var clusters = groups.map(ids => Cluster {
     cards: ids
       .sorted_by(id => (id.answer[..], id.prompt[..]))
-      .map(id => TangledCard { card: deck.cards[id], right_days: right_days[id] }),
+      .map(id => TangledCard { card: deck.cards[id], earned_days: earned_days[id] }),
     mix_ups: ids.sum(id => mix_ups.get(id) else 0),
   })
 

@@ -121,7 +121,7 @@ test "the clusters are the cards that chains of open confusions connect" (events
   tangled = Set.of(sides.map(side => side.card))
   expect Set.of(shown.map(each => each.card.id)) == tangled and shown.size == tangled.size
   for each in shown {
-    expect each.right_days
+    expect each.earned_days
       == sides.filter(side => side.card == each.card.id).map(side => side.earned_on.size).min()
   }
 

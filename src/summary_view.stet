@@ -1,52 +1,36 @@
 // The summary's screen, and its list of the cards that are set aside.
 import time { Date }
-import zone
 import extra/term_ui as ui
 import extra/tui { Run, Style }
 import ./deck { Card }
 import ./page
 import ./styles { doubtful, good, muted, strong }
 import ./summary { Cluster, Day, Summary }
+import ./summary_layout {
+  Layout, Week, count_columns, day_name, most_reviews, name_columns, weekday_and_date,
+}
 
-const name_columns = 10
 const bar_columns = 12
 
 // More than would fit on a row.
 const prompts_per_day = 50
 
-// Each of these counts its panel's border.
-const rows_for_pair = 5
-const rows_for_no_pair = 3
+// This counts the panel's border.
 const rows_for_one_card = 3
 
-// What a panel's border and padding take.
-const border_rows = 2
-const border_columns = 4
-
 pub fn show(overview: Summary, today: Date, has_ended: Bool) {
+  lines = status(overview, has_ended) + [Run { text: card_counts(overview) }]
   ui.with_size((columns, rows) => {
-    lines = status(overview, has_ended) + [Run { text: card_counts(overview) }]
-    rows_for_lines = lines.sum(line => page.text_height([line], max(columns - 2, 1)))
-    rows_for_clusters = if overview.clusters.is_empty() { rows_for_no_pair } else { rows_for_pair }
-    week_rows = rows - rows_for_lines - rows_for_clusters - border_rows
-    week_columns = columns - border_columns
-
-    // A day's row needs a gap after its name and its count, and a cell for an ellipsis.
-    is_brief = week_rows < overview.days.size
-      or week_columns < name_columns + count_columns(overview.days) + 3
-    brief = review_counts(overview.days, today, week_columns)
-    if is_brief and (week_rows < brief.size or brief.any(row => row.char_count() > week_columns)) {
-      page.say_too_small()
-    }
-
-    if rows > rows_for_lines + rows_for_pair + overview.days.size + border_rows { ui.separator() }
+    layout = Layout(lines, overview, today, columns, rows)
+    if layout.is_too_small { page.say_too_small() }
+    if layout.has_separator { ui.separator() }
     ui.column(
-      height: :fixed(rows_for_lines),
+      height: :fixed(layout.rows_for_lines),
       padding: (1, 0),
       () => for line in lines { ui.styled_text([line]) },
     )
     show_clusters(overview)
-    show_week(overview, today, if is_brief { brief } else { none })
+    show_week(overview, today, layout.week)
   })
 }
 
@@ -76,20 +60,18 @@ fn show_clusters(overview: Summary) {
   )
 }
 
-// A `brief` week has only each day's number of reviews, which leaves room for the tangled cards.
-fn show_week(overview: Summary, today: Date, brief: List<Text>?) {
+fn show_week(overview: Summary, today: Date, week: Week) {
   title =
     "Due in the coming week, apart from {overview.new_cards.with_noun("new card", "new cards")}"
   ui.panel(
     if overview.new_cards == 0 { "Due in the coming week" } else { title[..] },
     height: :fit,
     padding: (1, 0),
-    () => {
-      if brief is some(rows) {
-        for row in rows { ui.label(row) }
-      } else {
-        for ahead, day in overview.days { show_day(day_name(today, ahead), day, overview.days) }
+    () => match week {
+      :row_per_day => for ahead, day in overview.days {
+        show_day(day_name(today, ahead, weekday_and_date), day, overview.days)
       }
+      :counts(rows) => for row in rows { ui.label(row) }
     },
   )
 }
@@ -103,7 +85,7 @@ fn show_cluster(cluster: Cluster) {
     for tangled in cluster.cards {
       ui.row(gap: 2, () => {
         ui.label(
-          match tangled.right_days {
+          match tangled.earned_days {
             0 => "○○"
             1 => "●○"
             else => "●●"
@@ -118,42 +100,6 @@ fn show_cluster(cluster: Cluster) {
     }
   })
 }
-
-fn day_name(today: Date, ahead: Int) -> Text {
-  match ahead {
-    0 => "Today"
-    1 => "Tomorrow"
-    else => date_name(today, ahead)
-  }
-}
-
-fn date_name(today: Date, ahead: Int) -> Text {
-  zone.format("%a %-d %b", today.start_of_day() + 24h * ahead)
-}
-
-fn brief_count(name: Str, day: Day) -> Text { "{name.cut(' ').0} {day.reviews.size.with_commas()}" }
-
-// Returns a brief week's rows. If one is too long, the counts are set closer, on as many as it
-// takes.
-fn review_counts(days: [Day], today: Date, columns: Int) -> List<Text> {
-  roomy = List.filled_by(days.size, at => brief_count(day_name(today, at), days[at])).join(" · ")
-  if roomy.char_count() <= columns { return [roomy] }
-
-  var rows: List<Text> = [brief_count(day_name(today, 0), days[0])]
-  for ahead in 1..days.size {
-    count = brief_count(date_name(today, ahead), days[ahead])
-    joined = "{rows[rows.size - 1]}  {count}"
-    if joined.char_count() <= columns { rows[rows.size - 1] = joined } else { rows.push(count) }
-  }
-
-  rows
-}
-
-fn most_reviews(days: [Day]) -> Int {
-  days.map(day => day.reviews.size).max() else panic("a week has days")
-}
-
-fn count_columns(days: [Day]) -> Size { max(most_reviews(days).with_commas().size, 3) }
 
 fn show_day(name: Str, day: Day, week: [Day]) {
   count = day.reviews.size
