@@ -37,6 +37,10 @@ pub fn Queue.ask_again(edit self, question: Question) {
 // introductions.
 pub fn Queue.start_round(edit self, pair: Pair) {
   proved require pair.first.id != pair.second.id
+  proved require every stage in @stages {
+    if stage is :asking(Question { card, round: some(round) }) { round.has(card.id) }
+  }
+
   claim @has_round_next(pair.first, pair.second)
   claim keeps_questions(old @stages, @stages)
 
@@ -52,6 +56,10 @@ pub fn Queue.start_round(edit self, pair: Pair) {
 // Takes out a card that's been set aside, and its rounds. Those may have stood in for other cards'
 // reviews, or for their turns in other rounds, so what's `due` for those cards joins the queue.
 pub fn Queue.remove_card(edit self, card: CardId, due: [Stage]) {
+  claim every stage in @stages {
+    due.has(stage) or ((old @stages).has(stage) and not stage.involves(card))
+  }
+
   were_asked = asked_cards(@stages)
   @stages.retain(stage => not stage.involves(card))
   dropped = were_asked.difference(asked_cards(@stages))
@@ -62,6 +70,7 @@ pub fn Queue.remove_card(edit self, card: CardId, due: [Stage]) {
 // reviews.
 pub fn Queue.restore_card(edit self, card: CardId, due: [Stage]) {
   claim keeps_questions(old @stages, @stages)
+  claim every stage in @stages { due.has(stage) or (old @stages).has(stage) }
 
   added = due.filter(stage => stage.involves(card))
   covered = asked_cards(added)

@@ -150,8 +150,15 @@ pub fn Trainer.bring_back(edit self, card: CardId, today: Date) {
     @add_new_card(today)
     @keep_within_limit(today, on_screen: @stage.unmet_card(@progress))
   } else {
-    @queue.restore_card(card, due: plan_reviews(@deck, @progress, today))
+    @put_back(card, today)
   }
+}
+
+// Puts a card that's no longer set aside in the sitting, with any review or rounds that are due.
+fn Trainer.put_back(edit self, card: CardId, today: Date) {
+  claim keeps_questions(old @queue.stages, @queue.stages)
+
+  @queue.restore_card(card, due: plan_reviews(@deck, @progress, today))
 }
 
 fn Trainer.add_new_card(edit self, today: Date) {
@@ -331,10 +338,7 @@ fn Trainer.link(edit self, attempt: Attempt, other: Card, today: Date) {
   (asked, given) = (attempt.question.card.id, other.id)
   was_aside = @progress.aside.has(given)
   @progress.record_mix_up(asked, given, today)
-  if was_aside {
-    @queue.restore_card(given, due: plan_reviews(@deck, @progress, today))
-  }
-
+  if was_aside { @put_back(given, today) }
   @keep_within_limit(today)
   @queue.start_round(Pair { first: attempt.question.card, second: other })
   @conclude(attempt, :mix_up(other))
