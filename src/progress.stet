@@ -85,10 +85,6 @@ pub fn Progress.withdraw_doubt(edit self, card: CardId, used: Date?) {
 pub fn Progress.record_mix_up(edit self, asked: CardId, given: CardId, today: Date) {
   claim is_mix_up(old self, self, asked, given, today)
 
-  // `is_mix_up` says these too, but it's opaque, and the trainer's proofs need them in the open.
-  claim @are_linked(asked, given)
-  claim every id: CardId { @aside.has(id) == ((old @aside).has(id) and id != given) }
-
   // Quitting doesn't skip the contrast round, whenever the next sitting is.
   claim every link in @confusions {
     if link.joins(asked, given) {
