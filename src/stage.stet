@@ -19,11 +19,12 @@ pub type Outcome =
 // A reply that's `other`'s answer, but may be a typo, which would give back the day that it `used`.
 pub data Doubt { attempt: Attempt, other: Card, likeness: Likeness, used: Date? }
 
+// The two largest are boxed, since a queue may hold two stages for each card of a large deck.
 pub type Stage =
   | introducing(Card)
   | asking(Question)
-  | in_doubt(Doubt)
-  | answered(Attempt, Outcome)
+  | in_doubt(Box<Doubt>)
+  | answered(Box<Attempt>, Outcome)
   | comparing(Pair)
   | finished
 
@@ -32,7 +33,8 @@ pub fn Stage.round(self) -> Pair? {
   match self {
     :asking(question) => question.round
     :comparing(pair) => pair
-    :in_doubt(Doubt { attempt, .. }) | :answered(attempt, _) => attempt.question.round
+    :in_doubt(doubt) => doubt.attempt.question.round
+    :answered(attempt, _) => attempt.question.round
     :introducing(_) | :finished => none
   }
 }

@@ -264,7 +264,7 @@ pub fn Trainer.resolve_doubt(edit self, was_typo: Bool, today: Date) {
   }
 
   claim if not was_typo and old @stage is :in_doubt(Doubt { attempt, other, .. }) {
-    @stage == :answered(attempt, :mix_up(other))
+    @stage == :answered(Box.of(attempt), :mix_up(other))
       and is_mix_up(old @progress, @progress, attempt.question.card.id, other.id, today)
       and @has_just_linked(attempt.question.card, other)
   }
@@ -304,12 +304,8 @@ fn Trainer.doubt(edit self, attempt: Attempt, other: Card, today: Date) {
   card = attempt.question.card
   used = @progress.record_doubt(card.id, today)
   if used is not none { @change_count += 1 }
-  @stage = :in_doubt(Doubt {
-    attempt,
-    other,
-    likeness: grading.likeness(@deck, card, attempt.reply),
-    used,
-  })
+  likeness = grading.likeness(@deck, card, attempt.reply)
+  @stage = :in_doubt(Box.of(Doubt { attempt, other, likeness, used }))
 }
 
 fn Trainer.forgive(edit self, attempt: Attempt, likeness: Likeness) {
@@ -331,7 +327,7 @@ fn Trainer.link(edit self, attempt: Attempt, other: Card, today: Date) {
   proved require attempt.question.fits(@deck) and attempt.question.avoids(@progress.aside)
   proved require is_from(@deck, other) and other.id != attempt.question.card.id
   claim is_mix_up(old @progress, @progress, attempt.question.card.id, other.id, today)
-  claim @stage == :answered(attempt, :mix_up(other))
+  claim @stage == :answered(Box.of(attempt), :mix_up(other))
   claim @has_just_linked(attempt.question.card, other)
   claim keeps_met_cards(old @queue.stages, @queue.stages, @progress)
 
@@ -346,5 +342,5 @@ fn Trainer.link(edit self, attempt: Attempt, other: Card, today: Date) {
 
 fn Trainer.conclude(edit self, attempt: Attempt, take outcome: Outcome) {
   @change_count += 1
-  @stage = :answered(attempt, outcome)
+  @stage = :answered(Box.of(attempt), outcome)
 }
