@@ -3,6 +3,22 @@ import ./desk { Desk }
 import ./fixtures { sample_deck }
 import ./pace { Pace }
 
+const spanish_deck: [u8] = embed "../decks/spanish.txt"
+
+test "the first sitting goes as README.md says" {
+  var desk = Desk(spanish_deck.utf8() else panic("the deck is UTF-8"))
+  desk.expect_shown(["to be (what something is)"])
+  expect desk.press("ser\r").contains("Correct")
+  expect desk.press("\r").contains("to know (a fact)")
+  expect desk.press("conocer\r").contains("another card's answer, so the two are now linked")
+  expect desk.press("\r").contains("saber │ │ conocer")
+  expect desk.press("\rsaber\r").contains("Correct")
+  expect desk.press("\rconocer\r").contains("Correct")
+  _ = desk.press("\r\t")
+  desk.expect_shown(["○○ conocer", "○○ saber", "Due in the coming week"])
+  expect desk.press("\t").contains("Your answer")
+}
+
 test "a question hides its answer until there's a reply" {
   var desk = Desk(sample_deck)
   first = desk.press("")
