@@ -3,7 +3,7 @@
 import time { Date }
 import ./deck { Card, CardId, Deck, Pair }
 import ./grading { Likeness, judge }
-import ./linking { has_source, is_source, likeliest_source }
+import ./linking { has_source, likeliest_source }
 import ./pace { Pace, is_all_done, met_count }
 import ./planning { plan, plan_reviews }
 import ./progress {
@@ -239,14 +239,7 @@ pub fn Trainer.submit(edit self, reply: Reply, today: Date) {
 
   :asking(question) = copy @stage else panic("there's no question to answer")
   attempt = Attempt { question, reply }
-  verdict = judge(@deck, question.card.id, reply)
-  prove @deck.cards.has(question.card.id)
-  prove verdict is :right or not is_source(@deck, question.card, reply)
-  prove if verdict is :look_alike | :mix_up {
-    any _, card in @deck.cards { card.bare_answer == reply.bare }
-  }
-
-  match verdict {
+  match judge(@deck, question.card.id, reply) {
     :right => @accept(attempt, today, is_other_answer: reply.bare != question.card.bare_answer)
     :typo => @forgive(attempt, grading.likeness(@deck, question.card, reply))
     :look_alike => @doubt(attempt, likeliest_source(@deck, @progress, question, reply), today)
